@@ -1,0 +1,112 @@
+// What one inspection finds, and which of those findings delay a bundle.
+import system { FileKind, FileTime }
+
+// The file in a bundle that names its pages.
+pub const page_list = "pages.txt"
+
+// Identifies a file or a folder, whatever it's renamed to.
+pub data FileId { device: Int, inode: Int }
+
+// Anything below a bundle's folder, whether or not it's a listed page. It has no time of last
+// access, since reading a bundle mustn't count as changing it.
+pub data Part {
+  id: FileId,
+  kind: FileKind,
+  size: Int,
+  modified: FileTime,
+  changed: FileTime,  // Unlike `modified`, a program can't set this back.
+}
+
+// Two of these are equal if nothing happened to the bundle in between.
+pub data Contents {
+  parts: Map<Text, Part>,  // by their paths in the bundle
+  pages: List<Text>,       // the paths in the page list
+  // When a name in the folder last came or went, which reveals a short-lived temporary file.
+  modified: FileTime,
+}
+
+pub type Reading = complete(Contents) | incomplete(reason: Text)
+
+pub type Writer = helper(name: Text, pid: Int) | unidentified
+
+// The files that are open for writing, with one writer for each. `gaps` says what couldn't be
+// inspected, and any of those processes might be writing to any bundle.
+pub data Writers { files: Map<FileId, Writer> = Map(), gaps: List<Text> = [] }
+
+pub type Delay =
+  | incomplete(reason: Text)
+  | no_page_list
+  | no_pages
+  | missing(page: Text)
+  | not_a_file(page: Text)
+  | open(part: Text, writer: Writer)
+
+pub spec fn has_every_page(contents: Contents) -> Bool {
+  contents.pages.size > 0 and every page in contents.pages {
+    contents.parts.get(page) is some(part) and part.kind is :file
+  }
+}
+
+pub spec fn has_no_writer(contents: Contents, writers: Writers) -> Bool {
+  every _, part in contents.parts { not writers.files.has(part.id) }
+}
+
+// The inspection was complete, and found every listed page and no writer.
+pub spec fn is_clear(reading: Reading, writers: Writers) -> Bool {
+  reading is :complete(contents)
+    and writers.gaps.size == 0
+    and has_every_page(contents)
+    and has_no_writer(contents, writers)
+}
+
+// Returns all the reasons why a bundle's quiet period can't run.
+pub fn delays(reading: Reading, writers: Writers) -> List<Delay> {
+  claim result.is_empty() == is_clear(reading, writers)
+
+  gaps = writers.gaps.map(gap => Delay.incomplete(gap))
+  match reading {
+    :complete(contents) => page_delays(contents) + writer_delays(contents, writers) + gaps
+    :incomplete(reason) => gaps + [Delay.incomplete(reason)]
+  }
+}
+
+fn page_delays(contents: Contents) -> List<Delay> {
+  claim result.is_empty() == has_every_page(contents)
+
+  if contents.pages.is_empty() {
+    return [if contents.parts.has(page_list) { :no_pages } else { :no_page_list }]
+  }
+
+  var found = List<Delay>()
+  for page in contents.pages {
+    match contents.parts.get(page) {
+      some(part) => if part.kind is not :file { found.push(:not_a_file(page)) }
+      none => found.push(:missing(page))
+    }
+  }
+
+  found
+}
+
+fn writer_delays(contents: Contents, writers: Writers) -> List<Delay> {
+  claim result.is_empty() == has_no_writer(contents, writers)
+
+  var found = List<Delay>()
+  for path, part in contents.parts {
+    if writers.files.get(part.id) is some(writer) { found.push(:open(path, writer)) }
+  }
+
+  found
+}
+
+pub fn Delay.explain(self) -> Text {
+  match self {
+    :incomplete(reason) => "the inspection was incomplete: {reason}"
+    :no_page_list => "there is no {page_list}"
+    :no_pages => "{page_list} lists no pages"
+    :missing(page) => "\"{page}\" is missing"
+    :not_a_file(page) => "\"{page}\" isn't a regular file"
+    :open(part, :helper(name, pid)) => "\"{part}\" is open for writing by {name} (process {pid})"
+    :open(part, :unidentified) => "\"{part}\" is open for writing by another program"
+  }
+}

@@ -1,0 +1,23 @@
+// Findings that tests make up, with no disk behind them.
+import system { FileTime }
+import ./inspection { Contents, FileId, Part, Writer, Writers }
+
+pub fn id(inode: Int) -> FileId { FileId { device: 1, inode } }
+
+pub fn file(inode: Int) -> Part {
+  time = FileTime.from_seconds(0)
+  Part { id: id(inode), kind: :file, size: 100, modified: time, changed: time }
+}
+
+// A finished bundle. Its page list is inode 10, and its pages "a" and "b" are 11 and 12.
+pub fn two_pages() -> Contents {
+  var parts = Map<Text, Part>()
+  parts["pages.txt"] = file(10)
+  parts["a"] = file(11)
+  parts["b"] = file(12)
+  Contents { parts, pages: ["a", "b"], modified: FileTime.from_seconds(0) }
+}
+
+pub fn writing(file_id: FileId) -> Writers {
+  Writers { files: Map.of_pairs([(file_id, Writer.helper("stamp", 7))]) }
+}
