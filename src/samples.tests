@@ -21,3 +21,6 @@ pub fn two_pages() -> Contents {
 pub fn writing(file_id: FileId) -> Writers {
   Writers { files: Map.of_pairs([(file_id, Writer.helper("stamp", 7))]) }
 }
+
+// The time that's this long after some fixed start.
+pub fn at(time: Duration) -> MonotonicTime { MonotonicTime.distant_past() + time }

@@ -1,0 +1,78 @@
+// A bundle's state from one inspection to the next. It uses no ports, so its rules can be proved.
+import ./inspection { Contents, Delay, Reading, Writers, is_clear }
+
+pub type QuietPeriod = Duration where it > 0s, "has to be longer than 0s"
+
+// An inspection takes time, and nothing says when in it a fact was true. So a quiet period is
+// measured from the end of one inspection to the beginning of another.
+pub data Span { began: MonotonicTime, ended: MonotonicTime }
+
+pub type Status = delayed(List<Delay>) | settling | ready(Contents)
+
+// One inspection, as the proofs remember it.
+pub data Seen { ended: MonotonicTime, reading: Reading, was_clear: Bool }
+
+pub type Bundle {
+  pub readonly quiet: QuietPeriod,
+  pub readonly status: Status = :settling,
+  // What the latest inspection found, or none if something delayed the bundle then.
+  pub readonly baseline: Contents? = none,
+  pub readonly quiet_since: MonotonicTime = MonotonicTime.distant_past(),
+  pub readonly inspected_at: MonotonicTime = MonotonicTime.distant_past(),
+  pub readonly history: ProofOnly<List<Seen>> = proof_only([]),
+}
+  claim every seen in @history { seen.ended <= @inspected_at }
+  claim every seen in @history {
+    if seen.ended > @quiet_since { @baseline is some(contents) and confirms(seen, contents) }
+  }
+
+pub spec fn confirms(seen: Seen, contents: Contents) -> Bool {
+  seen.was_clear and seen.reading is :complete(found) and found == contents
+}
+
+pub fn Bundle.new(quiet: QuietPeriod) -> Bundle { Bundle { quiet } }
+
+pub fn Bundle.observe(edit self, reading: Reading, writers: Writers, span: Span) {
+  require @inspected_at <= span.began <= span.ended
+  spec is_undisturbed =
+    is_clear(reading, writers) and reading is :complete(found) and old @baseline == found
+
+  // Anything else restarts the quiet period, and the bundle is ready exactly when that has passed.
+  claim @quiet_since == if is_undisturbed { old @quiet_since } else { span.ended }
+  claim (@status is :ready(_)) == (is_undisturbed and span.began - @quiet_since >= @quiet)
+  claim (@baseline is not none) == is_clear(reading, writers)
+  claim if @baseline is some(kept) { reading is :complete(found) and kept == found }
+  claim @quiet == old @quiet
+
+  // A bundle that's held back has a reason.
+  claim (@status is :delayed(reasons) and reasons.size > 0) == not is_clear(reading, writers)
+
+  // Clerks never get a bundle that was unfinished, or any different, within the last quiet period.
+  claim @history
+    == old @history + [Seen { ended: span.ended, reading, was_clear: is_clear(reading, writers) }]
+  claim if @status is :ready(announced) {
+    every seen in @history {
+      if span.began - seen.ended < @quiet { confirms(seen, announced) }
+    }
+  }
+
+  delays = inspection.delays(reading, writers)
+  if reading is :complete(contents) and delays.is_empty() {
+    if @baseline == contents {
+      @status = if span.began - @quiet_since >= @quiet { :ready(contents) } else { :settling }
+    } else {
+      @status = :settling
+      @baseline = contents
+      @quiet_since = span.ended
+    }
+  } else {
+    @status = :delayed(delays)
+    @baseline = none
+    @quiet_since = span.ended
+  }
+
+  @inspected_at = span.ended
+  @history = proof_only(
+    @history + [Seen { ended: span.ended, reading, was_clear: is_clear(reading, writers) }],
+  )
+}
