@@ -27,6 +27,9 @@ pub data Contents {
 
 pub type Reading = complete(Contents) | incomplete(reason: Text)
 
+// A bundle, under the name that it has now.
+pub data Found { name: Text, reading: Reading }
+
 pub type Writer = helper(name: Text, pid: Int) | unidentified
 
 // The files that are open for writing, with one writer for each. `gaps` says what couldn't be

@@ -1,0 +1,91 @@
+// Reads the bundles in the scans folder. It never changes anything there.
+import file_details
+import io
+import system
+import ./inspection { Contents, FileId, Found, Part, Reading, page_list }
+
+const byte_order_mark = "\u{feff}"
+
+// Returns every bundle, by the identity of its folder.
+pub fn survey(scans: io.Folder) -> Map<FileId, Found> {
+  var readings = Map<FileId, Reading>()
+  for id, name in bundle_names(scans) {
+    if read_bundle(scans, name, id) is some(reading) { readings[id] = reading }
+  }
+
+  // Reading many bundles takes a while. One that was renamed meanwhile would seem to have gone, and
+  // would lose its state, so the names come from a second listing.
+  var bundles = Map<FileId, Found>()
+  for id, name in bundle_names(scans) {
+    reading = readings.swap_remove(id)
+      else read_bundle(scans, name, id)
+      else Reading.incomplete("its folder moved while it was being read")
+    bundles[id] = Found { name, reading }
+  }
+
+  bundles
+}
+
+fn bundle_names(scans: io.Folder) -> Map<FileId, Text> {
+  var names = Map<FileId, Text>()
+  for entry in scans.list() {
+    if entry.stat.kind is :folder and not entry.name.starts_with(".") {
+      names[id_of(entry.stat)] = entry.name
+    }
+  }
+
+  names
+}
+
+fn id_of(stat: io.Stat) -> FileId { FileId { device: stat.device, inode: stat.inode } }
+
+// Returns none if the name no longer leads to the folder `id`.
+fn read_bundle(scans: io.Folder, name: Str, id: FileId) -> Reading? {
+  folder = scans.subfolder(name) catch e {
+    return if e.reason is :missing { none } else { :incomplete("{e}") }
+  }
+
+  {
+    if id_of(own_stat(folder)) != id { return none }
+    :complete(read_contents(folder))
+  } catch e {
+    :incomplete("{e}")
+  }
+}
+
+fn own_stat(folder: io.Folder) -> io.Stat { folder.stat() else fail folder.error("", :missing) }
+
+// The times are read after what they describe, so a change partway through still shows in them.
+fn read_contents(folder: io.Folder) -> Contents {
+  list = folder.read(page_list) catch io.Error { reason: :missing, .. } { [] }
+  parts = read_parts(folder)
+  Contents { parts, pages: parse_page_list(list), modified: own_stat(folder).modified }
+}
+
+fn read_parts(folder: io.Folder) -> Map<Text, Part> {
+  var parts = Map<Text, Part>(), unlisted: List<Text> = [""]
+  while unlisted.pop() is some(subfolder) {
+    for name in folder.list_names(subfolder) {
+      path = if subfolder.is_empty() { name } else { "{subfolder}/{name}" }
+      found = file_details.metadata_in(folder, path) else continue  // It has just been removed.
+      if found.kind is :folder { unlisted.push(path) }
+      parts[path] = Part {
+        id: FileId { device: found.device, inode: found.inode },
+        kind: found.kind,
+        size: found.size,
+        modified: found.modified,
+        changed: found.changed,
+      }
+    }
+  }
+
+  parts
+}
+
+// The names are only compared with those in the bundle, so a list can't lead anywhere outside it.
+fn parse_page_list(list: [u8]) -> List<Text> {
+  text = system.decode_file_name(list)
+  text.trim_prefix(byte_order_mark).lines().filter_map(line => {
+    if line.is_blank() { none } else { copy line.trim_prefix("./") }
+  })
+}

@@ -1,0 +1,80 @@
+import system { FakeDisk }
+import tasks
+import ./inspection { Writers, delays }
+
+fn disk_with_a_bundle() -> FakeDisk {
+  var disk = FakeDisk.new()
+  disk.files["scans/one/pages.txt"] = "a\nmaps/b\n".bytes
+  disk.files["scans/one/a"] = "first".bytes
+  disk.files["scans/one/maps/b"] = "second".bytes
+  disk
+}
+
+with Fs, Disk, FileInfo, FileControl = disk_with_a_bundle()
+
+fn look() -> Map<FileId, Found> { survey(io.Folder.open_to_read("scans")) }
+
+fn reading_of(name: Str) -> Reading {
+  found = look().values().first_where(found => found.name == name) else panic("no such bundle")
+  found.reading
+}
+
+fn reasons(name: Str) -> List<Text> {
+  delays(reading_of(name), Writers {}).map(delay => delay.explain())
+}
+
+test "only visible folders are bundles" {
+  Fs.files["scans/loose"] = []
+  Fs.files["scans/.staging/pages.txt"] = []
+  file_details.make_symlink("one", "scans/link")
+  expect look().values().map(found => copy found.name) == ["one"]
+}
+
+test "pages are found in subfolders too" {
+  expect reasons("one").is_empty()
+  io.remove("scans/one/maps/b")
+  expect reasons("one") == [`"maps/b" is missing`]
+}
+
+test "a list may come from Windows or from find" {
+  expect parse_page_list("\u{feff}a\r\n\r\n./b c\r\n  \nd".bytes) == ["a", "b c", "d"]
+  expect parse_page_list([]).is_empty()
+}
+
+test "neither a path nor a link makes a file outside the bundle one of its pages" {
+  Fs.files["scans/outside"] = []
+  file_details.make_symlink("../outside", "scans/one/link")
+  io.save("scans/one/pages.txt", "../outside\nlink\n")
+  expect reasons("one") == [`"../outside" is missing`, `"link" isn't a regular file`]
+}
+
+test "a bundle that can't be read doesn't affect the others" {
+  Fs.files["scans/two/pages.txt"] = "pages.txt".bytes
+  Fs.denied = [each("scans/one/maps", "scans/one/pages.txt", "scans/one/a")]
+  expect reading_of("one") is :incomplete(_) and reasons("two").is_empty()
+}
+
+test "a bundle looks the same after it's read or renamed" {
+  before = look()
+  _ = tasks.sleep(1s)
+  _ = io.read("scans/one/a")
+  io.rename("scans/one", "scans/two")
+  expect look().keys() == before.keys() and reading_of("two") == before.values()[0].reading
+}
+
+test "a page that keeps its size and its time has still changed" {
+  before = reading_of("one")
+  modified = io.stat("scans/one/a")?.modified else panic("the page is there")
+  _ = tasks.sleep(1s)
+  io.open_to_write("scans/one/a").write_at(0, "FIRST")
+  file_details.set_times("scans/one/a", modified, modified)
+  expect reading_of("one") != before
+}
+
+test "a temporary file that came and went is a change" {
+  before = reading_of("one")
+  _ = tasks.sleep(1s)
+  io.save("scans/one/scratch", "")
+  io.remove("scans/one/scratch")
+  expect reading_of("one") != before
+}
