@@ -1,0 +1,140 @@
+// Follows this program's descendants through /proc, and finds the files that they can write to.
+//
+// Processes start and end all the while. One that has ended holds nothing, so that is no gap in
+// the inspection. Anything else that can't be read is one.
+import file_details
+import io
+import unix { Process }
+import ./inspection { FileId, Writer, Writers }
+
+pub type Pid = Int where it > 0
+
+// How often to go back for orphans that arrived during the walk, before calling it incomplete.
+const max_passes = 50
+
+// Inspects every descendant, apart from the children in `strangers` and all that's below them.
+pub fn find_writers(strangers: Set<Pid>) -> Writers {
+  var writers = Writers {}, seen = copy strangers
+
+  // A helper whose parent ends becomes this program's child, perhaps after that list was read.
+  for _ in 0..max_passes {
+    var waiting = own_children() catch e {
+      writers.gaps.push("the helpers can't be listed ({e})")
+      return writers
+    }
+
+    if waiting.all(pid => seen.has(pid)) { return writers }
+    while waiting.pop() is some(pid) {
+      if seen.add(pid) { waiting.append(inspect_process(pid, edit writers)) }
+    }
+  }
+
+  writers.gaps.push("new helpers kept appearing")
+  writers
+}
+
+pub fn own_children() -> List<Pid> { children_of(Process.pid()) }
+
+// Adds what the process is writing to, and returns its children.
+fn inspect_process(pid: Pid, edit writers: Writers) -> List<Pid> {
+  {
+    for file in writable_files(pid) {
+      if not writers.files.has(file) { writers.files[file] = :helper(name_of(pid), pid) }
+    }
+
+    // This comes last. A descriptor that was closed just before the look above may live on in a
+    // child, and that child is then in this list.
+    children_of(pid)
+  } catch e {
+    if Process.is_alive(pid) {
+      writers.gaps.push("{name_of(pid)} (process {pid}) can't be inspected: {e.reason}")
+    }
+
+    []
+  }
+}
+
+// The name is only for explanations, so a process that won't give one is still reported.
+fn name_of(pid: Pid) -> Text {
+  name = io.read("/proc/{pid}/comm") catch _ { return "a helper" }
+  name.trim().utf8_lossy()
+}
+
+// Calls `inspect` for each thread, and passes on a failure unless that thread has ended.
+fn for_each_thread(pid: Pid, inspect: fn(Path) fails io.Error) {
+  for id in io.list_names("/proc/{pid}/task") {
+    thread: Path = "/proc/{pid}/task/{id}"
+    inspect(thread) catch e {
+      if not has_ended(thread) { fail e }
+    }
+  }
+}
+
+// Linux denies access to a thread's descriptors as soon as it begins to exit.
+fn has_ended(thread: Path) -> Bool {
+  stat = io.read("{thread}/stat") catch _ { return not io.exists(thread) }
+  is_exiting(stat)
+}
+
+fn is_exiting(stat: [u8]) -> Bool {
+  exiting_flag = 4  // PF_EXITING, which stays set in a zombie
+
+  // The name comes before the flags, and may itself contain spaces and parentheses.
+  (_, some(fields)) = stat.cut_last(')') else return false
+  fields.words().get(6) is some(word)
+    and word.to_int() is some(flags)
+    and (flags & exiting_flag) != 0
+}
+
+fn children_of(pid: Pid) -> List<Pid> {
+  var children = List<Pid>()
+  for_each_thread(pid, thread => {
+    list: Path = "{thread}/children"
+    for word in io.read(list).words() {
+      number = word.to_int() else fail io.error(list, :invalid)
+      children.push(Pid.of(number) else fail io.error(list, :invalid))
+    }
+  })
+
+  children
+}
+
+fn writable_files(pid: Pid) -> List<FileId> {
+  var files = List<FileId>(), tables = Set<List<Text>>()
+  for_each_thread(pid, thread => {
+    // Threads nearly always share their descriptors, and there may be hundreds of both. So a thread
+    // is only looked at if its descriptors have other numbers than those already seen.
+    descriptors = io.list_names("{thread}/fd")
+    if not tables.has(descriptors) {
+      for descriptor in descriptors {
+        if written_through(thread, descriptor) is some(file) { files.push(file) }
+      }
+
+      // If this thread ended partway through, its descriptors only seemed to be closed.
+      if not has_ended(thread) { tables.add(descriptors) }
+    }
+  })
+
+  files
+}
+
+// Returns the file that a descriptor is open for writing to, if any.
+fn written_through(thread: Path, descriptor: Str) -> FileId? {
+  info_path: Path = "{thread}/fdinfo/{descriptor}"
+  info = io.read(info_path) catch io.Error { reason: :missing, .. } { return none }
+  flags = field(info, "flags:")?.parse_digits(8) else fail io.error(info_path, :invalid)
+  if flags & 3 is not 1 | 2 { return none }  // These are O_WRONLY and O_RDWR.
+
+  link: Path = "{thread}/fd/{descriptor}"
+  file = try file_details.metadata(link.any_links(), true)
+
+  // The number may have been closed and reused since its flags were read. Without this test, a
+  // reader of a page could pass for its writer.
+  if field(info, "ino:")?.to_u64() is some(inode) and inode != u64.wrap(file.inode) { return none }
+  FileId { device: file.device, inode: file.inode }
+}
+
+fn field(info: [u8], label: Str) -> [u8]? {
+  line = try info.split('\n').first_where(line => line.starts_with(label))
+  line[label.size..].trim()
+}

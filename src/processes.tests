@@ -1,0 +1,80 @@
+import system { FakeDisk }
+import unix { FakeProcess }
+import ./fake_proc { add_process, add_thread, close_file, open_file, own_pid }
+
+with Fs, Disk, FileInfo, FileControl = FakeDisk.new(), Process = FakeProcess.new()
+
+// The scanner, 10, has started a shell, 11, which has started the helper stamp, 12.
+fn start_family() {
+  io.save("page", "ink")
+  add_thread(own_pid, own_pid)
+  add_process(10, "scanner")
+  add_process(11, "sh", parent: 10)
+  add_process(12, "stamp", parent: 11)
+  Process.live_pids = [10, 11, 12]
+}
+
+fn stamp_has_the_page() -> Writers {
+  page = io.stat("page") else panic("the page is there")
+  id = FileId { device: page.device, inode: page.inode }
+  Writers { files: Map.of_pairs([(id, Writer.helper("stamp", 12))]) }
+}
+
+test "a descendant's writable descriptor is found, until it's closed" {
+  start_family()
+  open_file(12, 3, "page", each("0100001", "02100002", "0102001"))
+  expect find_writers(Set()) == stamp_has_the_page()
+  close_file(12, 3)
+  expect find_writers(Set()) == Writers {}
+}
+
+test "a reader isn't a writer" {
+  start_family()
+  open_file(12, 3, "page", each("0100000", "010000000"))
+  expect find_writers(Set()) == Writers {}
+}
+
+test "nor is one whose descriptor was another file's a moment ago" {
+  start_family()
+  open_file(12, 3, "page", "0100000")
+  io.save("/proc/12/task/12/fdinfo/3", "flags:\t0100001\nino:\t987654\n")
+  expect find_writers(Set()) == Writers {}
+}
+
+test "a thread may have descriptors of its own" {
+  start_family()
+  add_thread(12, 13)
+  open_file(12, 3, "page", "01", thread: 13)
+  expect find_writers(Set()) == stamp_has_the_page()
+}
+
+test "strangers and their descendants aren't followed" {
+  start_family()
+  open_file(12, 3, "page", "01")
+  expect find_writers(Set.of([Pid(10)])) == Writers {}
+}
+
+test "a helper that can't be inspected is a gap, unless it's exiting" {
+  start_family()
+  Fs.denied = ["/proc/12/task/12/fd"]
+  expect find_writers(Set()).gaps == ["stamp (process 12) can't be inspected: access is denied"]
+  io.save("/proc/12/task/12/stat", "12 (a) b) R 1 1 1 0 -1 4194308 0")
+  expect find_writers(Set()) == Writers {}
+}
+
+test "a helper that's missing from /proc is a gap, unless it has gone" {
+  start_family()
+  io.remove_tree("/proc/12")
+  expect find_writers(Set()).gaps.size == 1
+  Process.live_pids = [10, 11]
+  expect find_writers(Set()) == Writers {}
+}
+
+test "whichever call fails, the writer is found or a gap is reported" {
+  start_family()
+  open_file(12, 3, "page", "01")
+  expected = stamp_has_the_page()
+  Fs.failing_calls = [each(0..80)]
+  writers = find_writers(Set())
+  expect writers.files.keys() == expected.files.keys() or writers.gaps.size > 0
+}
