@@ -12,6 +12,7 @@ pub fn add_thread(pid: Int, id: Int) {
   for folder in ["fd", "fdinfo"] { io.make_folders("{thread}/{folder}") }
   write("{thread}/stat", "{id} (a) b) S 1 1 1 0 -1 4194304 0")
   write("{thread}/children", "")
+  write("{thread}/maps", "5600-5700 rw-p 00000000 00:00 0          [heap]\n")
 }
 
 pub fn add_process(pid: Int, name: Str, parent: Int = own_pid) {

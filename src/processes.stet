@@ -4,6 +4,7 @@
 // the inspection. Anything else that can't be read is one.
 import file_details
 import io
+import system
 import unix { Process }
 import ./inspection { FileId, Writer, Writers }
 
@@ -38,7 +39,7 @@ pub fn own_children() -> List<Pid> { children_of(Process.pid()) }
 // Adds what the process is writing to, and returns its children.
 fn inspect_process(pid: Pid, edit writers: Writers) -> List<Pid> {
   {
-    for file in writable_files(pid) {
+    for file in writable_files(pid) + mapped_files(pid) {
       if not writers.files.has(file) { writers.files[file] = :helper(name_of(pid), pid) }
     }
 
@@ -137,4 +138,61 @@ fn written_through(thread: Path, descriptor: Str) -> FileId? {
 fn field(info: [u8], label: Str) -> [u8]? {
   line = try info.split('\n').first_where(line => line.starts_with(label))
   line[label.size..].trim()
+}
+
+// A helper can map a page into memory, close its descriptor and go on writing.
+fn mapped_files(pid: Pid) -> List<FileId> {
+  var maps = List<u8>()
+
+  // All threads have the same mappings, but one that has ended shows none.
+  for_each_thread(pid, thread => {
+    if maps.is_empty() { maps = io.read("{thread}/maps") }
+  })
+
+  var files = List<FileId>()
+  for line in maps.split('\n') {
+    if line.is_empty() { continue }
+    mapping = parse_mapping(line) else fail io.error("/proc/{pid}/maps", :invalid)
+    if mapping.is_shared_and_writable { files.append(mapping.identities()) }
+  }
+
+  files
+}
+
+type Mapping { is_shared_and_writable: Bool, file: FileId, path: [u8] }
+
+// Reads a line such as "7f00-7f10 rw-s 00000000 fe:01 1234    /scans/one/a".
+fn parse_mapping(line: [u8]) -> Mapping? {
+  [_, permissions, _, device, inode, ..] = line.words().list() else return none
+  (major, some(minor)) = device.cut(':') else return none
+  file = FileId {
+    device: device_number(
+      try u32.of(try major.parse_digits(16)),
+      try u32.of(try minor.parse_digits(16)),
+    ),
+    inode: Int.wrap(try inode.to_u64()),
+  }
+
+  Mapping {
+    is_shared_and_writable: permissions.has('w') and permissions.has('s'),
+    file,
+    path: line[line.find_or_end('/')..],
+  }
+}
+
+// Packs the two numbers as `stat` does. Linux has 12 bits for the major one, and 20 for the minor.
+fn device_number(major: u32, minor: u32) -> Int {
+  (Int(major) << 8) | (Int(minor) & 0xff) | ((Int(minor) >> 8) << 20)
+}
+
+// On Btrfs and on overlays, a mapping shows another device than `stat` does, so the file is also
+// looked up by its path. That can't be the only way, since the file may have been renamed.
+fn Mapping.identities(self) -> List<FileId> {
+  path = system.any_path(system.decode_file_name(@path))
+  named = file_details.metadata(path, false) catch _ { none }
+  if named is some(found) and found.inode == @file.inode {
+    [@file, FileId { device: found.device, inode: found.inode }]
+  } else {
+    [@file]
+  }
 }

@@ -48,6 +48,37 @@ test "a thread may have descriptors of its own" {
   expect find_writers(Set()) == stamp_has_the_page()
 }
 
+fn map_page(permissions: Str, thread: Int = 12) {
+  inode = io.stat("page")?.inode else panic("the page is there")
+  line = "7f00-7f10 {permissions} 00000000 fe:01 {inode}    /here/page\n"
+  io.save("/proc/12/task/{thread}/maps", line)
+}
+
+fn is_page_held() -> Bool {
+  find_writers(Set()).files.has(stamp_has_the_page().files.keys()[0])
+}
+
+test "a mapping only counts if writes to it reach the file" {
+  start_family()
+  permissions = each("rw-s", "rw-p", "r--s", "r--p")
+  map_page(permissions)
+  expect is_page_held() == (permissions == "rw-s")
+}
+
+test "mappings are found after the main thread has ended" {
+  start_family()
+  add_thread(12, 13)
+  io.save("/proc/12/task/12/maps", "")
+  map_page("rw-s", thread: 13)
+  expect is_page_held()
+}
+
+test "a mapping's device is numbered as stat numbers it" {
+  mapping = parse_mapping("0-1 rw-s 0 103:1a2b3 77   /a b (deleted)".bytes) else panic("it's valid")
+  expect mapping.file == FileId { device: 0x1a2103b3, inode: 77 }
+  expect mapping.path == "/a b (deleted)".bytes
+}
+
 test "strangers and their descendants aren't followed" {
   start_family()
   open_file(12, 3, "page", "01")
