@@ -1,0 +1,72 @@
+import system { FakeDisk }
+import ./bundle { Span }
+import ./inspection { FileId, Found, Writers }
+import ./samples { at, id, two_pages, writing }
+
+with Fs, Disk, FileInfo, FileControl = FakeDisk.new()
+
+fn Tracker.look_at(edit self, seconds: Int, name: Str = "one", writers: Writers = Writers {}) {
+  var found = Map<FileId, Found>()
+  found[id(1)] = Found { name, reading: :complete(two_pages()) }
+  @update(found, writers, Span { began: at(1s * seconds), ended: at(1s * seconds) })
+}
+
+fn settled() -> Tracker {
+  var tracked = Tracker(10s)
+  for seconds in [0, 10] { tracked.look_at(seconds) }
+  tracked
+}
+
+test "a bundle waits, is announced once, and is withdrawn" {
+  var notices = Notices.open("out", 10s), tracked = Tracker(10s)
+  tracked.look_at(0)
+  expect notices.publish(tracked).events == ["waiting one: it has to stay quiet for 10s"]
+
+  tracked.look_at(10)
+  expect notices.publish(tracked).events == ["ready one"]
+  expect notices.publish(tracked) == Changes {}
+  expect io.read_text("out/ready/one") == "a\nb\n" and not io.exists("out/waiting/one")
+
+  tracked.look_at(11, writers: writing(id(11)))
+  reason = `"a" is open for writing by stamp (process 7)`
+  expect notices.publish(tracked).events == ["withdrawn one", "waiting one: {reason}"]
+  expect io.read_text("out/waiting/one") == "{reason}\n" and not io.exists("out/ready/one")
+}
+
+test "a notice follows its bundle to a new name" {
+  var notices = Notices.open("out", 10s), tracked = settled()
+  _ = notices.publish(tracked)
+  tracked.look_at(11, "two")
+  expect notices.publish(tracked).events == ["withdrawn one", "ready two"]
+  expect io.list_names("out/ready") == ["two"]
+}
+
+test "an earlier run's notices are withdrawn" {
+  {
+    var earlier = Notices.open("out", 10s)
+    _ = earlier.publish(settled())
+  }
+
+  var notices = Notices.open("out", 10s)
+  expect notices.clear().events == ["withdrawn one"] and io.list_names("out/ready").is_empty()
+}
+
+test "a folder that's in use, or is somebody else's, is refused" {
+  _first = Notices.open("out", 10s)
+  expect Notices.open("out", 10s) fails error.Error { .. }
+  Fs.files["letters/ready/important"] = []
+  expect Notices.open("letters", 10s) fails error.Error { .. }
+}
+
+test "whichever change to the disk fails, the next call puts it right" {
+  var notices = Notices.open("out", 10s), tracked = settled()
+  Fs.failing_changes = [each(0..12)]
+  if not notices.publish(tracked).problems.is_empty() and each(true, false) {
+    _ = notices.publish(tracked)
+    expect io.exists("out/ready/one")
+  }
+
+  tracked.look_at(11, writers: writing(id(11)))
+  if not notices.publish(tracked).problems.is_empty() { _ = notices.publish(tracked) }
+  expect not io.exists("out/ready/one") and io.exists("out/waiting/one")
+}
