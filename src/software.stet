@@ -1,0 +1,72 @@
+// Starts the scanning software, and keeps all that it starts among this program's descendants.
+import error
+import exec
+import ./processes { Pid }
+
+pub type Ending = exited(code: Int) | killed(signal: Int)
+
+pub type Software {
+  child: exec.ChildId,
+  pub readonly ending: Ending? = none,
+  // The children that this process already had, as it does after a script's `exec > >(tee log)`.
+  pub readonly strangers: Set<Pid>,
+}
+
+pub fn Software.start(command: Command) -> Software {
+  // Without this, a helper whose parent ends would pass to init, and out of sight.
+  if Exec.adopt_orphans() is :failed(reason) {
+    fail error.other("helpers can't be followed on this system: {reason}")
+  }
+
+  strangers = Set.of(processes.own_children())
+  options = exec.Start {
+    input: :inherit,
+    output: :inherit,
+    error: :inherit,
+    group: :inherit,
+    input_permit: exec.any_input(),
+  }
+
+  // It's detached so that it outlives a crash of this program. Killing it would cut a page short.
+  match exec.start_detached(command, options) {
+    :started(child) => Software { child, strangers }
+    :not_runnable => fail error.other("the scanning program can't be run")
+    :failed(reason) => fail error.other("the scanning program didn't start: {reason}")
+  }
+}
+
+// Collects the processes that have ended. Returns how the program did, the first time it's known.
+pub fn Software.reap(edit self) -> Ending? {
+  while Exec.reap() is :exited(pid, _) | :killed(pid, _) {
+    @strangers.retain(stranger => stranger != pid)
+  }
+
+  if @ending is not none or not Exec.has_ended(@child) { return none }
+  @ending = match exec.wait_for_end(@child) {
+    :exited(code) => :exited(code)
+    :killed(signal) => :killed(signal)
+    :timed_out => return none  // The task was canceled.
+    :gone => panic("the program is only waited for here")
+  }
+
+  @ending
+}
+
+// Whether the program and all its helpers are known to have ended. Every descendant is below one of
+// this process's children, so it's enough that none of those is left.
+pub fn Software.is_over(self) -> Bool {
+  if @ending is none { return false }
+  children = processes.own_children() catch _ { return false }  // The inspection reports this.
+  children.all(pid => @strangers.has(pid))
+}
+
+pub fn Software.ask_to_stop(self) {
+  if @ending is none { _ = Exec.signal(@child, :term, false) }
+}
+
+pub fn Ending.describe(self) -> Text {
+  match self {
+    :exited(code) => "the scanning program exited with code {code}"
+    :killed(signal) => "the scanning program was killed by signal {signal}"
+  }
+}

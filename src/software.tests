@@ -1,0 +1,41 @@
+import exec { FakeExec, FakeStreams, Script, Scripts }
+import io
+import system { FakeDisk }
+import tasks
+import unix { FakeProcess }
+import ./fake_proc { add_process, add_thread, own_pid }
+
+with Fs, Disk, FileInfo, FileControl = FakeDisk.new(),
+  Process = FakeProcess.new(),
+  Exec, Scripts = FakeExec.new(),
+  Net = FakeStreams.new()
+
+fn prepare() {
+  add_thread(own_pid, own_pid)
+  Exec.register("scan", Script { steps: [:sleep(5s)], code: 4 })
+}
+
+test "the program's ending is reported once" {
+  prepare()
+  var software = Software.start("scan")
+  expect Exec.adopts_orphans and software.reap() is none and not software.is_over()
+  _ = tasks.sleep(6s)
+  expect software.reap() == :exited(4) and software.reap() is none and software.is_over()
+}
+
+test "an orphaned helper keeps the work going, but a child from before the start doesn't" {
+  prepare()
+  add_process(20, "tee")
+  var software = Software.start("scan")
+  add_process(21, "stamp")
+  _ = tasks.sleep(6s)
+  expect software.reap() is not none and not software.is_over()
+  io.save("/proc/{own_pid}/task/{own_pid}/children", "20 ")
+  expect software.is_over()
+}
+
+test "nothing is started if its helpers couldn't be followed" {
+  Exec.register("scan", Script {})
+  expect Software.start("scan") fails io.Error { .. }
+  expect Exec.calls.is_empty()
+}
