@@ -4,4 +4,7 @@ stet 55 sha384:26ddffcae810c9e652173bd82c143449b901fbec22662ef3d37be99e9c436ea6b
 limits src/main.stet
   // A helper's descriptor is a link in /proc that may lead to any file.
   may read anything
-  may run anything
+  may edit $--notices
+  // The operator names the scanning program.
+  may run $1 *
+  only src/processes may use system.any_path, system.Path.any_links
