@@ -7,4 +7,5 @@ limits src/main.stet
   may edit $--notices
   // The operator names the scanning program.
   may run $1 *
+  only src/main may use exec.any_program
   only src/processes may use system.any_path, system.Path.any_links

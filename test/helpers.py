@@ -1,0 +1,117 @@
+#!/usr/bin/env python3
+"""Real helpers hold real pages open, in each way that Linux allows."""
+import os
+import shutil
+import signal
+import time
+from pathlib import Path
+
+from harness import QUIET, Run, events, expect_held, is_ready, release, run_tests, wait_for
+
+BY_A_HELPER = '"a" is open for writing by python'
+
+
+def test_a_writer_is_followed_through_renames():
+    with Run() as run:
+        run.do("page = open('scans/one/b.tmp', 'w')")
+        expect_held('"b.tmp" is open for writing by python')
+        run.do("os.rename('scans/one/b.tmp', 'scans/one/a'); os.rename('scans/one', 'scans/two')")
+        expect_held(BY_A_HELPER, "two")
+        closed_at = time.monotonic()
+        run.do("page.close()")
+        wait_for(lambda: is_ready("two"))
+        assert time.monotonic() - closed_at >= QUIET and not is_ready("one")
+
+
+def test_a_page_is_held_by_its_name_outside_the_bundle():
+    os.link("scans/one/a", "elsewhere")
+    with Run() as run:
+        run.do("page = open('elsewhere', 'a')")
+        expect_held(BY_A_HELPER)
+
+
+def test_a_daemon_keeps_the_descriptor_after_the_scanner_has_gone():
+    with Run() as run:
+        run.do("page = open('scans/one/a', 'a')")
+        run.do("if not os.fork():\n os.setsid()\n if not os.fork(): linger()\n os._exit(0)")
+        run.end_scanner()
+        wait_for(lambda: events("the scanning program exited"))
+        expect_held(BY_A_HELPER)
+        release()
+        assert run.process.wait(30) == 0 and is_ready()
+
+
+def test_a_mapping_outlasts_its_descriptor():
+    with Run() as run:
+        run.do("page = os.open('scans/one/a', os.O_RDWR)")
+        run.do("libc.mmap.restype = ctypes.c_void_p; at = libc.mmap(0, 3, 3, 1, page, 0)")
+        run.do("os.close(page)")
+        expect_held(BY_A_HELPER)
+        run.do("libc.munmap(ctypes.c_void_p(at), 3)")
+        wait_for(is_ready)
+
+
+def test_a_thread_writes_on_after_the_main_one_has_ended():
+    with Run() as run:
+        run.do(
+            "if not os.fork():\n page = open('scans/one/a', 'a')\n"
+            " threading.Thread(target=linger).start()\n libc.pthread_exit(0)"
+        )
+        expect_held(BY_A_HELPER)
+        release()
+        wait_for(is_ready)
+
+
+def test_busy_readers_and_short_lived_helpers_disturb_nothing():
+    # The first loop's descriptor is a reader of the page and a writer of another file by turns.
+    with Run() as run:
+        wait_for(is_ready)
+        run.do(
+            "def churn():\n while True:\n"
+            "  os.close(os.open('scans/one/a', os.O_RDONLY))\n"
+            "  os.close(os.open('diary', os.O_WRONLY | os.O_CREAT))\n"
+            "threading.Thread(target=churn, daemon=True).start()"
+        )
+        run.do("os.system('for n in $(seq 300); do (cat scans/one/* > /dev/null &); done')")
+        time.sleep(3 * QUIET)
+        assert is_ready() and events("withdrawn") == []
+
+
+def test_a_helper_that_hides_its_descriptors_holds_every_bundle():
+    prefix = []
+    if os.geteuid() == 0:  # Root can inspect anything, so the program gives up root's powers.
+        prefix = [shutil.which("setpriv"), "--bounding-set=-all", "--inh-caps=-all"]
+    with Run(prefix=prefix) as run:
+        wait_for(is_ready)
+        run.do("libc.prctl(4, 0)")  # PR_SET_DUMPABLE
+        expect_held("can't be inspected: access is denied")
+        run.do("libc.prctl(4, 1)")
+        wait_for(is_ready)
+
+
+def test_a_change_after_the_software_has_ended_withdraws_the_notice():
+    with Run(["--keep-watching"]) as run:
+        run.end_scanner()
+        wait_for(lambda: is_ready() and events("the scanning program exited"))
+        os.remove("scans/one/b")
+        expect_held('"b" is missing')
+        assert events("withdrawn") == ["withdrawn one"]
+
+
+def test_stopping_withdraws_the_notices():
+    with Run() as run:
+        wait_for(is_ready)
+        run.process.terminate()
+        assert run.process.wait(30) == -signal.SIGTERM and not is_ready()
+
+
+def test_the_scanner_survives_a_crash_of_its_watcher():
+    with Run() as run:
+        run.do("page = open('scans/one/a', 'w')")
+        run.process.kill()
+        run.process.wait()
+        run.do("page.write('the rest'); page.close()")
+        assert Path("scans/one/a").read_text() == "the rest"
+
+
+run_tests(globals())
