@@ -21,6 +21,7 @@ pub type Bundle {
   pub readonly inspected_at: MonotonicTime = MonotonicTime.distant_past(),
   pub readonly history: ProofOnly<List<Seen>> = proof_only([]),
 }
+  claim @baseline is none or @status is not :delayed(_)
   claim every seen in @history { seen.ended <= @inspected_at }
   claim every seen in @history {
     if seen.ended > @quiet_since { @baseline is some(contents) and confirms(seen, contents) }
@@ -31,6 +32,16 @@ pub spec fn confirms(seen: Seen, contents: Contents) -> Bool {
 }
 
 pub fn Bundle.new(quiet: QuietPeriod) -> Bundle { Bundle { quiet } }
+
+// Whether an inspection that begins now should also ask Linux about writers that aren't helpers.
+// Asking takes a lease for an instant, which could make a helper's nonblocking `open` fail. So it's
+// left until the bundle seems finished, and then repeated for as long as it finds such a writer.
+pub fn Bundle.needs_last_check(self, now: MonotonicTime) -> Bool {
+  match @status {
+    :delayed(delays) => delays.any(delay => delay is :open(_, :unidentified))
+    :settling | :ready(_) => now - @quiet_since >= @quiet
+  }
+}
 
 pub fn Bundle.observe(edit self, reading: Reading, writers: Writers, span: Span) {
   require @inspected_at <= span.began <= span.ended
@@ -43,6 +54,8 @@ pub fn Bundle.observe(edit self, reading: Reading, writers: Writers, span: Span)
   claim (@baseline is not none) == is_clear(reading, writers)
   claim if @baseline is some(kept) { reading is :complete(found) and kept == found }
   claim @quiet == old @quiet
+
+  claim if @status is :ready(_) { (old self).needs_last_check(span.began) }
 
   // A bundle that's held back has a reason.
   claim (@status is :delayed(reasons) and reasons.size > 0) == not is_clear(reading, writers)

@@ -6,11 +6,12 @@ import ./inspection { Contents, FileId, Found, Part, Reading, page_list }
 
 const byte_order_mark = "\u{feff}"
 
-// Returns every bundle, by the identity of its folder.
-pub fn survey(scans: io.Folder) -> Map<FileId, Found> {
+// Returns every bundle, by the identity of its folder. For those in `to_check`, it asks Linux
+// whether each part is open for writing.
+pub fn survey(scans: io.Folder, to_check: Set<FileId>) -> Map<FileId, Found> {
   var readings = Map<FileId, Reading>()
   for id, name in bundle_names(scans) {
-    if read_bundle(scans, name, id) is some(reading) { readings[id] = reading }
+    if read_bundle(scans, name, id, to_check.has(id)) is some(reading) { readings[id] = reading }
   }
 
   // Reading many bundles takes a while. One that was renamed meanwhile would seem to have gone, and
@@ -18,7 +19,7 @@ pub fn survey(scans: io.Folder) -> Map<FileId, Found> {
   var bundles = Map<FileId, Found>()
   for id, name in bundle_names(scans) {
     reading = readings.swap_remove(id)
-      else read_bundle(scans, name, id)
+      else read_bundle(scans, name, id, to_check.has(id))
       else Reading.incomplete("its folder moved while it was being read")
     bundles[id] = Found { name, reading }
   }
@@ -40,14 +41,14 @@ fn bundle_names(scans: io.Folder) -> Map<FileId, Text> {
 fn id_of(stat: io.Stat) -> FileId { FileId { device: stat.device, inode: stat.inode } }
 
 // Returns none if the name no longer leads to the folder `id`.
-fn read_bundle(scans: io.Folder, name: Str, id: FileId) -> Reading? {
+fn read_bundle(scans: io.Folder, name: Str, id: FileId, checks_writers: Bool) -> Reading? {
   folder = scans.subfolder(name) catch e {
     return if e.reason is :missing { none } else { :incomplete("{e}") }
   }
 
   {
     if id_of(own_stat(folder)) != id { return none }
-    :complete(read_contents(folder))
+    :complete(read_contents(folder, checks_writers))
   } catch e {
     :incomplete("{e}")
   }
@@ -56,17 +57,21 @@ fn read_bundle(scans: io.Folder, name: Str, id: FileId) -> Reading? {
 fn own_stat(folder: io.Folder) -> io.Stat { folder.stat() else fail folder.error("", :missing) }
 
 // The times are read after what they describe, so a change partway through still shows in them.
-fn read_contents(folder: io.Folder) -> Contents {
+fn read_contents(folder: io.Folder, checks_writers: Bool) -> Contents {
   list = folder.read(page_list) catch io.Error { reason: :missing, .. } { [] }
-  parts = read_parts(folder)
+  parts = read_parts(folder, checks_writers)
   Contents { parts, pages: parse_page_list(list), modified: own_stat(folder).modified }
 }
 
-fn read_parts(folder: io.Folder) -> Map<Text, Part> {
+fn read_parts(folder: io.Folder, checks_writers: Bool) -> Map<Text, Part> {
   var parts = Map<Text, Part>(), unlisted: List<Text> = [""]
   while unlisted.pop() is some(subfolder) {
     for name in folder.list_names(subfolder) {
       path = if subfolder.is_empty() { name } else { "{subfolder}/{name}" }
+
+      // Linux can't tell for another user's file or on a network disk. That's no gap, since the
+      // helpers' descriptors are inspected either way.
+      has_writer = checks_writers and folder.is_open_for_writing(path) == true
       found = file_details.metadata_in(folder, path) else continue  // It has just been removed.
       if found.kind is :folder { unlisted.push(path) }
       parts[path] = Part {
@@ -75,6 +80,7 @@ fn read_parts(folder: io.Folder) -> Map<Text, Part> {
         size: found.size,
         modified: found.modified,
         changed: found.changed,
+        has_writer,
       }
     }
   }

@@ -12,7 +12,7 @@ fn disk_with_a_bundle() -> FakeDisk {
 
 with Fs, Disk, FileInfo, FileControl = disk_with_a_bundle()
 
-fn look() -> Map<FileId, Found> { survey(io.Folder.open_to_read("scans")) }
+fn look() -> Map<FileId, Found> { survey(io.Folder.open_to_read("scans"), Set()) }
 
 fn reading_of(name: Str) -> Reading {
   found = look().values().first_where(found => found.name == name) else panic("no such bundle")

@@ -14,7 +14,8 @@ pub data Part {
   kind: FileKind,
   size: Int,
   modified: FileTime,
-  changed: FileTime,  // Unlike `modified`, a program can't set this back.
+  changed: FileTime,         // Unlike `modified`, a program can't set this back.
+  has_writer: Bool = false,  // Linux was asked, and said that some program has it open for writing.
 }
 
 // Two of these are equal if nothing happened to the bundle in between.
@@ -51,7 +52,7 @@ pub spec fn has_every_page(contents: Contents) -> Bool {
 }
 
 pub spec fn has_no_writer(contents: Contents, writers: Writers) -> Bool {
-  every _, part in contents.parts { not writers.files.has(part.id) }
+  every _, part in contents.parts { not writers.files.has(part.id) and not part.has_writer }
 }
 
 // The inspection was complete, and found every listed page and no writer.
@@ -96,7 +97,11 @@ fn writer_delays(contents: Contents, writers: Writers) -> List<Delay> {
 
   var found = List<Delay>()
   for path, part in contents.parts {
-    if writers.files.get(part.id) is some(writer) { found.push(:open(path, writer)) }
+    if writers.files.get(part.id) is some(writer) {
+      found.push(:open(path, writer))
+    } else if part.has_writer {
+      found.push(:open(path, :unidentified))
+    }
   }
 
   found

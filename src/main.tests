@@ -35,6 +35,8 @@ fn beside_main(scene: concurrent fn() fails io.Error) {
   _ = tasks.cancel_when(() => main(), () => scene() catch e { panic("the scene failed: {e}") })
 }
 
+fn printed() -> List<Text> { Stdout.out.utf8_lossy().lines().map(line => copy line) }
+
 fn ready_after(time: Duration) -> List<Text> {
   _ = tasks.sleep(time)
   io.list_names("out/ready")
@@ -57,6 +59,21 @@ test "a bundle is announced after its last helper, and withdrawn when it changes
 
     io.save("scans/one/a", "straighter ink")
     expect ready_after(1s).is_empty() and ready_after(11s) == ["one"]
+  })
+}
+
+test "a writer that isn't a helper is noticed before the notice would go out" {
+  prepare()
+  io.save("scans/one/b", "ink")
+  beside_main(() => {
+    page = io.open_to_write("scans/one/b")
+    expect ready_after(9s).is_empty() and FileInfo.has_writer_in never called
+    expect ready_after(1m).is_empty()
+    expect printed().last() == `waiting one: "b" is open for writing by another program`
+    expect printed().size == 2
+
+    page.close()
+    expect ready_after(9s).is_empty() and ready_after(2s) == ["one"]
   })
 }
 
@@ -89,8 +106,7 @@ test "a signal withdraws every notice, and is passed on to the program" {
   io.save("scans/one/b", "ink")
   Signals.after(1m, :term)
   _ = main()
-  expect Stdout.out.utf8_lossy().lines()
-    == ["waiting one: it has to stay quiet for 10s", "ready one", "withdrawn one"]
+  expect printed() == ["waiting one: it has to stay quiet for 10s", "ready one", "withdrawn one"]
   expect io.list_names("out/ready").is_empty() and Exec.signals == [:term]
 }
 

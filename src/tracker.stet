@@ -28,6 +28,14 @@ pub fn Tracker.update(edit self, found: Map<FileId, Found>, writers: Writers, sp
   @bundles = updated
 }
 
+pub fn Tracker.needing_last_check(self, now: MonotonicTime) -> Set<FileId> {
+  Set.of(@bundles.filter_map((id, each) => if each.bundle.needs_last_check(now) {
+    id
+  } else {
+    none
+  }))
+}
+
 // What an inspection found if the scans folder itself couldn't be read.
 pub fn Tracker.all_unreadable(self, reason: Str) -> Map<FileId, Found> {
   var found = Map<FileId, Found>()

@@ -71,7 +71,8 @@ fn Watcher.inspect(edit self) -> List<Text> {
 
   // The processes come first. Whatever a writer did before it let go then shows in the files.
   writers = processes.find_writers(@software.strangers)
-  found = folders.survey(io.Folder.open_to_read(@scans)) catch e {
+  to_check = @tracker.needing_last_check(began)
+  found = folders.survey(io.Folder.open_to_read(@scans), to_check) catch e {
     problems.push("can't read the scans: {e}")
     @tracker.all_unreadable("{e}")
   }

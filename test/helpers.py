@@ -62,6 +62,25 @@ def test_a_thread_writes_on_after_the_main_one_has_ended():
         wait_for(is_ready)
 
 
+def test_a_descriptor_on_its_way_between_helpers_is_in_no_process():
+    with Run() as run:
+        run.do("page = os.open('scans/one/a', os.O_WRONLY); ends = socket.socketpair()")
+        run.do("socket.send_fds(ends[0], [b'x'], [page]); os.close(page)")
+        expect_held('"a" is open for writing by another program')
+        run.do("ends[1].close()")
+        wait_for(is_ready)
+
+
+def test_outside_programs_only_delay_a_bundle_by_writing():
+    os.mkfifo("scans/one/pipe")
+    os.symlink("nowhere", "scans/one/link")
+    with open("scans/one/a"), open("scans/one/b", "a") as writer, Run():
+        expect_held('"b" is open for writing by another program')
+        assert not events("ready")
+        writer.close()
+        wait_for(is_ready)
+
+
 def test_busy_readers_and_short_lived_helpers_disturb_nothing():
     # The first loop's descriptor is a reader of the page and a writer of another file by turns.
     with Run() as run:
