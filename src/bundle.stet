@@ -43,6 +43,15 @@ pub fn Bundle.needs_last_check(self, now: MonotonicTime) -> Bool {
   }
 }
 
+// Notes that a writer was seen since the latest inspection. The next one starts a new quiet period.
+pub fn Bundle.disturb(edit self) {
+  claim @baseline is none and @status is not :ready(_)
+
+  if @status is :ready(_) { @status = :settling }
+  @baseline = none
+  @quiet_since = @inspected_at
+}
+
 pub fn Bundle.observe(edit self, reading: Reading, writers: Writers, span: Span) {
   require @inspected_at <= span.began <= span.ended
   spec is_undisturbed =

@@ -2,10 +2,11 @@
 // test/ use real processes.
 import clock { FakeRandom }
 import exec { FakeExec, FakeStreams, Script, Scripts }
+import sim
 import sockets { FakeSignals }
 import system { Disks, FakeDisk, FakeEnv, FakeLog, FakeStdout }
 import tasks
-import unix { FakeProcess }
+import unix { FakeProcess, FakeWatch }
 import ./fake_proc { add_process, add_thread, close_file, open_file, own_pid }
 
 with Env = FakeEnv {
@@ -13,6 +14,7 @@ with Env = FakeEnv {
   arguments: ["--scans", "scans", "--notices", "out", "scan", "-x"],
 },
   Fs, Disk, Disks, FileInfo, FileControl = FakeDisk.new(),
+  Watch = FakeWatch.new(),
   Process = FakeProcess.new(),
   Exec, Scripts = FakeExec.new(),
   Net = FakeStreams.new(),
@@ -74,6 +76,32 @@ test "a writer that isn't a helper is noticed before the notice would go out" {
 
     page.close()
     expect ready_after(9s).is_empty() and ready_after(2s) == ["one"]
+  })
+}
+
+test "a writer that comes and goes between two inspections restarts the quiet period" {
+  sim.set_max_delay(0ms)  // Inspections then fall on the half seconds.
+  prepare()
+  io.save("scans/one/b", "ink")
+  beside_main(() => {
+    expect ready_after(11_100ms) == ["one"]
+    io.open_to_write("scans/one/b").close()
+    expect ready_after(10ms).is_empty() and ready_after(9s).is_empty()
+    expect ready_after(2s) == ["one"]
+
+    io.rename("scans/one", "scans/two")
+    expect ready_after(1s) == ["two"]
+  })
+}
+
+test "inspections go on if the folder can't be watched" {
+  prepare()
+  io.save("scans/one/b", "ink")
+  Fs.max_watches = 0
+  beside_main(() => {
+    expect ready_after(11s) == ["one"] and Log.lines.size == 1
+    io.save("scans/one/b", "stamped")
+    expect ready_after(1s).is_empty()
   })
 }
 

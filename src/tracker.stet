@@ -28,6 +28,14 @@ pub fn Tracker.update(edit self, found: Map<FileId, Found>, writers: Writers, sp
   @bundles = updated
 }
 
+// Notes that this bundle has had a writer, and returns whether it had been ready.
+pub fn Tracker.disturb(edit self, id: FileId) -> Bool {
+  edit tracked = @bundles.get(id) else return false
+  was_ready = tracked.bundle.status is :ready(_)
+  tracked.bundle.disturb()
+  was_ready
+}
+
 pub fn Tracker.needing_last_check(self, now: MonotonicTime) -> Set<FileId> {
   Set.of(@bundles.filter_map((id, each) => if each.bundle.needs_last_check(now) {
     id

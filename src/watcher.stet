@@ -2,6 +2,7 @@
 import io
 import system
 import tasks
+import ./activity { Activity }
 import ./bundle { QuietPeriod, Span }
 import ./folders
 import ./notices { Changes, Notices }
@@ -23,6 +24,7 @@ pub type Watcher {
   software: Software,
   notices: Notices,
   tracker: Tracker,
+  activity: Activity,
   // What went wrong in the latest round. A problem that lasts is only logged once.
   problems: Set<Text> = Set(),
 }
@@ -33,7 +35,14 @@ pub fn Watcher.new(
   take software: Software,
   take notices: Notices,
 ) -> Watcher {
-  Watcher { scans, timing, software, notices, tracker: Tracker(timing.quiet) }
+  Watcher {
+    scans,
+    timing,
+    software,
+    notices,
+    tracker: Tracker(timing.quiet),
+    activity: Activity(scans),
+  }
 }
 
 // Watches until nothing more can happen, or until the task is canceled. `say` gets each event.
@@ -52,7 +61,7 @@ pub fn Watcher.run(edit self, say: fn(Text)) -> Outcome {
 
     is_settling = @tracker.bundles.any((_, each) => each.bundle.status is :settling)
     if is_over and not is_settling and not @timing.keeps_watching { return @outcome() }
-    if tasks.sleep(@timing.interval) is not :woke { break }
+    @pause()
   }
 
   // Helpers may go on working, and nobody would be left to withdraw a notice.
@@ -79,6 +88,22 @@ fn Watcher.inspect(edit self) -> List<Text> {
 
   @tracker.update(found, writers, Span { began, ended: Clock.monotonic() })
   problems
+}
+
+// Waits until the next inspection is due, which is at once if a notice has to be withdrawn.
+fn Watcher.pause(edit self) {
+  deadline = Clock.monotonic() + @timing.interval
+  while Clock.monotonic() < deadline and not tasks.is_canceled() {
+    var has_stale_notice = false
+    for id in @activity.wait(deadline - Clock.monotonic()) {
+      if @tracker.disturb(id) { has_stale_notice = true }
+    }
+
+    if has_stale_notice { return }
+
+    // Events gather meanwhile, so that a busy helper doesn't wake this program for every write.
+    _ = tasks.sleep(min(10ms, deadline - Clock.monotonic()))
+  }
 }
 
 fn Watcher.report(edit self, changes: Changes, say: fn(Text)) {

@@ -81,6 +81,23 @@ def test_outside_programs_only_delay_a_bundle_by_writing():
         wait_for(is_ready)
 
 
+def test_a_brief_writer_that_leaves_no_trace_withdraws_the_notice():
+    with Run() as run:
+        wait_for(is_ready)
+        run.do("os.close(os.open('scans/one/a', os.O_RDWR))")
+        wait_for(lambda: events("withdrawn"))
+        wait_for(is_ready)
+
+
+def test_a_ready_bundle_stays_ready_under_a_new_name():
+    with Run() as run:
+        wait_for(is_ready)
+        run.do("os.rename('scans/one', 'scans/two')")
+        wait_for(lambda: is_ready("two"))
+        time.sleep(QUIET)
+        assert not is_ready("one") and events("withdrawn") == ["withdrawn one"]
+
+
 def test_busy_readers_and_short_lived_helpers_disturb_nothing():
     # The first loop's descriptor is a reader of the page and a writer of another file by turns.
     with Run() as run:
