@@ -3,9 +3,9 @@ import cli
 import error
 import exec
 import io
-import printf
 import sockets
 import ./bundle { QuietPeriod }
+import ./journal
 import ./notices { Notices }
 import ./software { Software }
 import ./watcher { Timing, Watcher }
@@ -31,9 +31,7 @@ Options is cli.Cli {
 
 type Interval = Duration where it > 0s, "has to be longer than 0s"
 
-fn say(event: Str) { Console.print(printf.replace_control_chars(event)) }
-
-fn watch(scans: Path, notices_folder: Path, command: Command, timing: Timing) -> u8 {
+fn watch(scans: Path, notices_folder: Path, command: Command, timing: Timing, say: fn(Text)) -> u8 {
   _ = io.Folder.open_to_read(scans)
   if io.is_within(notices_folder, scans) or io.is_within(scans, notices_folder) {
     fail error.other("neither of --scans and --notices can be inside the other")
@@ -46,7 +44,7 @@ fn watch(scans: Path, notices_folder: Path, command: Command, timing: Timing) ->
   if cleared.problems.first() is some(problem) { fail error.other("{problem}") }
 
   var watching = Watcher(scans, timing, Software.start(command), board)
-  watching.run(event => say(event)).exit_code
+  watching.run(say).exit_code
 }
 
 fn main() -> u8 {
@@ -59,9 +57,11 @@ fn main() -> u8 {
   }
 
   (exit_code, received) = sockets.until_signal([:int, :term, :hup], 10s, () => {
-    watch(options.scans.path(), options.notices.path(), command, timing) catch e {
-      io.report(2, "finished-scan: {e}")
-    }
+    journal.with_printer(say => {
+      watch(options.scans.path(), options.notices.path(), command, timing, say) catch e {
+        io.report(2, "finished-scan: {e}")
+      }
+    })
   })
 
   if received is some(signal) { Signals.exit_with_signal(signal) }

@@ -66,8 +66,8 @@ def expect_held(reason, name="one"):
 
 
 class Run:
-    def __init__(self, options=(), prefix=(), program=None, stdout=None):
-        command = [*prefix, program or os.environ["PROGRAM"], "--scans", "scans"]
+    def __init__(self, options=(), prefix=(), stdout=None):
+        command = [*prefix, os.environ["PROGRAM"], "--scans", "scans"]
         command += ["--notices", "notices", "--quiet", f"{int(QUIET * 1000)}ms", "--every", "20ms"]
         command += [*options, sys.executable, "-c", SCANNER]
         with open("log", "w") as log:

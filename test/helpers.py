@@ -1,5 +1,6 @@
 #!/usr/bin/env python3
 """Real helpers hold real pages open, in each way that Linux allows."""
+import fcntl
 import os
 import shutil
 import signal
@@ -132,6 +133,18 @@ def test_a_change_after_the_software_has_ended_withdraws_the_notice():
         os.remove("scans/one/b")
         expect_held('"b" is missing')
         assert events("withdrawn") == ["withdrawn one"]
+
+
+def test_notices_are_kept_up_while_nobody_reads_the_output():
+    reader, writer = os.pipe()
+    os.write(writer, bytes(fcntl.fcntl(writer, fcntl.F_GETPIPE_SZ)))
+    with Run(stdout=writer):
+        wait_for(is_ready)
+        os.remove("scans/one/b")
+        wait_for(lambda: not is_ready())
+        os.close(reader)
+        Path("scans/one/b").write_text("ink")
+        wait_for(is_ready)
 
 
 def test_stopping_withdraws_the_notices():

@@ -1,0 +1,21 @@
+import system { FakeLog, FakeStdout }
+
+with Console, Stdout = FakeStdout.new(), Log = FakeLog.new()
+
+test "a bundle's name can't pass for another line" {
+  expect with_printer(say => {
+    say("waiting a\nready b")
+    7
+  }) == 7
+
+  expect Stdout.out == "waiting a\u{fffd}ready b\n".bytes
+}
+
+test "lines that don't fit are counted" {
+  _ = with_printer(capacity: 2, work: say => {
+    for number in 1..=5 { say("{number}") }
+    0
+  })
+
+  expect Stdout.out == "1\n2\nskipped 3 lines of output\n".bytes
+}
