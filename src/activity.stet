@@ -14,7 +14,7 @@ pub type Activity { scans: Path, watch: TreeWatch? = none, has_warned: Bool = fa
 
 pub fn Activity.new(scans: Path) -> Activity { Activity { scans } }
 
-// Waits for at most `time`, and returns the folders of the bundles that were written to.
+// Waits for at most `time`, and returns the folders of the bundles that were touched.
 pub fn Activity.wait(edit self, time: Duration) -> List<FileId> {
   if @watch is none { @start() }
   edit watch = @watch else {
@@ -28,7 +28,7 @@ pub fn Activity.wait(edit self, time: Duration) -> List<FileId> {
     return []
   }
 
-  Set.of((changes else []).filter_map(written_bundle)).filter_map(name => {
+  Set.of((changes else []).filter_map(touched_bundle)).filter_map(name => {
     // If this fails, so will the next inspection.
     stat = try (io.stat_no_follow("{@scans}/{name}") catch _ { none })
     FileId { device: stat.device, inode: stat.inode }
@@ -47,8 +47,9 @@ fn Activity.start(edit self) {
 }
 
 // A change that `was_listed` only means that its folder was renamed or moved in.
-fn written_bundle(change: unix.Change) -> Text? {
-  if change.was_listed or change.kind is not :written | :closed_after_write { return none }
+fn touched_bundle(change: unix.Change) -> Text? {
+  is_touch = change.kind is :written | :closed_after_write | :removed | :moved_away | :moved_here
+  if change.was_listed or not is_touch { return none }
   (folder, some(_)) = change.name.cut('/') else return none
   system.decode_file_name(folder)
 }

@@ -43,7 +43,7 @@ pub fn Bundle.needs_last_check(self, now: MonotonicTime) -> Bool {
   }
 }
 
-// Notes that a writer was seen since the latest inspection. The next one starts a new quiet period.
+// Notes that it was touched after the latest inspection. The next one starts a new quiet period.
 pub fn Bundle.disturb(edit self) {
   claim @baseline is none and @status is not :ready(_)
 

@@ -80,7 +80,7 @@ test "a writer that isn't a helper is noticed before the notice would go out" {
 }
 
 test "a writer that comes and goes between two inspections restarts the quiet period" {
-  sim.set_max_delay(0ms)  // Inspections then fall on the half seconds.
+  sim.set_max_delay(0ms)  // The times below are exact.
   prepare()
   io.save("scans/one/b", "ink")
   beside_main(() => {
@@ -91,6 +91,19 @@ test "a writer that comes and goes between two inspections restarts the quiet pe
 
     io.rename("scans/one", "scans/two")
     expect ready_after(1s) == ["two"]
+  })
+}
+
+test "a bundle that changes during a long inspection isn't announced at the end of it" {
+  prepare()
+  io.save("scans/one/b", "ink")
+  for number in 0..50 { io.make_folders("scans/other-{number}") }
+  is_removed = each(true, false)
+  beside_main(() => {
+    // This is the inspection that would announce it, and the other bundles are still to be read.
+    while FileInfo.has_writer_in.calls.size < 3 { _ = tasks.sleep(1ms) }
+    if is_removed { io.remove("scans/one/a") } else { io.save("scans/one/a", "stamped") }
+    expect ready_after(5s).is_empty() and not printed().has("ready one")
   })
 }
 

@@ -28,7 +28,7 @@ pub fn Tracker.update(edit self, found: Map<FileId, Found>, writers: Writers, sp
   @bundles = updated
 }
 
-// Notes that this bundle has had a writer, and returns whether it had been ready.
+// Notes that this bundle was touched, and returns whether it had been ready.
 pub fn Tracker.disturb(edit self, id: FileId) -> Bool {
   edit tracked = @bundles.get(id) else return false
   was_ready = tracked.bundle.status is :ready(_)

@@ -53,15 +53,12 @@ pub fn Watcher.run(edit self, say: fn(Text)) -> Outcome {
     // This is asked first, so that the inspection sees all that the software ever did.
     is_over = @software.is_over()
     problems = @inspect()
+    if not tasks.is_canceled() { @publish(problems, say) }
     if tasks.is_canceled() { break }
-
-    changes = @notices.publish(@tracker)
-    if tasks.is_canceled() { break }
-    @report(Changes { ..changes, problems: problems + changes.problems }, say)
 
     is_settling = @tracker.bundles.any((_, each) => each.bundle.status is :settling)
     if is_over and not is_settling and not @timing.keeps_watching { return @outcome() }
-    @pause()
+    @pause(say)
   }
 
   // Helpers may go on working, and nobody would be left to withdraw a notice.
@@ -87,23 +84,41 @@ fn Watcher.inspect(edit self) -> List<Text> {
   }
 
   @tracker.update(found, writers, Span { began, ended: Clock.monotonic() })
+
+  // In a large folder, the first bundles were read some time ago. This only waits if no events
+  // are queued, but with too short a limit, it could time out before it had read them.
+  _ = @listen(20ms)
   problems
 }
 
-// Waits until the next inspection is due, which is at once if a notice has to be withdrawn.
-fn Watcher.pause(edit self) {
+// Waits until the next inspection is due. A withdrawal doesn't wait for that.
+fn Watcher.pause(edit self, say: fn(Text)) {
   deadline = Clock.monotonic() + @timing.interval
   while Clock.monotonic() < deadline and not tasks.is_canceled() {
-    var has_stale_notice = false
-    for id in @activity.wait(deadline - Clock.monotonic()) {
-      if @tracker.disturb(id) { has_stale_notice = true }
-    }
-
-    if has_stale_notice { return }
+    if @listen(deadline - Clock.monotonic()) { @publish([], say) }
 
     // Events gather meanwhile, so that a busy helper doesn't wake this program for every write.
     _ = tasks.sleep(min(10ms, deadline - Clock.monotonic()))
   }
+}
+
+// Disturbs the bundles that are reported as touched, and returns whether any of them was ready.
+fn Watcher.listen(edit self, time: Duration) -> Bool {
+  var was_any_ready = false
+  for id in @activity.wait(time) {
+    if @tracker.disturb(id) { was_any_ready = true }
+  }
+
+  was_any_ready
+}
+
+fn Watcher.publish(edit self, other_problems: List<Text>, say: fn(Text)) {
+  var changes = @notices.publish(@tracker)
+  changes.problems.extend(other_problems)
+
+  // A cancel makes every file call fail, which isn't worth reporting.
+  if tasks.is_canceled() { changes.problems.clear() }
+  @report(changes, say)
 }
 
 fn Watcher.report(edit self, changes: Changes, say: fn(Text)) {
