@@ -13,6 +13,9 @@ pub type Pid = Int where it > 0
 // How often to go back for orphans that arrived during the walk, before calling it incomplete.
 const max_passes = 50
 
+// How often to try a descriptor that may be changing.
+const max_attempts = 20
+
 // Inspects every descendant, apart from the children in `strangers` and all that's below them.
 pub fn find_writers(strangers: Set<Pid>) -> Writers {
   var writers = Writers {}, seen = copy strangers
@@ -119,8 +122,18 @@ fn writable_files(pid: Pid) -> List<FileId> {
   files
 }
 
-// Returns the file that a descriptor is open for writing to, if any.
+// Returns the file that a descriptor is open for writing to, if any. Following its link takes
+// several steps, and is denied if the descriptor is closed or replaced between them. So only a
+// failure that lasts is passed on.
 fn written_through(thread: Path, descriptor: Str) -> FileId? {
+  for _ in 1..max_attempts {
+    return read_descriptor(thread, descriptor) catch _ { continue }
+  }
+
+  read_descriptor(thread, descriptor)
+}
+
+fn read_descriptor(thread: Path, descriptor: Str) -> FileId? {
   info_path: Path = "{thread}/fdinfo/{descriptor}"
   info = io.read(info_path) catch io.Error { reason: :missing, .. } { return none }
   flags = field(info, "flags:")?.parse_digits(8) else fail io.error(info_path, :invalid)

@@ -41,6 +41,14 @@ test "nor is one whose descriptor was another file's a moment ago" {
   expect find_writers(Set()) == Writers {}
 }
 
+test "a descriptor that's denied for a moment isn't a gap" {
+  start_family()
+  open_file(12, 3, "page", "01")
+  expected = stamp_has_the_page()
+  FileInfo.stat.answer_next(:failed(:denied))
+  expect find_writers(Set()) == expected
+}
+
 test "a thread may have descriptors of its own" {
   start_family()
   add_thread(12, 13)

@@ -114,6 +114,19 @@ def test_busy_readers_and_short_lived_helpers_disturb_nothing():
         assert is_ready() and events("withdrawn") == []
 
 
+def test_descriptors_of_every_other_kind_are_no_gap():
+    with Run() as run:
+        run.do(
+            "import select, tempfile\n"
+            "held = [os.pipe(), os.openpty(), socket.socketpair(), select.epoll(), os.eventfd(0),"
+            " os.pidfd_open(os.getpid()), os.memfd_create('m'), tempfile.TemporaryFile(dir='.'),"
+            " mmap.mmap(-1, 4096), open('/dev/null', 'w'), open('/proc/self/comm', 'w')]"
+        )
+        time.sleep(2 * QUIET)
+        wait_for(is_ready)
+        assert not events("withdrawn")
+
+
 def test_a_helper_that_hides_its_descriptors_holds_every_bundle():
     prefix = []
     if os.geteuid() == 0:  # Root can inspect anything, so the program gives up root's powers.
