@@ -2,6 +2,7 @@
 //
 // Processes start and end all the while. One that has ended holds nothing, so that is no gap in
 // the inspection. Anything else that can't be read is one.
+import exec
 import file_details
 import io
 import system
@@ -22,6 +23,9 @@ pub fn find_writers(strangers: Set<Pid>) -> Writers {
 
   // A helper whose parent ends becomes this program's child, perhaps after that list was read.
   for _ in 0..max_passes {
+    // Otherwise each pass would inspect all the orphans that ended during the last, and take
+    // longer, while they used up the machine's process IDs.
+    reap_orphans()
     var waiting = own_children() catch e {
       writers.gaps.push("the helpers can't be listed ({e})")
       return writers
@@ -35,6 +39,10 @@ pub fn find_writers(strangers: Set<Pid>) -> Writers {
 
   writers.gaps.push("new helpers kept appearing")
   writers
+}
+
+fn reap_orphans() {
+  while Exec.reap() is :exited(_, _) | :killed(_, _) {}
 }
 
 pub fn own_children() -> List<Pid> { children_of(Process.pid()) }

@@ -1,8 +1,11 @@
+import exec { FakeExec, Scripts }
 import system { FakeDisk }
 import unix { FakeProcess }
 import ./fake_proc { add_process, add_thread, close_file, open_file, own_pid }
 
-with Fs, Disk, FileInfo, FileControl = FakeDisk.new(), Process = FakeProcess.new()
+with Fs, Disk, FileInfo, FileControl = FakeDisk.new(),
+  Process = FakeProcess.new(),
+  Exec, Scripts = FakeExec.new()
 
 // The scanner, 10, has started a shell, 11, which has started the helper stamp, 12.
 fn start_family() {

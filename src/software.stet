@@ -1,6 +1,7 @@
 // Starts the scanning software, and keeps all that it starts among this program's descendants.
 import error
 import exec
+import unix { Process }
 import ./processes { Pid }
 
 pub type Ending = exited(code: Int) | killed(signal: Int)
@@ -35,11 +36,10 @@ pub fn Software.start(command: Command) -> Software {
   }
 }
 
-// Collects the processes that have ended. Returns how the program did, the first time it's known.
-pub fn Software.reap(edit self) -> Ending? {
-  while Exec.reap() is :exited(pid, _) | :killed(pid, _) {
-    @strangers.retain(stranger => stranger != pid)
-  }
+// Returns how the program ended, the first time that it's known.
+pub fn Software.poll(edit self) -> Ending? {
+  // Once a stranger has gone, a helper may get its process ID.
+  @strangers.retain(pid => Process.is_alive(pid))
 
   if @ending is not none or not Exec.has_ended(@child) { return none }
   @ending = match exec.wait_for_end(@child) {

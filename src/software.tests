@@ -18,18 +18,19 @@ fn prepare() {
 test "the program's ending is reported once" {
   prepare()
   var software = Software.start("scan")
-  expect Exec.adopts_orphans and software.reap() is none and not software.is_over()
+  expect Exec.adopts_orphans and software.poll() is none and not software.is_over()
   _ = tasks.sleep(6s)
-  expect software.reap() == :exited(4) and software.reap() is none and software.is_over()
+  expect software.poll() == :exited(4) and software.poll() is none and software.is_over()
 }
 
 test "an orphaned helper keeps the work going, but a child from before the start doesn't" {
   prepare()
   add_process(20, "tee")
+  Process.live_pids = [20]
   var software = Software.start("scan")
   add_process(21, "stamp")
   _ = tasks.sleep(6s)
-  expect software.reap() is not none and not software.is_over()
+  expect software.poll() is not none and not software.is_over()
   io.save("/proc/{own_pid}/task/{own_pid}/children", "20 ")
   expect software.is_over()
 }

@@ -48,7 +48,7 @@ pub fn Watcher.new(
 // Watches until nothing more can happen, or until the task is canceled. `say` gets each event.
 pub fn Watcher.run(edit self, say: fn(Text)) -> Outcome {
   loop {
-    if @software.reap() is some(ending) { say(ending.describe()) }
+    if @software.poll() is some(ending) { say(ending.describe()) }
 
     // This is asked first, so that the inspection sees all that the software ever did.
     is_over = @software.is_over()

@@ -112,6 +112,8 @@ def test_busy_readers_and_short_lived_helpers_disturb_nothing():
         run.do("os.system('for n in $(seq 300); do (cat scans/one/* > /dev/null &); done')")
         time.sleep(3 * QUIET)
         assert is_ready() and events("withdrawn") == []
+        children = Path(f"/proc/{run.process.pid}/task/{run.process.pid}/children")
+        wait_for(lambda: len(children.read_text().split()) == 1)  # The orphans have been reaped.
 
 
 def test_descriptors_of_every_other_kind_are_no_gap():
