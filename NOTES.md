@@ -22,3 +22,28 @@
 4. A change to an announced bundle withdraws its notice.
 5. Somebody who only reads a bundle never delays it.
 6. A bundle that has settled is announced, and every other one comes with the reason why not.
+
+## Other rules
+- Only folders directly in the scans folder are bundles. Links, and names that begin with a dot,
+  are ignored there.
+- A bundle's parts are everything below its folder, listed or not. A viewer that saves a thumbnail
+  or a lock file there has changed the bundle, and so has a `chmod` of a page.
+- A listed page has to be a regular file in the bundle, or in one of its subfolders. It may be
+  empty, so listing a marker file that the last helper makes will hold the bundle until then.
+- In pages.txt, blank lines, carriage returns, a byte-order mark and a leading `./` are ignored.
+  Other spaces are part of a name. A bundle with no list, or an empty one, is never ready.
+- A known writer is a descendant, even an orphaned one, with a writable descriptor or a shared,
+  writable mapping. Any other program is one too if Linux can tell, which it can for this user's
+  files on a local disk. That's asked once the quiet period is over, by taking a lease for an
+  instant, during which a nonblocking `open` for writing fails.
+- A writer of a file that has been deleted or moved out of the bundle doesn't delay it.
+- A helper that can't be inspected, such as one that runs as another user, delays every bundle. A
+  folder that can't be read only delays its own.
+- A bundle that's removed or moved away loses its notice and its state.
+- The notices folder has to be new, empty or from an earlier run. It can't overlap the scans folder,
+  and only one run uses it at a time.
+- A notice that can't be saved or removed is logged, and tried again after each inspection. One
+  that somebody deletes isn't put back until the bundle's state changes.
+- The scanning program shares this program's input and output, and runs on if this one crashes.
+- Output that nobody reads never holds up a notice. Beyond 100,000 waiting lines, the rest are
+  counted and skipped.
