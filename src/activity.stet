@@ -1,55 +1,111 @@
 // Listens for writers between inspections. One may open and close a page in that time, and leave
 // no trace in its size or its times.
 //
+// Each folder has a watch of its own, which stays with it through renames. A watch on the whole
+// tree would report a touch by a name that may be another bundle's by the time that it's read, and
+// would miss one that comes just after a rename.
+//
 // The inspections find every other change by themselves. So events that were lost are no gap, and
-// the program carries on if the folder can't be watched.
-import file_watch { TreeWatch }
+// the program carries on if a folder can't be watched.
 import io
-import system
 import tasks
-import unix
-import ./inspection { FileId }
+import unix { Watch }
+import ./inspection { Contents, FileId }
 
-pub type Activity { scans: Path, watch: TreeWatch? = none, has_warned: Bool = false }
+pub type Activity {
+  scans: Path,
+  watcher: unix.Watcher? = none,
+  owners: Map<Int, FileId> = Map(),  // the bundle that each watch is for
+  watched: Set<FileId> = Set(),      // the bundles that have a watch on every folder
+  has_warned: Bool = false,
+}
 
 pub fn Activity.new(scans: Path) -> Activity { Activity { scans } }
 
-// Waits for at most `time`, and returns the folders of the bundles that were touched.
-pub fn Activity.wait(edit self, time: Duration) -> List<FileId> {
-  if @watch is none { @start() }
-  edit watch = @watch else {
-    _ = tasks.sleep(time)
-    return []
+// Stops watching all the other bundles, and ignores what has yet to be read about them.
+pub fn Activity.keep_only(edit self, bundles: Set<FileId>) {
+  watcher = @watcher else return
+  for watch, owner in @owners {
+    // This only fails if the watch has already ended with its folder.
+    if not bundles.has(owner) { _ = Watch.remove(watcher, watch) }
   }
 
-  changes = tasks.limit_waits(time, () => watch.next()) catch _ {
-    @watch = none  // The folder was replaced, or there are too many to watch. `start` says which.
-    _ = tasks.sleep(time)
-    return []
-  }
-
-  Set.of((changes else []).filter_map(touched_bundle)).filter_map(name => {
-    // If this fails, so will the next inspection.
-    stat = try (io.stat_no_follow("{@scans}/{name}") catch _ { none })
-    FileId { device: stat.device, inode: stat.inode }
-  })
+  @owners.retain((_, owner) => bundles.has(owner))
+  @watched.retain(id => bundles.has(id))
 }
 
-fn Activity.start(edit self) {
-  @watch = file_watch.watch_tree(@scans, []) catch e {
-    if not @has_warned and not tasks.is_canceled() {
-      Log.line("finished-scan: brief writers may go unnoticed, as the scans can't be watched: {e}")
-      @has_warned = true
+// Watches each of a bundle's folders, unless that's been done. Returns false if one of them is no
+// longer where the inspection found it.
+pub fn Activity.watch(edit self, id: FileId, name: Str, contents: Contents) -> Bool {
+  if @watched.has(id) { return true }
+  {
+    if not @watch_folder(name, id, owner: id) { return false }
+    for path, part in contents.parts {
+      if part.kind is :folder and not @watch_folder("{name}/{path}", part.id, owner: id) {
+        return false
+      }
     }
 
-    return
+    @watched.add(id)
+  } catch e {
+    if e.reason is :missing | :not_folder { return false }
+    if not @has_warned and not tasks.is_canceled() {
+      Log.line("finished-scan: brief writers may go unnoticed, as a folder can't be watched: {e}")
+      @has_warned = true
+    }
+  }
+
+  true
+}
+
+// A watch can only be added by name, so this checks before and after that it's the right folder's.
+fn Activity.watch_folder(edit self, below: Str, folder: FileId, owner: FileId) -> Bool {
+  path = @scans.inside(below) else fail io.error(@scans, :invalid)
+  if @watcher is none { @watcher = open_watcher(path) }
+  watcher = @watcher else panic("it has just been opened")
+
+  if not leads_to(path, folder) { return false }
+  watch = match Watch.add(watcher, path) {
+    :ok(added) => added
+    :failed(reason) => fail io.error(path, reason)
+  }
+
+  if leads_to(path, folder) catch _ { false } {
+    @owners[watch] = owner
+    return true
+  }
+
+  if not @owners.has(watch) { _ = Watch.remove(watcher, watch) }
+  false
+}
+
+fn open_watcher(path: Path) -> unix.Watcher {
+  match Watch.open() {
+    :ok(watcher) => watcher
+    :failed(reason) => fail io.error(path, reason)
   }
 }
 
-// A change that `was_listed` only means that its folder was renamed or moved in.
-fn touched_bundle(change: unix.Change) -> Text? {
+fn leads_to(path: Path, folder: FileId) -> Bool {
+  io.stat_no_follow(path) is some(stat) and FileId.of(stat) == folder
+}
+
+// Waits for at most `time`, and returns the bundles that were touched.
+pub fn Activity.wait(edit self, time: Duration) -> Set<FileId> {
+  if @watcher is some(watcher) {
+    match tasks.limit_waits(time, () => Watch.read(watcher)) {
+      :ok(changes) => return Set.of(changes.filter_map(change => @touched_bundle(change)))
+      :timed_out | :canceled => return Set()
+      // The next inspection starts the watches again.
+      :failed(_) | :malformed => self = Activity { scans: @scans, has_warned: @has_warned }
+    }
+  }
+
+  _ = tasks.sleep(time)
+  Set()
+}
+
+fn Activity.touched_bundle(self, change: unix.Change) -> FileId? {
   is_touch = change.kind is :written | :closed_after_write | :removed | :moved_away | :moved_here
-  if change.was_listed or not is_touch { return none }
-  (folder, some(_)) = change.name.cut('/') else return none
-  system.decode_file_name(folder)
+  if is_touch { @owners.get(change.id) } else { none }
 }

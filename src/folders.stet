@@ -31,14 +31,12 @@ fn bundle_names(scans: io.Folder) -> Map<FileId, Text> {
   var names = Map<FileId, Text>()
   for entry in scans.list() {
     if entry.stat.kind is :folder and not entry.name.starts_with(".") {
-      names[id_of(entry.stat)] = entry.name
+      names[FileId.of(entry.stat)] = entry.name
     }
   }
 
   names
 }
-
-fn id_of(stat: io.Stat) -> FileId { FileId { device: stat.device, inode: stat.inode } }
 
 // Returns none if the name no longer leads to the folder `id`.
 fn read_bundle(scans: io.Folder, name: Str, id: FileId, checks_writers: Bool) -> Reading? {
@@ -47,7 +45,7 @@ fn read_bundle(scans: io.Folder, name: Str, id: FileId, checks_writers: Bool) ->
   }
 
   {
-    if id_of(own_stat(folder)) != id { return none }
+    if FileId.of(own_stat(folder)) != id { return none }
     :complete(read_contents(folder, checks_writers))
   } catch e {
     :incomplete("{e}")

@@ -1,11 +1,13 @@
 // What one inspection finds, and which of those findings delay a bundle.
-import system { FileKind, FileTime }
+import system { FileKind, FileTime, Stat }
 
 // The file in a bundle that names its pages.
 pub const page_list = "pages.txt"
 
 // Identifies a file or a folder, whatever it's renamed to.
 pub data FileId { device: Int, inode: Int }
+
+pub fn FileId.of(stat: Stat) -> FileId { FileId { device: stat.device, inode: stat.inode } }
 
 // Anything below a bundle's folder, whether or not it's a listed page. It has no time of last
 // access, since reading a bundle mustn't count as changing it.

@@ -94,6 +94,46 @@ test "a writer that comes and goes between two inspections restarts the quiet pe
   })
 }
 
+// Adds a finished bundle, with one of its pages in a subfolder.
+fn add_bundle(name: Str) {
+  io.make_folders("scans/{name}/maps")
+  io.save("scans/{name}/pages.txt", "a\nmaps/b\n")
+  io.save("scans/{name}/a", "ink")
+  io.save("scans/{name}/maps/b", "ink")
+}
+
+fn touch(page: Str) { io.Folder.open_to_edit("scans").open_to_write(page).close() }
+
+test "a touch counts against its own bundle, though the folder is renamed at the same time" {
+  sim.set_max_delay(0ms)  // The program doesn't run between the touch and the rename.
+  prepare()
+  add_bundle("old")
+  page = each("a", "maps/b")
+  is_touched_first = each(true, false)
+  beside_main(() => {
+    expect ready_after(11_100ms) == ["old"]
+    if is_touched_first { touch("old/{page}") }
+    io.rename("scans/old", "scans/new", durable: false)
+    if not is_touched_first { touch("new/{page}") }
+    expect ready_after(1s).is_empty() and ready_after(8s).is_empty() and ready_after(2s) == ["new"]
+  })
+}
+
+test "a ready bundle isn't charged with the touch of one that it swaps names with" {
+  sim.set_max_delay(0ms)
+  prepare()
+  for name in ["left", "right"] { add_bundle(name) }
+  is_touched_first = each(true, false)
+  beside_main(() => {
+    expect ready_after(11_100ms) == ["left", "right"]
+    if is_touched_first { touch("left/a") }
+    expect io.Folder.open_to_edit("scans").swap("left", "right", durable: false)
+    if not is_touched_first { touch("right/a") }
+    expect ready_after(1s) == ["left"] and ready_after(8s) == ["left"]
+    expect ready_after(2s) == ["left", "right"]
+  })
+}
+
 test "a bundle that changes during a long inspection isn't announced at the end of it" {
   prepare()
   io.save("scans/one/b", "ink")

@@ -1,6 +1,6 @@
 // The states of all the bundles. Each follows its folder, and not that folder's name.
 import ./bundle { Bundle, QuietPeriod, Span }
-import ./inspection { FileId, Found, Writers, is_clear }
+import ./inspection { Contents, FileId, Found, Writers, is_clear }
 
 pub data Tracked { name: Text, bundle: Bundle }
 pub type Tracker { quiet: QuietPeriod, pub readonly bundles: Map<FileId, Tracked> = Map() }
@@ -34,6 +34,11 @@ pub fn Tracker.disturb(edit self, id: FileId) -> Bool {
   was_ready = tracked.bundle.status is :ready(_)
   tracked.bundle.disturb()
   was_ready
+}
+
+// Whether this bundle has a quiet period under way, which began with these same contents.
+pub fn Tracker.has_baseline(self, id: FileId, contents: Contents) -> Bool {
+  @bundles.get(id) is some(tracked) and tracked.bundle.baseline == contents
 }
 
 pub fn Tracker.needing_last_check(self, now: MonotonicTime) -> Set<FileId> {

@@ -5,6 +5,7 @@ import tasks
 import ./activity { Activity }
 import ./bundle { QuietPeriod, Span }
 import ./folders
+import ./inspection { FileId, Found, Writers, delays }
 import ./notices { Changes, Notices }
 import ./processes
 import ./software { Software }
@@ -83,12 +84,37 @@ fn Watcher.inspect(edit self) -> List<Text> {
     @tracker.all_unreadable("{e}")
   }
 
+  // A quiet period starts at `ended`, so its watches have to be in place by then.
+  unheard = @place_watches(found, writers)
   @tracker.update(found, writers, Span { began, ended: Clock.monotonic() })
+  for id in unheard { _ = @tracker.disturb(id) }
 
   // In a large folder, the first bundles were read some time ago. This only waits if no events
   // are queued, but with too short a limit, it could time out before it had read them.
   _ = @listen(20ms)
   problems
+}
+
+// Watches the bundles that nothing delays. Each quiet period gets new watches, since a changed
+// bundle may have new folders, even under the old inodes. Returns the bundles whose quiet period
+// can't start yet, because they moved before they could be watched.
+fn Watcher.place_watches(edit self, found: Map<FileId, Found>, writers: Writers) -> List<FileId> {
+  var clear = List<FileId>(), unchanged = Set<FileId>()
+  for id, latest in found {
+    if latest.reading is :complete(contents) and delays(latest.reading, writers).is_empty() {
+      clear.push(id)
+      if @tracker.has_baseline(id, contents) { unchanged.add(id) }
+    }
+  }
+
+  @activity.keep_only(unchanged)
+  var unheard = List<FileId>()
+  for id in clear {
+    Found { name, reading: :complete(contents) } = found[id] else panic("it was just found clear")
+    if not @activity.watch(id, name, contents) and not unchanged.has(id) { unheard.push(id) }
+  }
+
+  unheard
 }
 
 // Waits until the next inspection is due. A withdrawal doesn't wait for that.

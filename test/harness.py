@@ -82,6 +82,14 @@ class Run:
         wait_for(Path(f"done-{self.sent}").exists)
         self.sent += 1
 
+    @contextlib.contextmanager
+    def stopped(self):
+        """Whatever happens in this block is simultaneous, as far as the program can tell."""
+        self.process.send_signal(signal.SIGSTOP)
+        os.waitpid(self.process.pid, os.WUNTRACED)
+        yield
+        self.process.send_signal(signal.SIGCONT)
+
     def end_scanner(self):
         self.process.stdin.close()
 
