@@ -10,14 +10,15 @@ const byte_order_mark = "\u{feff}"
 // whether each part is open for writing.
 pub fn survey(scans: io.Folder, to_check: Set<FileId>) -> Map<FileId, Found> {
   var readings = Map<FileId, Reading>()
-  for id, name in bundle_names(scans) {
+  first_names = bundle_names(scans)
+  for id, name in first_names {
     if read_bundle(scans, name, id, to_check.has(id)) is some(reading) { readings[id] = reading }
   }
 
   // Reading many bundles takes a while. One that was renamed meanwhile would seem to have gone, and
   // would lose its state, so the names come from a second listing.
   var bundles = Map<FileId, Found>()
-  for id, name in bundle_names(scans) {
+  for id, name in latest_names(scans, first_names) {
     reading = readings.swap_remove(id)
       else read_bundle(scans, name, id, to_check.has(id))
       else Reading.incomplete("its folder moved while it was being read")
@@ -25,6 +26,17 @@ pub fn survey(scans: io.Folder, to_check: Set<FileId>) -> Map<FileId, Found> {
   }
 
   bundles
+}
+
+// A listing can miss a folder that's renamed while it's being made. So a bundle that was there
+// earlier has only gone if two listings in a row lack it.
+fn latest_names(scans: io.Folder, earlier: Map<FileId, Text>) -> Map<FileId, Text> {
+  var names = bundle_names(scans)
+  if earlier.any((id, _) => not names.has(id)) {
+    for id, name in bundle_names(scans) { names[id] = name }
+  }
+
+  names
 }
 
 fn bundle_names(scans: io.Folder) -> Map<FileId, Text> {

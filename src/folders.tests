@@ -1,3 +1,4 @@
+import sim
 import system { FakeDisk }
 import tasks
 import ./inspection { Writers, delays }
@@ -77,4 +78,34 @@ test "a temporary file that came and went is a change" {
   io.save("scans/one/scratch", "")
   io.remove("scans/one/scratch")
   expect reading_of("one") != before
+}
+
+test "a bundle has only gone if two listings in a row lack it" {
+  scans = io.Folder.open_to_read("scans")
+  earlier = bundle_names(scans)
+  io.rename("scans/one", "scans/two")
+  FileInfo.read_folder.answer_next(:ok([]))
+  expect latest_names(scans, earlier).values() == ["two"]
+
+  io.remove_tree("scans/two")
+  expect latest_names(scans, earlier).is_empty()
+}
+
+test "wherever in a survey two bundles swap names, each is read as itself" {
+  Fs.files["scans/two/pages.txt"] = []
+  before = look()
+  operation = each(1..=40)
+  (exit_code, swapped) = sim.pause_at_file_operation(
+    operation,
+    1m,
+    () => sim.process(() => {
+      during = look() catch _ { return 1 }
+      expect during.size == 2 and during.all((id, found) => found.reading == before[id].reading)
+      0
+    }),
+    _ => io.Folder.open_to_edit("scans").swap("one", "two") catch _ { false },
+  )
+
+  expect exit_code == 0 and swapped != false
+  if operation == 40 { expect swapped is none }  // So no operation was left out.
 }

@@ -2,6 +2,7 @@
 """A whole office: many bundles, odd names, and several helpers at work while a clerk collects."""
 import os
 import threading
+import time
 from pathlib import Path
 
 from harness import Run, events, is_ready, make_bundle, run_tests, wait_for
@@ -88,6 +89,18 @@ def test_a_thousand_bundles_and_one_of_five_thousand_pages():
         assert not any(is_ready(f"bundle-{number}") for number in range(500))
         run.end_scanner()
         assert run.process.wait(60) == 0 and len(os.listdir("notices/ready")) == 1002
+
+
+def test_bundles_that_are_renamed_while_the_folder_is_listed_keep_their_quiet_time():
+    for number in range(1500):
+        make_bundle(f"old-{number}")
+    with Run():
+        wait_for(lambda: len(events("ready")) == 1501, 60)
+        for number in range(1500):
+            os.rename(f"scans/old-{number}", f"scans/new-{number}")
+            time.sleep(0.002)
+        wait_for(lambda: len(events("ready new")) == 1500, 60)
+        assert events("waiting new") == []
 
 
 run_tests(globals())
