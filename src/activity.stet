@@ -12,6 +12,9 @@ import tasks
 import unix { Watch }
 import ./inspection { Contents, FileId }
 
+// The bundles that were touched, and those with a folder that was itself moved or removed.
+pub data Heard { touched: Set<FileId> = Set(), moved: Set<FileId> = Set() }
+
 pub type Activity {
   scans: Path,
   watcher: unix.Watcher? = none,
@@ -90,22 +93,32 @@ fn leads_to(path: Path, folder: FileId) -> Bool {
   io.stat_no_follow(path) is some(stat) and FileId.of(stat) == folder
 }
 
-// Waits for at most `time`, and returns the bundles that were touched.
-pub fn Activity.wait(edit self, time: Duration) -> Set<FileId> {
+// Waits for at most `time`, and returns as soon as there's anything to tell.
+pub fn Activity.wait(edit self, time: Duration) -> Heard {
   if @watcher is some(watcher) {
     match tasks.limit_waits(time, () => Watch.read(watcher)) {
-      :ok(changes) => return Set.of(changes.filter_map(change => @touched_bundle(change)))
-      :timed_out | :canceled => return Set()
+      :ok(changes) => return @attribute(changes)
+      :timed_out | :canceled => return Heard {}
       // The next inspection starts the watches again.
       :failed(_) | :malformed => self = Activity { scans: @scans, has_warned: @has_warned }
     }
   }
 
   _ = tasks.sleep(time)
-  Set()
+  Heard {}
 }
 
-fn Activity.touched_bundle(self, change: unix.Change) -> FileId? {
-  is_touch = change.kind is :written | :closed_after_write | :removed | :moved_away | :moved_here
-  if is_touch { @owners.get(change.id) } else { none }
+fn Activity.attribute(self, changes: [unix.Change]) -> Heard {
+  var heard = Heard {}
+  for change in changes {
+    owner = @owners.get(change.id) else continue
+    if change.kind is :written | :closed_after_write | :removed | :moved_away | :moved_here {
+      heard.touched.add(owner)
+    }
+
+    // Despite this event's name, the watch goes on after a move.
+    if change.kind is :watch_ended { heard.moved.add(owner) }
+  }
+
+  heard
 }

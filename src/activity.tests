@@ -26,7 +26,7 @@ fn Activity.follow(edit self, seen: Sighting) -> Bool { @watch(seen.id, seen.nam
 // Touches the page of the bundle that has this name now, and returns who's charged with that.
 fn Activity.hear_touch(edit self, name: Str) -> List<FileId> {
   io.open_to_write("scans/{name}/maps/a").close()
-  @wait(1s).keys()
+  @wait(1s).touched.keys()
 }
 
 fn swap_names() {
@@ -90,6 +90,6 @@ test "the watches start again after their events couldn't be read" {
   var activity = Activity("scans")
   expect activity.follow(one)
   Watch.read.answer_next(:failed(:other))
-  expect activity.wait(1s).is_empty()
+  expect activity.wait(1s) == Heard {}
   expect activity.follow(one) and activity.hear_touch("one") == [one.id]
 }

@@ -134,6 +134,20 @@ test "a ready bundle isn't charged with the touch of one that it swaps names wit
   })
 }
 
+test "a notice doesn't wait for the next inspection to leave a name that's been reused" {
+  sim.set_max_delay(0ms)
+  prepare()
+  add_bundle("current")
+  Env.arguments = ["--scans", "scans", "--notices", "out", "--every", "1m", "scan"]
+  is_archived = each(true, false)
+  beside_main(() => {
+    expect ready_after(70s) == ["current"]
+    io.rename("scans/current", if is_archived { "archived" } else { "scans/filed" })
+    io.make_folders("scans/current")
+    expect ready_after(100ms).join(" ") == if is_archived { "" } else { "filed" }
+  })
+}
+
 test "a bundle that changes during a long inspection isn't announced at the end of it" {
   prepare()
   io.save("scans/one/b", "ink")

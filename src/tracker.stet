@@ -36,6 +36,10 @@ pub fn Tracker.disturb(edit self, id: FileId) -> Bool {
   was_ready
 }
 
+pub fn Tracker.is_ready(self, id: FileId) -> Bool {
+  @bundles.get(id) is some(tracked) and tracked.bundle.status is :ready(_)
+}
+
 // Whether this bundle has a quiet period under way, which began with these same contents.
 pub fn Tracker.has_baseline(self, id: FileId, contents: Contents) -> Bool {
   @bundles.get(id) is some(tracked) and tracked.bundle.baseline == contents

@@ -28,6 +28,8 @@ pub type Watcher {
   activity: Activity,
   // What went wrong in the latest round. A problem that lasts is only logged once.
   problems: Set<Text> = Set(),
+  // A ready bundle has moved, so its notice may name a folder that's now an unfinished one.
+  has_stale_name: Bool = false,
 }
 
 pub fn Watcher.new(
@@ -75,6 +77,7 @@ pub fn Watcher.run(edit self, say: fn(Text)) -> Outcome {
 fn Watcher.inspect(edit self) -> List<Text> {
   var problems = List<Text>()
   began = Clock.monotonic()
+  @has_stale_name = false
 
   // The processes come first. Whatever a writer did before it let go then shows in the files.
   writers = processes.find_writers(@software.strangers)
@@ -120,7 +123,7 @@ fn Watcher.place_watches(edit self, found: Map<FileId, Found>, writers: Writers)
 // Waits until the next inspection is due. A withdrawal doesn't wait for that.
 fn Watcher.pause(edit self, say: fn(Text)) {
   deadline = Clock.monotonic() + @timing.interval
-  while Clock.monotonic() < deadline and not tasks.is_canceled() {
+  while Clock.monotonic() < deadline and not @has_stale_name and not tasks.is_canceled() {
     if @listen(deadline - Clock.monotonic()) { @publish([], say) }
 
     // Events gather meanwhile, so that a busy helper doesn't wake this program for every write.
@@ -130,8 +133,11 @@ fn Watcher.pause(edit self, say: fn(Text)) {
 
 // Disturbs the bundles that are reported as touched, and returns whether any of them was ready.
 fn Watcher.listen(edit self, time: Duration) -> Bool {
+  heard = @activity.wait(time)
+  if heard.moved.any(id => @tracker.is_ready(id)) { @has_stale_name = true }
+
   var was_any_ready = false
-  for id in @activity.wait(time) {
+  for id in heard.touched {
     if @tracker.disturb(id) { was_any_ready = true }
   }
 
