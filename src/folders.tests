@@ -84,8 +84,8 @@ test "a bundle has only gone if two listings in a row lack it" {
   scans = io.Folder.open_to_read("scans")
   earlier = bundle_names(scans)
   io.rename("scans/one", "scans/two")
-  FileInfo.read_folder.answer_next(:ok([]))
-  expect latest_names(scans, earlier).values() == ["two"]
+  Fs.list_with_stat.answer_next(:ok([]))
+  expect latest_names(scans, earlier).values() == ["two"] and Fs.list_with_stat.calls.size == 3
 
   io.remove_tree("scans/two")
   expect latest_names(scans, earlier).is_empty()

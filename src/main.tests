@@ -6,7 +6,7 @@ import sim
 import sockets { FakeSignals }
 import system { Disks, FakeDisk, FakeEnv, FakeLog, FakeStdout }
 import tasks
-import unix { FakeProcess, FakeWatch }
+import unix { FakeProcess, FakeWatch, Watch }
 import ./fake_proc { add_process, add_thread, close_file, open_file, own_pid }
 
 with Env = FakeEnv {
@@ -158,6 +158,16 @@ test "a bundle that changes during a long inspection isn't announced at the end 
     while FileInfo.has_writer_in.calls.size < 3 { _ = tasks.sleep(1ms) }
     if is_removed { io.remove("scans/one/a") } else { io.save("scans/one/a", "stamped") }
     expect ready_after(5s).is_empty() and not printed().has("ready one")
+  })
+}
+
+test "a quiet period doesn't start while its bundle moves away from the watch" {
+  sim.set_max_delay(0ms)
+  prepare()
+  io.save("scans/one/b", "ink")
+  for _ in 0..4 { Watch.add.answer_next(:failed(:missing)) }  // That's for two seconds.
+  beside_main(() => {
+    expect ready_after(12s).is_empty() and ready_after(1s) == ["one"] and Log.lines.is_empty()
   })
 }
 

@@ -1,0 +1,255 @@
+// Plays drawn histories of several bundles past the whole watcher, and compares its notices with
+// the rules in NOTES.md. The model shares no code with the watcher.
+import clock { FakeRandom }
+import exec { FakeExec, FakeStreams, Script, Scripts }
+import sim
+import system { Disks, FakeDisk, FakeLog }
+import unix { FakeProcess, FakeWatch }
+import ./fake_proc { add_process, add_thread, close_file, open_file, own_pid }
+
+with Fs, Disk, Disks, FileInfo, FileControl = FakeDisk.new(),
+  Watch = FakeWatch.new(),
+  Process = FakeProcess.new(),
+  Exec, Scripts = FakeExec.new(),
+  Net = FakeStreams.new(),
+  Random = FakeRandom.new(),
+  Log = FakeLog.new()
+
+const quiet = 2s
+const interval = 200ms
+const helper = 10
+
+// How far the notices may be behind the folders, which is a pause and an inspection or two.
+const lag = 400ms
+
+// A quiet period starts at an inspection and ends at one, so an announcement may lag twice.
+const latest_announcement = quiet + 2 * lag
+
+type Name = left | middle | right
+type Holder = helper | outsider | reader
+
+// Each of these is done to the bundle that has some name, if there is one. `write` makes it if not.
+type Action =
+  | write
+  | touch  // opens the page for writing and closes it, which leaves no trace
+  | read
+  | hold(Holder)
+  | release
+  | remove_page
+  | remove
+  | move_to(Name)  // swaps names, if that one is taken
+  | touch_and_move_to(Name)
+  | move_to_and_touch(Name)
+  | hide_helper  // makes some inspections incomplete
+
+type Pause = no_time | moment | into_inspection | part_of_quiet | all_of_quiet
+type History = List<(Name, Action, Pause)> where it.size <= 16
+
+type Hold { holder: Holder, file: io.File }
+
+// What the rules need to know of one bundle, which lists the page maps/a.
+type Folder {
+  number: Int,  // of its helper's descriptor, and of the cover page that tells it from the others
+  disturbed_at: MonotonicTime,
+  has_page: Bool = true,
+  hold: Hold? = none,
+}
+
+type Office { scans: io.Folder, folders: Map<Name, Folder> = Map(), made: Int = 0 }
+
+fn page_of(name: Name) -> Text { "{name.name}/maps/a" }
+
+fn Office.make(edit self, name: Name) {
+  @made += 1
+  @scans.make_folders("{name.name}/maps", durable: false)
+  @scans.save("{name.name}/cover-{@made}", "ink", durable: false)
+  @scans.save("{name.name}/pages.txt", "cover-{@made}\nmaps/a\n", durable: false)
+  @folders[name] = Folder { number: @made, disturbed_at: Clock.monotonic() }
+}
+
+fn Office.act(edit self, name: Name, action: Action) {
+  if action is :write and not @folders.has(name) { @make(name) }
+  if not @folders.has(name) { return }
+  match action {
+    :write => @write(name, "ink")
+    :touch => @write(name, "")
+    :read => if @folders[name].has_page { _ = @scans.read(page_of(name)) }
+    :hold(holder) => @hold(name, holder)
+    :release => @release(name)
+    :remove_page => if @folders[name].has_page {
+      @release(name)
+      @scans.remove(page_of(name), durable: false)
+      @folders[name].has_page = false
+    }
+    :remove => {
+      @release(name)
+      @scans.remove_tree(name.name, durable: false)
+      _ = @folders.swap_remove(name)
+    }
+    :move_to(other) => @move(name, other)
+    :touch_and_move_to(other) => {
+      @write(name, "")
+      @move(name, other)
+    }
+    :move_to_and_touch(other) => {
+      @move(name, other)
+      @write(other, "")
+    }
+    :hide_helper => {
+      Fs.denied = ["/proc/{helper}/task/{helper}/fd"]
+      _ = tasks.sleep(lag)
+      expect io.list_names("out/ready").is_empty()
+      Fs.denied = []
+      for _, edit folder in @folders { folder.disturbed_at = Clock.monotonic() }
+    }
+  }
+}
+
+fn Office.write(edit self, name: Name, ink: Str) {
+  page = @scans.open_to_write(page_of(name), durable: false)
+  if not ink.is_empty() { page.add(ink) }
+  page.close()
+  @folders[name].has_page = true
+  @folders[name].disturbed_at = Clock.monotonic()
+}
+
+fn Office.hold(edit self, name: Name, holder: Holder) {
+  @release(name)
+  if not @folders[name].has_page { return }
+  file = if holder is :reader {
+    @scans.open(page_of(name))
+  } else {
+    @scans.open_to_write(page_of(name), durable: false)
+  }
+
+  @folders[name].hold = Hold { holder, file }
+  @show_descriptor(name)
+}
+
+fn Office.release(edit self, name: Name) {
+  edit folder = @folders[name]
+  Hold { holder, file } = folder.hold.take() else return
+  file.close()
+  if holder is not :reader { folder.disturbed_at = Clock.monotonic() }
+  close_file(helper, folder.number)
+}
+
+// The fake /proc has ordinary links, so this has to be done again after a rename.
+fn Office.show_descriptor(self, name: Name) {
+  folder = @folders.get(name) else return
+  holder = folder.hold?.holder else return
+  if holder is :outsider { return }
+  close_file(helper, folder.number)
+  flags = if holder is :reader { "0" } else { "02" }
+  open_file(helper, folder.number, "scans/{name.name}/maps/a", flags)
+}
+
+fn Office.move(edit self, from: Name, to: Name) {
+  if from == to { return }
+  moving = @folders.swap_remove(from) else panic("it's there")
+  if @folders.swap_remove(to) is some(other) {
+    expect @scans.swap(from.name, to.name, durable: false)
+    @folders[from] = other
+  } else {
+    @scans.rename(from.name, to.name, durable: false)
+  }
+
+  @folders[to] = moving
+  for name in [from, to] { @show_descriptor(name) }
+}
+
+// Lets time pass, and checks the notices all through it, once they've had time to catch up.
+fn Office.wait(self, time: Duration) {
+  deadline = Clock.monotonic() + time
+  _ = tasks.sleep(min(time, lag))
+  while Clock.monotonic() < deadline {
+    for name in Name.all { @check(name) }
+    _ = tasks.sleep(100ms)
+  }
+}
+
+// Reads a notice in no time, so that the watcher can't run in the middle of a check.
+fn notice(shelf: Str, name: Name) -> Text? {
+  Fs.files.get("out/{shelf}/{name.name}").map(text => text.utf8_lossy())
+}
+
+fn Office.check(self, name: Name) {
+  (ready, waiting) = (notice("ready", name), notice("waiting", name))
+  folder = @folders.get(name) else {
+    expect ready is none and waiting is none
+    return
+  }
+
+  settling = "it has to stay quiet for 2s\n"
+  pages = "cover-{folder.number}\nmaps/a\n"
+  calm = Clock.monotonic() - folder.disturbed_at
+  holder = folder.hold?.holder
+  if not folder.has_page {
+    expect ready is none and waiting == "\"maps/a\" is missing\n"
+  } else if holder == :helper {
+    expect ready is none and waiting == "\"maps/a\" is open for writing by stamp (process 10)\n"
+  } else if holder == :outsider {
+    // Nothing reports that it was opened, so it's only found once a quiet period is over.
+    is_found = waiting == "\"maps/a\" is open for writing by another program\n"
+    expect ready is none and (is_found or calm < latest_announcement and waiting == settling)
+  } else if calm < quiet {
+    expect ready is none and waiting == settling
+  } else if calm >= latest_announcement {
+    expect ready == pages and waiting is none
+  } else {
+    expect ready == pages or waiting == settling
+  }
+}
+
+fn Office.pause(self, pause: Pause) {
+  match pause {
+    :no_time => {}
+    :moment => @wait(70ms)
+    :part_of_quiet => @wait(1100ms)
+    :all_of_quiet => @wait(3s)
+    :into_inspection => {
+      listings = Fs.list_with_stat.calls.size
+      while Fs.list_with_stat.calls.size == listings { _ = tasks.sleep(2ms) }
+      @wait(1ms * Sim.below(10))
+    }
+  }
+}
+
+// It begins with two bundles that are ready, and ends with time for any others to settle.
+fn play(history: History) {
+  var office = Office { scans: io.Folder.open_to_edit("scans") }
+  for name in [Name.left, :middle] { office.act(name, :write) }
+  office.pause(:all_of_quiet)
+  for (name, action, pause) in history {
+    office.act(name, action)
+    office.pause(pause)
+  }
+
+  office.pause(:all_of_quiet)
+}
+
+fn watch_during(history: History) {
+  add_thread(own_pid, own_pid)
+  Exec.register("scan", Script { steps: [:sleep(1h)] })
+  io.make_folders("scans")
+  software = Software.start("scan")
+  add_process(helper, "stamp")
+  Process.live_pids = [helper]
+
+  timing = Timing { quiet, interval, keeps_watching: false }
+  var watcher = Watcher("scans", timing, software, Notices.open("out", quiet))
+  _ = tasks.cancel_when(
+    () => watcher.run(_ => {}),
+    () => play(history) catch e { panic("the history failed: {e}") },
+  )
+}
+
+test "the notices follow the rules through any history" (history: History) {
+  sim.set_max_delay(0ms)
+  watch_during(history)
+}
+
+test "and when the steps fall in the middle of inspections" (history: History) {
+  sim.set_max_delay(2ms)
+  watch_during(history)
+}
