@@ -1,5 +1,5 @@
 // A bundle's state from one inspection to the next. It uses no ports, so its rules can be proved.
-import ./inspection { Contents, Delay, Reading, Writers, is_clear }
+import ./inspection { Contents, Delay, Reading, Writers, has_every_page, is_clear }
 
 pub type QuietPeriod = Duration where it > 0s, "has to be longer than 0s"
 
@@ -22,6 +22,9 @@ pub type Bundle {
   pub readonly history: ProofOnly<List<Seen>> = proof_only([]),
 }
   claim @baseline is none or @status is not :delayed(_)
+  claim if @status is :ready(contents) { @baseline == contents }
+  claim if @baseline is some(contents) { has_every_page(contents) }
+  claim if @status is :delayed(reasons) { reasons.size > 0 }
   claim every seen in @history { seen.ended <= @inspected_at }
   claim every seen in @history {
     if seen.ended > @quiet_since { @baseline is some(contents) and confirms(seen, contents) }
@@ -31,7 +34,38 @@ pub spec fn confirms(seen: Seen, contents: Contents) -> Bool {
   seen.was_clear and seen.reading is :complete(found) and found == contents
 }
 
-pub fn Bundle.new(quiet: QuietPeriod) -> Bundle { Bundle { quiet } }
+// `next` is the state that `earlier` has after one more inspection.
+pub spec fn follows(
+  next: Bundle,
+  earlier: Bundle,
+  reading: Reading,
+  writers: Writers,
+  span: Span,
+) -> Bool {
+  was_clear = is_clear(reading, writers)
+  is_undisturbed = was_clear and reading is :complete(found) and earlier.baseline == found
+  identical(next.history, earlier.history + [Seen { ended: span.ended, reading, was_clear }])
+    and next.quiet_since == (if is_undisturbed { earlier.quiet_since } else { span.ended })
+    and (next.baseline is some(kept) and reading is :complete(latest) and kept == latest)
+      == was_clear
+    and (next.status is :delayed(_)) == not was_clear
+    and (next.status is :ready(_))
+      == (is_undisturbed and span.began - next.quiet_since >= earlier.quiet)
+}
+
+// `next` is the state that `earlier` has after a touch: it has no notice and no quiet time, and
+// keeps its reasons and its past.
+pub spec fn is_restarted(next: Bundle, earlier: Bundle) -> Bool {
+  next.baseline is none
+    and next.status == (if earlier.status is :ready(_) { :settling } else { earlier.status })
+    and identical(next.history, earlier.history)
+}
+
+pub fn Bundle.new(quiet: QuietPeriod) -> Bundle {
+  claim result.quiet == quiet and result.baseline is none and result.history.size == 0
+
+  Bundle { quiet }
+}
 
 // Whether an inspection that begins now should also ask Linux about writers that aren't helpers.
 // Asking takes a lease for an instant, which could make a helper's nonblocking `open` fail. So it's
@@ -46,6 +80,7 @@ pub fn Bundle.needs_last_check(self, now: MonotonicTime) -> Bool {
 // Notes that it was touched after the latest inspection. The next one starts a new quiet period.
 pub fn Bundle.disturb(edit self) {
   claim @baseline is none and @status is not :ready(_)
+  claim is_restarted(self, old self)
 
   if @status is :ready(_) { @status = :settling }
   @baseline = none
@@ -56,6 +91,8 @@ pub fn Bundle.observe(edit self, reading: Reading, writers: Writers, span: Span)
   require @inspected_at <= span.began <= span.ended
   spec is_undisturbed =
     is_clear(reading, writers) and reading is :complete(found) and old @baseline == found
+
+  claim follows(self, old self, reading, writers, span)
 
   // Anything else restarts the quiet period, and the bundle is ready exactly when that has passed.
   claim @quiet_since == if is_undisturbed { old @quiet_since } else { span.ended }

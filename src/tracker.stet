@@ -1,11 +1,24 @@
 // The states of all the bundles. Each follows its folder, and not that folder's name.
-import ./bundle { Bundle, QuietPeriod, Span }
+import ./bundle { Bundle, QuietPeriod, Span, follows, is_restarted }
 import ./inspection { Contents, FileId, Found, Writers, is_clear }
 
 pub data Tracked { name: Text, bundle: Bundle }
-pub type Tracker { quiet: QuietPeriod, pub readonly bundles: Map<FileId, Tracked> = Map() }
 
-pub fn Tracker.new(quiet: QuietPeriod) -> Tracker { Tracker { quiet } }
+pub type Tracker {
+  pub readonly quiet: QuietPeriod,
+  pub readonly bundles: Map<FileId, Tracked> = Map(),
+}
+  claim every _, tracked in @bundles { tracked.bundle.quiet == @quiet }
+
+pub fn Tracker.new(quiet: QuietPeriod) -> Tracker {
+  claim result.quiet == quiet and result.bundles.is_empty()
+
+  Tracker { quiet }
+}
+
+spec fn Tracker.state_of(self, id: FileId) -> Bundle {
+  if @bundles.get(id) is some(known) { known.bundle } else { Bundle(@quiet) }
+}
 
 // Takes in one inspection, and forgets the bundles that have gone.
 pub fn Tracker.update(edit self, found: Map<FileId, Found>, writers: Writers, span: Span) {
@@ -18,8 +31,27 @@ pub fn Tracker.update(edit self, found: Map<FileId, Found>, writers: Writers, sp
       and (tracked.bundle.status is not :ready(_) or is_clear(latest.reading, writers))
   }
 
+  // Each bundle goes on from its own folder's state, and only a new folder gets a fresh one.
+  claim every id, latest in found {
+    @bundles.get(id) is some(tracked)
+      and follows(tracked.bundle, (old self).state_of(id), latest.reading, writers, span)
+  }
+
+  claim @quiet == old @quiet
+
+  spec earlier = self
   var updated = Map<FileId, Tracked>()
   for id, latest in found {
+    invariant every other, _ in found {
+      if _rest.has(other) { identical(@bundles.get(other), earlier.bundles.get(other)) }
+    }
+
+    invariant every other, seen in found {
+      _rest.has(other)
+        or updated.get(other) is some(tracked)
+          and follows(tracked.bundle, earlier.state_of(other), seen.reading, writers, span)
+    }
+
     var state = if @bundles.swap_remove(id) is some(known) { known.bundle } else { Bundle(@quiet) }
     state.observe(latest.reading, writers, span)
     updated[id] = Tracked { name: latest.name, bundle: state }
@@ -30,6 +62,17 @@ pub fn Tracker.update(edit self, found: Map<FileId, Found>, writers: Writers, sp
 
 // Notes that this bundle was touched, and returns whether it had been ready.
 pub fn Tracker.disturb(edit self, id: FileId) -> Bool {
+  claim result == (old self).is_ready(id)
+  claim @bundles.has(id) == (old @bundles).has(id) and @quiet == old @quiet
+  claim if (old @bundles).get(id) is some(earlier) {
+    @bundles[id].name == earlier.name and is_restarted(@bundles[id].bundle, earlier.bundle)
+  }
+
+  // No other bundle loses its notice or its quiet time.
+  claim every other: FileId {
+    other == id or identical(@bundles.get(other), (old @bundles).get(other))
+  }
+
   edit tracked = @bundles.get(id) else return false
   was_ready = tracked.bundle.status is :ready(_)
   tracked.bundle.disturb()
@@ -46,6 +89,8 @@ pub fn Tracker.has_baseline(self, id: FileId, contents: Contents) -> Bool {
 }
 
 pub fn Tracker.needing_last_check(self, now: MonotonicTime) -> Set<FileId> {
+  claim every id, tracked in @bundles { result.has(id) == tracked.bundle.needs_last_check(now) }
+
   Set.of(@bundles.filter_map((id, each) => if each.bundle.needs_last_check(now) {
     id
   } else {
@@ -55,6 +100,12 @@ pub fn Tracker.needing_last_check(self, now: MonotonicTime) -> Set<FileId> {
 
 // What an inspection found if the scans folder itself couldn't be read.
 pub fn Tracker.all_unreadable(self, reason: Str) -> Map<FileId, Found> {
+  claim every id, tracked in @bundles {
+    result.get(id) is some(kept) and kept.name == tracked.name and kept.reading is :incomplete(_)
+  }
+
+  claim every id, _ in result { @bundles.has(id) }
+
   var found = Map<FileId, Found>()
   for id, tracked in @bundles {
     found[id] = Found { name: tracked.name, reading: :incomplete(reason) }

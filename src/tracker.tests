@@ -40,3 +40,13 @@ test "an unreadable scans folder delays every bundle" {
   tracker.update(tracker.all_unreadable("no disk"), Writers {}, span)
   expect tracker.bundles[id(1)].bundle.status == :delayed([:incomplete("no disk")])
 }
+
+test "a touch costs its own bundle a quiet period, and no other" {
+  var tracker = Tracker(10s)
+  for time in [0s, 10s] { tracker.see(time, [(1, "permit"), (2, "license")]) }
+  expect tracker.disturb(id(1)) and not tracker.disturb(id(1)) and not tracker.disturb(id(3))
+  for time in [11s, 20s] { tracker.see(time, [(1, "permit"), (2, "license")]) }
+  expect tracker.ready_names() == ["license"]
+  tracker.see(21s, [(1, "permit"), (2, "license")])
+  expect tracker.ready_names() == ["permit", "license"]
+}
