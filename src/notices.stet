@@ -3,7 +3,7 @@
 import error
 import io
 import printf { replace_control_chars }
-import system
+import ./shelf { Shelf }
 import ./tracker { Tracker }
 
 // This also marks the folder as this program's, whose files it may remove.
@@ -11,10 +11,6 @@ const lock_name = "finished-scan.lock"
 
 // What a call did to the folder, and what it couldn't do. The next call tries those again.
 pub data Changes { events: List<Text> = [], problems: List<Text> = [] }
-
-// A folder of notices, with the text of each. That's none if a file may be there, but with unknown
-// contents.
-type Shelf { folder: Path, posted: Map<Text, Text?> }
 
 pub type Notices { quiet: Duration, ready: Shelf, waiting: Shelf, _lock: io.Lock }
 
@@ -30,8 +26,8 @@ pub fn Notices.open(folder: Path, quiet: Duration) -> Notices {
     fail error.other("another finished-scan is using {folder.display()}")
   }
 
-  ready = Shelf.open("{folder}/ready")
-  Notices { quiet, ready, waiting: Shelf.open("{folder}/waiting"), _lock: lock }
+  ready = Shelf.open(folder, :ready)
+  Notices { quiet, ready, waiting: Shelf.open(folder, :waiting), _lock: lock }
 }
 
 pub fn Notices.publish(edit self, tracked: Tracker) -> Changes {
@@ -57,38 +53,33 @@ fn as_lines(lines: [Text]) -> Text { lines.join("\n") + "\n" }
 // Withdrawals come first, since a wrong notice does more harm than a late one.
 fn Notices.show(edit self, ready: Map<Text, Text>, waiting: Map<Text, Text>) -> Changes {
   var events = List<Text>(), problems = List<Text>()
-  for name in @ready.remove_all_but(ready, edit problems) { events.push("withdrawn {name}") }
-  for name in @ready.post(ready, edit problems) { events.push("ready {name}") }
-  _ = @waiting.remove_all_but(waiting, edit problems)
-  for name in @waiting.post(waiting, edit problems) {
+  for name in remove_all_but(edit @ready, ready, edit problems) { events.push("withdrawn {name}") }
+  for name in post(edit @ready, ready, edit problems) { events.push("ready {name}") }
+  _ = remove_all_but(edit @waiting, waiting, edit problems)
+  for name in post(edit @waiting, waiting, edit problems) {
     events.push("waiting {name}: {waiting[name].lines().join("; ")}")
   }
 
   Changes { events, problems }
 }
 
-fn Shelf.open(folder: Path) -> Shelf {
-  io.make_folders(folder)
-  var posted = Map<Text, Text?>()
-  for name in io.list_names(folder) { posted[name] = none }
-  Shelf { folder, posted }
-}
-
-// Returns the names that it removed. Nothing here is synced, since each start clears the folder.
-fn Shelf.remove_all_but(
-  edit self,
+// Returns the names that it removed.
+fn remove_all_but(
+  edit shelf: Shelf,
   wanted: Map<Text, Text>,
   edit problems: List<Text>,
 ) -> List<Text> {
   var removed = List<Text>()
-  for name in @posted.filter_map((name, _) => if wanted.has(name) { none } else { copy name }) {
-    @posted[name] = none
-    io.remove("{@folder}/{name}", durable: false) catch e {
+  for name in shelf.posted.filter_map((name, _) => if wanted.has(name) {
+    none
+  } else {
+    copy name
+  }) {
+    shelf.remove(name) catch e {
       problems.push("can't remove a notice: {e}")
       continue
     }
 
-    @posted.swap_remove(name)
     removed.push(name)
   }
 
@@ -96,22 +87,15 @@ fn Shelf.remove_all_but(
 }
 
 // Saves the notices that are new or different, and returns their names.
-fn Shelf.post(edit self, wanted: Map<Text, Text>, edit problems: List<Text>) -> List<Text> {
+fn post(edit shelf: Shelf, wanted: Map<Text, Text>, edit problems: List<Text>) -> List<Text> {
   var saved = List<Text>()
   for name, text in wanted {
-    if @posted.get(name) is some(some(current)) and current == text { continue }
-
-    // A save that fails may still have left a file, which would then have to be withdrawn.
-    @posted[name] = none
-    {
-      io.make_folders(@folder, durable: false)
-      io.save("{@folder}/{name}", system.raw_name_bytes(text), durable: false)
-    } catch e {
+    if shelf.shows(name, text) { continue }
+    shelf.save(name, text) catch e {
       problems.push("can't save a notice: {e}")
       continue
     }
 
-    @posted[name] = some(text)
     saved.push(name)
   }
 
