@@ -23,6 +23,7 @@ pub type Bundle {
 }
   claim @baseline is none or @status is not :delayed(_)
   claim if @status is :ready(contents) { @baseline == contents }
+  claim if @status is :ready(_) { @inspected_at - @quiet_since >= @quiet }
   claim if @baseline is some(contents) { has_every_page(contents) }
   claim if @status is :delayed(reasons) { reasons.size > 0 }
   claim every seen in @history { seen.ended <= @inspected_at }

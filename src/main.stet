@@ -29,6 +29,15 @@ Options is cli.Cli {
   arguments as "ARGUMENT"
 }
 
+// Apart from the scanning program, only the notices module changes a file.
+claim never uses files except [
+  files.read,
+  Notices.open,
+  Notices.publish,
+  Notices.clear,
+  exec.start_detached,
+]
+
 type Interval = Duration where it > 0s, "has to be longer than 0s"
 
 fn watch(scans: Path, notices_folder: Path, command: Command, timing: Timing, say: fn(Text)) -> u8 {
@@ -38,7 +47,7 @@ fn watch(scans: Path, notices_folder: Path, command: Command, timing: Timing, sa
   }
 
   // An earlier run's notices have to go before the software can change their bundles.
-  var board = Notices.open(notices_folder, timing.quiet)
+  var board = Notices.open(notices_folder)
   cleared = board.clear()
   for event in cleared.events { say(event) }
   if cleared.problems.first() is some(problem) { fail error.other("{problem}") }

@@ -3,7 +3,9 @@
 import error
 import io
 import printf { replace_control_chars }
-import ./shelf { Shelf }
+import ./bundle { Bundle, Status, confirms }
+import ./inspection { has_every_page }
+import ./shelf { Kind, Shelf }
 import ./tracker { Tracker }
 
 // This also marks the folder as this program's, whose files it may remove.
@@ -12,10 +14,15 @@ const lock_name = "finished-scan.lock"
 // What a call did to the folder, and what it couldn't do. The next call tries those again.
 pub data Changes { events: List<Text> = [], problems: List<Text> = [] }
 
-pub type Notices { quiet: Duration, ready: Shelf, waiting: Shelf, _lock: io.Lock }
+pub type Notices { ready: Shelf, waiting: Shelf, _lock: io.Lock }
+  claim @ready.kind is :ready and @waiting.kind is :waiting and @ready.top == @waiting.top
+  claim every method { @ready.top == old @ready.top }
 
 // Notices that an earlier run left are withdrawn by the first call of `publish` or `clear`.
-pub fn Notices.open(folder: Path, quiet: Duration) -> Notices {
+pub fn Notices.open(folder: Path) -> Notices {
+  claim never uses files except [files.read, io.make_folders, io.lock]
+  claim if succeeds { result.ready.top == folder and result.waiting.top == folder }
+
   io.make_folders(folder)
   names = io.list_names(folder)
   if not names.is_empty() and not names.has(lock_name) {
@@ -27,31 +34,151 @@ pub fn Notices.open(folder: Path, quiet: Duration) -> Notices {
   }
 
   ready = Shelf.open(folder, :ready)
-  Notices { quiet, ready, waiting: Shelf.open(folder, :waiting), _lock: lock }
+  Notices { ready, waiting: Shelf.open(folder, :waiting), _lock: lock }
+}
+
+// Every bundle of this name is ready. Two can only share one if they were renamed as they were
+// listed.
+pub spec fn is_announced(tracked: Tracker, name: Str) -> Bool {
+  (any _, each in tracked.bundles { each.name == name })
+    and every _, each in tracked.bundles { each.name != name or each.bundle.status is :ready(_) }
+}
+
+pub spec fn is_held_back(tracked: Tracker, name: Str) -> Bool {
+  any _, each in tracked.bundles { each.name == name and each.bundle.status is not :ready(_) }
+}
+
+pub spec fn is_due(tracked: Tracker, kind: Kind, name: Str) -> Bool {
+  if kind is :ready { is_announced(tracked, name) } else { is_held_back(tracked, name) }
+}
+
+// This is the text for the state of a bundle of that name, on the shelf for that state.
+spec fn describes(tracked: Tracker, kind: Kind, name: Str, text: Str) -> Bool {
+  any _, each in tracked.bundles {
+    each.name == name
+      and (each.bundle.status is :ready(_)) == (kind is :ready)
+      and text == notice_text(each.bundle.status, tracked.quiet)
+  }
+}
+
+// The shelf has a notice for each bundle that's due one, and nothing else.
+pub spec fn is_up_to_date(shelf: Shelf, tracked: Tracker) -> Bool {
+  every name: Text {
+    if is_due(tracked, shelf.kind, name) {
+      shelf.posted.get(name) is some(some(text)) and describes(tracked, shelf.kind, name, text)
+    } else {
+      not shelf.posted.has(name)
+    }
+  }
+}
+
+spec fn has_lain_finished(bundle: Bundle, quiet: Duration) -> Bool {
+  bundle.baseline is some(contents) and has_every_page(contents) and every seen in bundle.history {
+    if bundle.inspected_at - seen.ended < quiet { confirms(seen, contents) }
+  }
 }
 
 pub fn Notices.publish(edit self, tracked: Tracker) -> Changes {
-  var ready = Map<Text, Text>(), waiting = Map<Text, Text>()
-  for _, each in tracked.bundles {
-    match each.bundle.status {
-      :ready(contents) => ready[each.name] = as_lines(contents.pages)
-      :settling => waiting[each.name] = "it has to stay quiet for {@quiet}\n"
-      :delayed(delays) => {
-        waiting[each.name] = as_lines(delays.map(delay => replace_control_chars(delay.explain())))
+  claim never uses files except [Shelf.save, Shelf.remove]
+
+  // Even if the disk fails, no wrong notice is saved, and no right one is removed.
+  claim before Shelf.save(shelf, name, text) {
+    is_due(tracked, shelf.kind, name) and describes(tracked, shelf.kind, name, text)
+  }
+
+  claim before Shelf.remove(shelf, name) { not is_due(tracked, shelf.kind, name) }
+
+  // Clerks are never sent to a bundle that was unfinished, or any different, within a quiet period.
+  claim before Shelf.save(shelf, name, _) {
+    every _, each in tracked.bundles {
+      if shelf.kind is :ready and each.name == name {
+        has_lain_finished(each.bundle, tracked.quiet)
       }
     }
   }
 
+  claim result.problems.is_empty() == (Shelf.save never failed and Shelf.remove never failed)
+  claim if result.problems.is_empty() {
+    is_up_to_date(@ready, tracked) and is_up_to_date(@waiting, tracked)
+  }
+
+  // A notice that can't be saved, as on a full disk, doesn't keep another from being withdrawn.
+  claim if Shelf.remove never failed {
+    every name, _ in @ready.posted { is_announced(tracked, name) }
+  }
+
+  (ready, waiting) = due_notices(tracked)
   @show(ready, waiting)
 }
 
 // Withdraws everything, for when nobody is watching the bundles.
-pub fn Notices.clear(edit self) -> Changes { @show(Map(), Map()) }
+pub fn Notices.clear(edit self) -> Changes {
+  claim never uses files except [Shelf.save, Shelf.remove]
+  claim Shelf.save never called
+  claim result.problems.is_empty() == (Shelf.remove never failed)
+  claim if result.problems.is_empty() {
+    every name: Text {
+      not @ready.posted.has(name) and not @waiting.posted.has(name)
+    }
+  }
+
+  @show(Map(), Map())
+}
+
+// Returns the texts for ready/ and for waiting/, by name.
+fn due_notices(tracked: Tracker) -> (Map<Text, Text>, Map<Text, Text>) {
+  claim every name: Text { result.0.has(name) == is_announced(tracked, name) }
+  claim every name: Text { result.1.has(name) == is_held_back(tracked, name) }
+  claim every name, text in result.0 { describes(tracked, :ready, name, text) }
+  claim every name, text in result.1 { describes(tracked, :waiting, name, text) }
+
+  var ready = Map<Text, Text>(), waiting = Map<Text, Text>()
+  for _, each in tracked.bundles {
+    invariant every name, text in ready { describes(tracked, :ready, name, text) }
+    invariant every name, text in waiting { describes(tracked, :waiting, name, text) }
+    invariant every id, done in tracked.bundles {
+      _rest.has(id)
+        or if done.bundle.status is :ready(_) {
+          ready.has(done.name)
+        } else {
+          waiting.has(done.name)
+        }
+    }
+
+    text = notice_text(each.bundle.status, tracked.quiet)
+    if each.bundle.status is :ready(_) {
+      ready[each.name] = text
+    } else {
+      waiting[each.name] = text
+    }
+  }
+
+  ready.retain((name, _) => not waiting.has(name))
+  (ready, waiting)
+}
+
+fn notice_text(status: Status, quiet: Duration) -> Text {
+  match status {
+    :ready(contents) => as_lines(contents.pages)
+    :settling => "it has to stay quiet for {quiet}\n"
+    :delayed(delays) => as_lines(delays.map(delay => replace_control_chars(delay.explain())))
+  }
+}
 
 fn as_lines(lines: [Text]) -> Text { lines.join("\n") + "\n" }
 
+spec fn has_exactly(shelf: Shelf, wanted: Map<Text, Text>) -> Bool {
+  (every name, _ in shelf.posted { wanted.has(name) })
+    and every name, text in wanted { shelf.shows(name, text) }
+}
+
 // Withdrawals come first, since a wrong notice does more harm than a late one.
 fn Notices.show(edit self, ready: Map<Text, Text>, waiting: Map<Text, Text>) -> Changes {
+  claim result.problems.is_empty() == (Shelf.save never failed and Shelf.remove never failed)
+  claim if result.problems.is_empty() {
+    has_exactly(@ready, ready) and has_exactly(@waiting, waiting)
+  }
+
   var events = List<Text>(), problems = List<Text>()
   for name in remove_all_but(edit @ready, ready, edit problems) { events.push("withdrawn {name}") }
   for name in post(edit @ready, ready, edit problems) { events.push("ready {name}") }
@@ -69,12 +196,22 @@ fn remove_all_but(
   wanted: Map<Text, Text>,
   edit problems: List<Text>,
 ) -> List<Text> {
+  claim before Shelf.remove(from, name) { from.kind == old shelf.kind and not wanted.has(name) }
+  claim shelf.kind == old shelf.kind and shelf.top == old shelf.top
+  claim problems.size >= old problems.size
+  claim (problems.size == old problems.size) == (Shelf.remove never failed)
+  claim if problems.size == old problems.size {
+    every name, _ in shelf.posted { wanted.has(name) }
+  }
+
   var removed = List<Text>()
-  for name in shelf.posted.filter_map((name, _) => if wanted.has(name) {
-    none
-  } else {
-    copy name
-  }) {
+  names = shelf.posted.keys()
+  for at, name in names {
+    invariant if problems.size == old problems.size {
+      every left, _ in shelf.posted { wanted.has(left) or names[at..].has(left) }
+    }
+
+    if wanted.has(name) { continue }
     shelf.remove(name) catch e {
       problems.push("can't remove a notice: {e}")
       continue
@@ -88,9 +225,18 @@ fn remove_all_but(
 
 // Saves the notices that are new or different, and returns their names.
 fn post(edit shelf: Shelf, wanted: Map<Text, Text>, edit problems: List<Text>) -> List<Text> {
+  claim before Shelf.save(to, name, text) { to.kind == old shelf.kind and wanted.get(name) == text }
+  claim shelf.kind == old shelf.kind and shelf.top == old shelf.top
+  claim problems.size >= old problems.size
+  claim (problems.size == old problems.size) == (Shelf.save never failed)
+  claim every name, _ in shelf.posted { wanted.has(name) or (old shelf.posted).has(name) }
+  claim if problems.size == old problems.size {
+    every name, text in wanted { shelf.shows(name, text) }
+  }
+
   var saved = List<Text>()
   for name, text in wanted {
-    if shelf.shows(name, text) { continue }
+    if shelf.posted.get(name) is some(some(current)) and current == text { continue }
     shelf.save(name, text) catch e {
       problems.push("can't save a notice: {e}")
       continue

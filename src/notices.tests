@@ -18,7 +18,7 @@ fn settled() -> Tracker {
 }
 
 test "a bundle waits, is announced once, and is withdrawn" {
-  var notices = Notices.open("out", 10s), tracked = Tracker(10s)
+  var notices = Notices.open("out"), tracked = Tracker(10s)
   tracked.look_at(0)
   expect notices.publish(tracked).events == ["waiting one: it has to stay quiet for 10s"]
 
@@ -34,32 +34,42 @@ test "a bundle waits, is announced once, and is withdrawn" {
 }
 
 test "a notice follows its bundle to a new name" {
-  var notices = Notices.open("out", 10s), tracked = settled()
+  var notices = Notices.open("out"), tracked = settled()
   _ = notices.publish(tracked)
   tracked.look_at(11, "two")
   expect notices.publish(tracked).events == ["withdrawn one", "ready two"]
   expect io.list_names("out/ready") == ["two"]
 }
 
+test "a name isn't announced while an unfinished bundle seems to have it too" {
+  var found = Map<FileId, Found>(), notices = Notices.open("out"), tracked = settled()
+  _ = notices.publish(tracked)
+  found[id(1)] = Found { name: "one", reading: :complete(two_pages()) }
+  found[id(2)] = Found { name: "one", reading: :incomplete("no disk") }
+  tracked.update(found, Writers {}, Span { began: at(11s), ended: at(11s) })
+  _ = notices.publish(tracked)
+  expect not io.exists("out/ready/one") and io.exists("out/waiting/one")
+}
+
 test "an earlier run's notices are withdrawn" {
   {
-    var earlier = Notices.open("out", 10s)
+    var earlier = Notices.open("out")
     _ = earlier.publish(settled())
   }
 
-  var notices = Notices.open("out", 10s)
+  var notices = Notices.open("out")
   expect notices.clear().events == ["withdrawn one"] and io.list_names("out/ready").is_empty()
 }
 
 test "a folder that's in use, or is somebody else's, is refused" {
-  _first = Notices.open("out", 10s)
-  expect Notices.open("out", 10s) fails error.Error { .. }
+  _first = Notices.open("out")
+  expect Notices.open("out") fails error.Error { .. }
   Fs.files["letters/ready/important"] = []
-  expect Notices.open("letters", 10s) fails error.Error { .. }
+  expect Notices.open("letters") fails error.Error { .. }
 }
 
 test "whichever change to the disk fails, the next call puts it right" {
-  var notices = Notices.open("out", 10s), tracked = settled()
+  var notices = Notices.open("out"), tracked = settled()
   Fs.failing_changes = [each(0..12)]
   if not notices.publish(tracked).problems.is_empty() and each(true, false) {
     _ = notices.publish(tracked)

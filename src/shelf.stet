@@ -39,7 +39,7 @@ fn folder_of(top: Path, kind: Kind) -> Path {
 
 fn Shelf.path_of(self, name: Str) -> Path { "{folder_of(@top, @kind)}/{name}" }
 
-pub fn Shelf.shows(self, name: Str, text: Str) -> Bool {
+pub spec fn Shelf.shows(self, name: Str, text: Str) -> Bool {
   @posted.get(name) is some(some(current)) and current == text
 }
 

@@ -237,7 +237,7 @@ fn watch_during(history: History) {
   Process.live_pids = [helper]
 
   timing = Timing { quiet, interval, keeps_watching: false }
-  var watcher = Watcher("scans", timing, software, Notices.open("out", quiet))
+  var watcher = Watcher("scans", timing, software, Notices.open("out"))
   _ = tasks.cancel_when(
     () => watcher.run(_ => {}),
     () => play(history) catch e { panic("the history failed: {e}") },
