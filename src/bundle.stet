@@ -1,5 +1,5 @@
 // A bundle's state from one inspection to the next. It uses no ports, so its rules can be proved.
-import ./inspection { Contents, Delay, Reading, Writers, has_every_page, is_clear }
+import ./inspection { Contents, Delay, Reading, Writers, has_every_page, is_clear, is_founded }
 
 pub type QuietPeriod = Duration where it > 0s, "has to be longer than 0s"
 
@@ -50,6 +50,9 @@ pub spec fn follows(
     and (next.baseline is some(kept) and reading is :complete(latest) and kept == latest)
       == was_clear
     and (next.status is :delayed(_)) == not was_clear
+    and (if next.status is :delayed(reasons) {
+      every reason in reasons { is_founded(reason, reading, writers) }
+    })
     and (next.status is :ready(_))
       == (is_undisturbed and span.began - next.quiet_since >= earlier.quiet)
 }

@@ -65,9 +65,38 @@ pub spec fn is_clear(reading: Reading, writers: Writers) -> Bool {
     and has_no_writer(contents, writers)
 }
 
+// The inspection really found what this reason says.
+pub spec fn is_founded(delay: Delay, reading: Reading, writers: Writers) -> Bool {
+  if delay is :incomplete(why) {
+    writers.gaps.has(why) or reading is :incomplete(reason) and reason == why
+  } else {
+    reading is :complete(contents)
+      and (is_page_fault(delay, contents) or is_open_part(delay, contents, writers))
+  }
+}
+
+spec fn is_page_fault(delay: Delay, contents: Contents) -> Bool {
+  match delay {
+    :no_page_list => not contents.parts.has(page_list)
+    :no_pages => contents.parts.has(page_list) and contents.pages.size == 0
+    :missing(page) => contents.pages.has(page) and not contents.parts.has(page)
+    :not_a_file(page) => {
+      contents.pages.has(page) and contents.parts.get(page) is some(part) and part.kind is not :file
+    }
+    :incomplete(_) | :open(_, _) => false
+  }
+}
+
+spec fn is_open_part(delay: Delay, contents: Contents, writers: Writers) -> Bool {
+  delay is :open(path, writer)
+    and contents.parts.get(path) is some(part)
+    and (writers.files.get(part.id) == writer or part.has_writer and writer is :unidentified)
+}
+
 // Returns all the reasons why a bundle's quiet period can't run.
 pub fn delays(reading: Reading, writers: Writers) -> List<Delay> {
   claim result.is_empty() == is_clear(reading, writers)
+  claim every delay in result { is_founded(delay, reading, writers) }
 
   gaps = writers.gaps.map(gap => Delay.incomplete(gap))
   match reading {
@@ -78,6 +107,7 @@ pub fn delays(reading: Reading, writers: Writers) -> List<Delay> {
 
 fn page_delays(contents: Contents) -> List<Delay> {
   claim result.is_empty() == has_every_page(contents)
+  claim every delay in result { is_page_fault(delay, contents) }
 
   if contents.pages.is_empty() {
     return [if contents.parts.has(page_list) { :no_pages } else { :no_page_list }]
@@ -96,6 +126,7 @@ fn page_delays(contents: Contents) -> List<Delay> {
 
 fn writer_delays(contents: Contents, writers: Writers) -> List<Delay> {
   claim result.is_empty() == has_no_writer(contents, writers)
+  claim every delay in result { is_open_part(delay, contents, writers) }
 
   var found = List<Delay>()
   for path, part in contents.parts {

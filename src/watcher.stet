@@ -75,6 +75,26 @@ pub fn Watcher.run(edit self, say: fn(Text)) -> Outcome {
 
 // Updates every bundle's state, and returns the problems that aren't about any one bundle.
 fn Watcher.inspect(edit self) -> List<Text> {
+  // The states are updated once, from this round's own findings.
+  claim Tracker.update.calls.size == 1
+  claim before Tracker.update(_, findings, held, _) {
+    last processes.find_writers returned seen
+      and identical(seen, held)
+      and (last folders.survey returned surveyed and identical(surveyed, findings)
+        or last Tracker.all_unreadable returned assumed and identical(assumed, findings))
+  }
+
+  // Linux is asked about the writers of every bundle that this round could announce.
+  claim before Tracker.update(tracker, _, _, span) {
+    every folders.survey(_, checked) returned _ {
+      every id, each in tracker.bundles {
+        checked.has(id) or not each.bundle.needs_last_check(span.began)
+      }
+    }
+  }
+
+  claim before folders.survey(_, _) { processes.find_writers returned _ }
+
   var problems = List<Text>()
   began = Clock.monotonic()
   @has_stale_name = false
@@ -133,11 +153,29 @@ fn Watcher.pause(edit self, say: fn(Text)) {
 
 // Disturbs the bundles that are reported as touched, and returns whether any of them was ready.
 fn Watcher.listen(edit self, time: Duration) -> Bool {
+  claim any Activity.wait returned told {
+    every id, _ in (old @tracker).bundles {
+      if told.touched.has(id) {
+        @tracker.bundles.get(id) is some(now) and now.bundle.baseline is none
+      } else {
+        identical(@tracker.bundles.get(id), (old @tracker).bundles.get(id))
+      }
+    }
+  }
+
   heard = @activity.wait(time)
   if heard.moved.any(id => @tracker.is_ready(id)) { @has_stale_name = true }
 
   var was_any_ready = false
   for id in heard.touched {
+    invariant every other, _ in (old @tracker).bundles {
+      if heard.touched.has(other) and not _rest.has(other) {
+        @tracker.bundles.get(other) is some(now) and now.bundle.baseline is none
+      } else {
+        identical(@tracker.bundles.get(other), (old @tracker).bundles.get(other))
+      }
+    }
+
     if @tracker.disturb(id) { was_any_ready = true }
   }
 
@@ -145,6 +183,8 @@ fn Watcher.listen(edit self, time: Duration) -> Bool {
 }
 
 fn Watcher.publish(edit self, other_problems: List<Text>, say: fn(Text)) {
+  claim before Notices.publish(_, tracked) { identical(tracked, old @tracker) }
+
   var changes = @notices.publish(@tracker)
   changes.problems.extend(other_problems)
 
