@@ -29,6 +29,27 @@ fn Activity.hear_touch(edit self, name: Str) -> List<FileId> {
   @wait(1s).touched.keys()
 }
 
+type Use = write | remove | move_out | move_in | read
+
+test "whatever is done to a page is a touch, except for reading it" {
+  one = new_bundle("one")
+  io.save("elsewhere", "ink")
+  page = io.open_to_write("scans/one/maps/a")
+  var activity = Activity("scans")
+  expect activity.follow(one)
+  use = each(Use.all)
+  match use {
+    :write => page.add("more")
+    :remove => io.remove("scans/one/maps/a")
+    :move_out => io.rename("scans/one/maps/a", "elsewhere")
+    :move_in => io.rename("elsewhere", "scans/one/maps/a")
+    :read => _ = io.read("scans/one/maps/a")
+  }
+
+  expect activity.wait(1s).touched.has(one.id) == (use is not :read)
+  page.close()
+}
+
 fn swap_names() {
   scans = io.Folder.open_to_edit("scans") catch e { panic("the folder is there: {e}") }
   expect FileControl.swap_in(scans.handle, "one", scans.handle, "two") is :done

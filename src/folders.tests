@@ -93,13 +93,15 @@ test "a bundle has only gone if two listings in a row lack it" {
 
 test "wherever in a survey two bundles swap names, each is read as itself" {
   Fs.files["scans/two/pages.txt"] = []
-  before = look()
+  _page = io.open_to_write("scans/one/a")
+  to_check = Set.of(look().keys())
+  before = survey(io.Folder.open_to_read("scans"), to_check)
   operation = each(1..=40)
   (exit_code, swapped) = sim.pause_at_file_operation(
     operation,
     1m,
     () => sim.process(() => {
-      during = look() catch _ { return 1 }
+      during = survey(io.Folder.open_to_read("scans"), to_check) catch _ { return 1 }
       expect during.size == 2 and during.all((id, found) => found.reading == before[id].reading)
       0
     }),
@@ -108,4 +110,17 @@ test "wherever in a survey two bundles swap names, each is read as itself" {
 
   expect exit_code == 0 and swapped != false
   if operation == 40 { expect swapped is none }  // So no operation was left out.
+}
+
+test "whichever call fails, a bundle is read as it is or reported as incomplete" {
+  _page = io.open_to_write("scans/one/maps/b")
+  scans = io.Folder.open_to_read("scans")
+  to_check = Set.of(look().keys())
+  expected = survey(scans, to_check)
+  call = each(0..40)
+  Fs.failing_calls = [call]
+  found = survey(scans, to_check) catch _ { return }  // The watcher then delays every bundle.
+  expect found.keys() == expected.keys()
+  expect found == expected or found.values()[0].reading is :incomplete(_)
+  if call == 39 { expect found == expected and not Fs.failing_calls.is_empty() }  // It made fewer.
 }

@@ -145,6 +145,11 @@ test "a notice doesn't wait for the next inspection to leave a name that's been 
     io.rename("scans/current", if is_archived { "archived" } else { "scans/filed" })
     io.make_folders("scans/current")
     expect ready_after(100ms).join(" ") == if is_archived { "" } else { "filed" }
+
+    // The pauses are then as long as ever.
+    listings = Fs.list_with_stat.calls.size
+    _ = tasks.sleep(50s)
+    expect Fs.list_with_stat.calls.size == listings
   })
 }
 
@@ -171,12 +176,52 @@ test "a quiet period doesn't start while its bundle moves away from the watch" {
   })
 }
 
+test "a subfolder's touches count for the bundle that it's in now" {
+  prepare()
+  for name in ["left", "right"] { add_bundle(name) }
+  io.make_folders("scans/left/extra")
+  io.save("scans/left/extra/c", "ink")
+  beside_main(() => {
+    expect ready_after(12s) == ["left", "right"]
+    io.rename("scans/left/extra", "scans/right/extra")
+    expect ready_after(1s).is_empty() and ready_after(12s) == ["left", "right"]
+    touch("right/extra/c")
+    expect ready_after(1s) == ["left"]
+  })
+}
+
+// An inspection lists the scans twice, so on this disk it takes 20 seconds.
+type SlowListings {}
+
+SlowListings is Fs {
+  forward begin, read, write, list, stat_path, prefetch, mkdir, mkdir_above, rename, remove
+
+  fn list_with_stat(self, at: system.At) -> Fs.list_with_stat {
+    _ = tasks.sleep(10s)
+    Fs.list_with_stat(at)
+  }
+}
+
+test "the time that a slow inspection takes isn't part of the quiet period" {
+  prepare()
+  io.save("scans/one/b", "ink")
+
+  // The second inspection begins just after the first has ended, so it takes a third.
+  with Fs = SlowListings {} {
+    beside_main(() => {
+      expect ready_after(55s).is_empty() and ready_after(10s) == ["one"]
+    })
+  }
+}
+
 test "inspections go on if the folder can't be watched" {
   prepare()
   io.save("scans/one/b", "ink")
   Fs.max_watches = 0
   beside_main(() => {
     expect ready_after(11s) == ["one"] and Log.lines.size == 1
+    Watch.add.answer_next(:failed(:missing))  // It's renamed as the watch is tried again.
+    expect ready_after(2s) == ["one"]
     io.save("scans/one/b", "stamped")
     expect ready_after(1s).is_empty()
   })
@@ -204,6 +249,20 @@ test "a run ends once the software has, and its exit code says what's left" {
   expect main() == if code != 0 { 3 } else if is_whole { 0 } else { 1 }
   expect Exec.calls == [["scan", "-x"]]
   expect io.exists("out/ready/one") == is_whole and io.exists("out/waiting/one") == not is_whole
+}
+
+test "a notice that can't be saved is logged once, and the run doesn't count as a success" {
+  prepare(Script { steps: [:sleep(20s)] })
+  io.save("scans/one/b", "ink")
+  Fs.denied = ["out/ready/one"]
+  expect main() == 1 and Log.lines.size == 1 and not printed().has("ready one")
+}
+
+test "the software isn't started while an earlier run's notice is stuck" {
+  prepare()
+  io.make_folders("out/ready/one/stuck")
+  io.save("out/finished-scan.lock", "")
+  expect main() == 2 and Exec.calls.is_empty()
 }
 
 test "a signal withdraws every notice, and is passed on to the program" {

@@ -120,3 +120,49 @@ test "whichever call fails, the writer is found or a gap is reported" {
   writers = find_writers(Set())
   expect writers.files.keys() == expected.files.keys() or writers.gaps.size > 0
 }
+
+test "a helper that's orphaned during the walk is found on the next pass" {
+  start_family()
+  open_file(12, 3, "page", "01")
+  expected = stamp_has_the_page()
+  io.save("/proc/11/task/11/children", "")
+  io.save("/proc/{own_pid}/task/{own_pid}/children", "10 12 ")
+  Fs.read.answer_next(:ok(copy "10 ".bytes))  // This is that list before the shell let go of stamp.
+  expect find_writers(Set()) == expected
+}
+
+// Each time that this program's children are read, there's a new one, which has soon gone.
+type EndlessOrphans { latest: Int = 100 }
+
+EndlessOrphans is Fs {
+  forward begin,
+    write,
+    list,
+    list_with_stat,
+    stat_path,
+    prefetch,
+    mkdir,
+    mkdir_above,
+    rename,
+    remove
+
+  fn read(edit self, _at: system.At, _max_bytes: Int) -> Fs.read {
+    @latest += 1
+    :ok("{@latest} ".into_bytes())
+  }
+}
+
+test "a walk that never catches up with the helpers is a gap" {
+  add_thread(own_pid, own_pid)
+  with Fs = EndlessOrphans {} {
+    expect find_writers(Set()).gaps == ["new helpers kept appearing"]
+  }
+}
+
+test "a file in /proc that can't be understood is a gap" {
+  start_family()
+  open_file(12, 3, "page", "01")
+  thread: Path = "/proc/12/task/12"
+  io.save(thread.inside(each("fdinfo/3", "maps", "children")) else panic("it's below"), "what?\n")
+  expect find_writers(Set()).gaps.size == 1
+}

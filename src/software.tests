@@ -40,3 +40,11 @@ test "nothing is started if its helpers couldn't be followed" {
   expect Software.start("scan") fails io.Error { .. }
   expect Exec.calls.is_empty()
 }
+
+test "the work isn't over while the helpers can't be listed" {
+  prepare()
+  var software = Software.start("scan")
+  _ = tasks.sleep(6s)
+  Fs.denied = ["/proc/{own_pid}/task"]
+  expect software.poll() is not none and not software.is_over()
+}
