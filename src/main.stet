@@ -8,6 +8,7 @@ import ./bundle { QuietPeriod }
 import ./journal
 import ./notices { Notices }
 import ./software { Software }
+import ./tracker
 import ./watcher { Timing, Watcher }
 
 // Runs a scanning program, and announces each bundle once that program and its helpers have
@@ -37,6 +38,9 @@ claim never uses files except [
   Notices.clear,
   exec.start_detached,
 ]
+
+// The states are made once, so nothing but an inspection or a touch can change them.
+claim never uses tracker.Tracker.new except [Watcher.new]
 
 type Interval = Duration where it > 0s, "has to be longer than 0s"
 

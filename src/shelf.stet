@@ -7,7 +7,7 @@ pub type Kind = ready | waiting
 
 // `posted` has the text of each file. That's none if a file may be there, but with unknown
 // contents.
-pub type Shelf {
+pub unique type Shelf {
   pub readonly top: Path,
   pub readonly kind: Kind,
   pub readonly posted: Map<Text, Text?>,
