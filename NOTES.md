@@ -12,6 +12,11 @@
   quiet period starts again.
 - **Is renaming a bundle's folder a change?** Here it isn't. The bundle keeps its quiet time, and
   its notice moves to the new name.
+- **Should a bundle be held back when brief writers can't be heard?** One that opens and closes a
+  page between two inspections, and changes nothing, only shows in Linux's events. Those are missed
+  if Linux runs out of watches (which is logged) or of room for events, or if the page is opened by
+  a hard link outside the bundle. Here the quiet period runs on, since inspections still find every
+  change.
 
 ## Rules that must always hold
 1. A bundle is never announced while a listed page is missing.
@@ -39,7 +44,9 @@
 - A writer of a file that has been deleted or moved out of the bundle doesn't delay it.
 - A helper that can't be inspected, such as one that runs as another user, delays every bundle. A
   folder that can't be read only delays its own.
-- A bundle that's removed or moved away loses its notice and its state.
+- A bundle loses its notice and its state once an inspection finds it removed or moved away.
+- When a ready bundle is moved or renamed, the next inspection doesn't wait for `--every`.
+- A bundle that's renamed twice during one inspection may have to start its quiet period again.
 - The notices folder has to be new, empty or from an earlier run. It can't overlap the scans folder,
   and only one run uses it at a time.
 - A notice that can't be saved or removed is logged, and tried again after each inspection. One

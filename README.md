@@ -47,22 +47,52 @@ After a SIGKILL or a power failure, notices stay until the next start, so have a
 restart it. Every start withdraws the old notices, and each bundle then has to settle again.
 
 ## What's proved
-These hold for whatever the inspections report, and for however many of them there are.
-- A bundle counts as ready only if its latest inspection was complete, and found a list with at
-  least one page, every listed page, and no writer on any part of it.
+These hold for whatever the inspections and the watches report, and for any number of bundles.
+
+**When a bundle is ready**
+- It counts as ready only if its latest inspection was complete, and found a list with at least one
+  page, every listed page, and no writer on any part of it.
 - Every inspection within the last quiet period found the same, with the same contents. So a change
   or an incomplete inspection ends a bundle's readiness.
-- A bundle does count as ready once inspections have found it that way for a quiet period, unless
-  it was reported as touched meanwhile. One that fails an inspection has at least one reason.
+- It does count as ready once inspections have found it that way for a quiet period, unless it was
+  reported as touched meanwhile. One that moves before it can be watched counts as touched.
+- One that fails an inspection has at least one reason, and that inspection really found each of
+  them. Whether it lists every fault is only tested.
+
+**Whose quiet time it is**
+- Each inspection carries on the state of the same folder, whatever it's called now. Only a folder
+  that the last inspection didn't find starts afresh, and none gets another's quiet time.
+- A reported touch ends that bundle's readiness and its quiet time, and changes no other bundle.
+
+**What clerks see**
+- A file is only saved in ready/ under the name of a bundle that's ready, and in waiting/ under the
+  name of one that isn't. Its text is made from that bundle's state. Bringing the notices up to date
+  never removes one that's still due. All of this holds even if the disk fails.
+- After they've been brought up to date, every ready bundle has its file in ready/, every other one
+  has its file in waiting/, and there are no other notices, unless a save or a removal failed. A
+  save that fails doesn't stop a withdrawal. A name that two bundles seem to share is only
+  announced if both are ready.
+- Clearing the notices leaves none, unless a removal failed.
+- No other code in the program writes a file, apart from making the notices' folders and lock.
+
+The proofs about notices go as far as the calls that save and remove files. They take it that a call
+which succeeds has done its job, and that nobody else changes the notices folder.
 
 That inspections are taken in the order of their times is checked on every call.
 
 ## What's only tested
-Everything that touches the system: finding the helpers and their writers, telling readers from
-writers, reading the bundles and their lists, and writing and removing the notices. So is carrying
-each bundle's state from one inspection to the next, and through renames, which the last two points
-above rely on. The tests in src/ use a fake disk and a fake /proc. The scripts in test/ need
-Python 3, and use real daemons, threads, mappings and several helpers at once.
+- What the inspections and watches report: finding the helpers and their writers, telling readers
+  from writers, reading the bundles and their lists, knowing a folder after a rename, and telling
+  which bundle was touched. So the rule that readers never delay a bundle is only tested.
+- That the notices are brought up to date after each inspection and each touch of a ready bundle,
+  and cleared at the start and on a signal.
+- The notices' wording and file paths, the printed lines and the exit codes.
 
-A helper can always reopen a page just after the last look at it. The notice then goes out and is
-withdrawn. NOTES.md has the open questions and the finer rules.
+The tests in src/ use a fake disk and a fake /proc. src/watcher.tests plays drawn histories of
+writes, holds, reads, renames, swaps and removals past the whole watcher, and compares its notices
+with the rules. The scripts in test/ need Python 3, and use real daemons, threads, mappings, renames
+and several helpers at once.
+
+The notices are always a little behind. A helper can reopen a page, or give another folder a ready
+bundle's name, just after the last look at it. The notice then goes out or stays up, and the next
+inspection withdraws it. NOTES.md has the open questions and the finer rules.
