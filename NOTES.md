@@ -46,7 +46,8 @@
   folder that can't be read only delays its own.
 - A bundle loses its notice and its state once an inspection finds it removed or moved away.
 - When a ready bundle is moved or renamed, the next inspection doesn't wait for `--every`.
-- A bundle that's renamed twice during one inspection may have to start its quiet period again.
+- A bundle that keeps being renamed all through an inspection may have to start its quiet period
+  again.
 - The notices folder has to be new, empty or from an earlier run. It can't overlap the scans folder,
   and only one run uses it at a time.
 - A notice that can't be saved or removed is logged, and tried again after each inspection. One

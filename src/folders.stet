@@ -6,26 +6,45 @@ import ./inspection { Contents, FileId, Found, Part, Reading, page_list }
 
 const byte_order_mark = "\u{feff}"
 
+// How often to look for a bundle that keeps being renamed, before calling it incomplete.
+const max_attempts = 20
+
 // Returns every bundle, by the identity of its folder. For those in `to_check`, it asks Linux
 // whether each part is open for writing.
 pub fn survey(scans: io.Folder, to_check: Set<FileId>) -> Map<FileId, Found> {
-  var readings = Map<FileId, Reading>()
-  first_names = bundle_names(scans)
-  for id, name in first_names {
-    if read_bundle(scans, name, id, to_check.has(id)) is some(reading) { readings[id] = reading }
-  }
+  var readings = Map<FileId, Reading>(), names = bundle_names(scans)
+  _ = read_the_rest(scans, names, to_check, edit readings)
 
   // Reading many bundles takes a while. One that was renamed meanwhile would seem to have gone, and
-  // would lose its state, so the names come from a second listing.
+  // would lose its state, so the names come from a later listing.
+  for _ in 0..max_attempts {
+    names = latest_names(scans, names)
+    if read_the_rest(scans, names, to_check, edit readings) { break }
+  }
+
   var bundles = Map<FileId, Found>()
-  for id, name in latest_names(scans, first_names) {
-    reading = readings.swap_remove(id)
-      else read_bundle(scans, name, id, to_check.has(id))
-      else Reading.incomplete("its folder moved while it was being read")
+  for id, name in names {
+    reading =
+      readings.swap_remove(id) else Reading.incomplete("its folder moved while it was being read")
     bundles[id] = Found { name, reading }
   }
 
   bundles
+}
+
+// Reads the bundles that haven't been read yet. Returns false if one is no longer under its name.
+fn read_the_rest(
+  scans: io.Folder,
+  names: Map<FileId, Text>,
+  to_check: Set<FileId>,
+  edit readings: Map<FileId, Reading>,
+) -> Bool {
+  for id, name in names {
+    if readings.has(id) { continue }
+    if read_bundle(scans, name, id, to_check.has(id)) is some(reading) { readings[id] = reading }
+  }
+
+  names.all((id, _) => readings.has(id))
 }
 
 // A listing can miss a folder that's renamed while it's being made. So a bundle that was there

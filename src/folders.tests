@@ -124,3 +124,39 @@ test "whichever call fails, a bundle is read as it is or reported as incomplete"
   expect found == expected or found.values()[0].reading is :incomplete(_)
   if call == 39 { expect found == expected and not Fs.failing_calls.is_empty() }  // It made fewer.
 }
+
+// Renames the only bundle just after each of the first few listings, so that its name is stale.
+type Restless { renames_left: Int }
+
+Restless is Fs {
+  forward begin, read, write, list, stat_path, prefetch, mkdir, mkdir_above, rename, remove
+
+  fn list_with_stat(edit self, at: system.At) -> Fs.list_with_stat {
+    listed = Fs.list_with_stat(at)
+    if @renames_left > 0 {
+      @renames_left -= 1
+      {
+        io.rename("scans/{io.list_names("scans")[0]}", "scans/name-{@renames_left}")
+      } catch e {
+        panic("the rename failed: {e}")
+      }
+    }
+
+    listed
+  }
+}
+
+test "a bundle that's renamed again and again is still read, unless that never stops" {
+  before = look()
+  renames = each(2, 10, 1000)
+  with Fs = Restless { renames_left: renames } {
+    during = look()
+    expect during.keys() == before.keys()
+    found = during.values()[0]
+    if renames == 1000 {
+      expect found.reading == :incomplete("its folder moved while it was being read")
+    } else {
+      expect found == Found { name: "name-0", reading: before.values()[0].reading }
+    }
+  }
+}

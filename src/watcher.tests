@@ -253,3 +253,17 @@ test "and when the steps fall in the middle of inspections" (history: History) {
   sim.set_max_delay(2ms)
   watch_during(history)
 }
+
+test "a bundle that's renamed twice in one inspection keeps its quiet time" {
+  sim.set_max_delay(2ms)
+  watch_during([
+    (:left, :write, :no_time),
+    (:middle, :remove_page, :into_inspection),
+    (:right, :write, :into_inspection),
+    (:left, :touch_and_move_to(:middle), :into_inspection),
+    (:right, :touch_and_move_to(:middle), :into_inspection),
+    (:left, :move_to(:right), :into_inspection),
+    (:right, :touch_and_move_to(:middle), :into_inspection),
+    (:middle, :touch_and_move_to(:left), :part_of_quiet),
+  ])
+}
