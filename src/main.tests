@@ -153,16 +153,37 @@ test "a notice doesn't wait for the next inspection to leave a name that's been 
   })
 }
 
+// Makes inspections long, with bundles that are read after "one".
+fn add_empty_bundles() {
+  for number in 0..50 { io.make_folders("scans/other-{number}") }
+}
+
+// Waits for the inspection that would announce "one" to have read it, but not the others.
+fn wait_for_last_check() {
+  while FileInfo.has_writer_in.calls.size < 3 { _ = tasks.sleep(1ms) }
+}
+
 test "a bundle that changes during a long inspection isn't announced at the end of it" {
   prepare()
   io.save("scans/one/b", "ink")
-  for number in 0..50 { io.make_folders("scans/other-{number}") }
+  add_empty_bundles()
   is_removed = each(true, false)
   beside_main(() => {
-    // This is the inspection that would announce it, and the other bundles are still to be read.
-    while FileInfo.has_writer_in.calls.size < 3 { _ = tasks.sleep(1ms) }
+    wait_for_last_check()
     if is_removed { io.remove("scans/one/a") } else { io.save("scans/one/a", "stamped") }
     expect ready_after(5s).is_empty() and not printed().has("ready one")
+  })
+}
+
+test "nor is one in which a helper has just begun a new file" {
+  prepare()
+  io.save("scans/one/b", "ink")
+  add_empty_bundles()
+  beside_main(() => {
+    wait_for_last_check()
+    draft = io.open_to_write("scans/one/a.tmp", durable: false)
+    expect ready_after(5s).is_empty() and not printed().has("ready one")
+    draft.close()
   })
 }
 
