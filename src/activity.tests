@@ -1,3 +1,4 @@
+import file_details
 import system { Disks, FakeDisk, FakeLog }
 import unix { FakeWatch, FileControl }
 import ./folders
@@ -12,6 +13,10 @@ type Sighting { id: FileId, name: Text, contents: Contents }
 fn new_bundle(name: Str) -> Sighting {
   io.make_folders("scans/{name}/maps")
   io.save("scans/{name}/maps/a", "ink")
+  inspect(name)
+}
+
+fn inspect(name: Str) -> Sighting {
   for id, found in folders.survey(io.Folder.open_to_read("scans"), Set()) {
     if found.name == name and found.reading is :complete(contents) {
       return Sighting { id, name, contents }
@@ -48,6 +53,54 @@ test "whatever is done to a page is a touch, except for reading it" {
 
   expect activity.wait(1s).touched.has(one.id) == (use is not :read)
   page.close()
+}
+
+type Deed = begin_file | make_folder | make_link | chmod | set_times | remove | take_away | look
+type Place = top | maps | page | spare | spare_in_maps
+type Deeds = List<(Deed, Place)> where it.size <= 8
+
+table path_of(place: Place) -> Path {
+  :top           => "scans/one"
+  :maps          => "scans/one/maps"
+  :page          => "scans/one/maps/a"
+  :spare         => "scans/one/spare"
+  :spare_in_maps => "scans/one/maps/spare"
+}
+
+// A file that it begins is left open, in `held`.
+fn attempt(deed: Deed, place: Place, edit held: List<io.File>) {
+  path = path_of(place)
+  match deed {
+    :begin_file => held.push(io.create_new(path, replacing: none))
+    :make_folder => io.make_folders(path)
+    :make_link => file_details.make_symlink("nowhere", path)
+    :chmod => file_details.chmod(path, 0o750)
+    :set_times => {
+      time = system.FileTime.from_seconds(Clock.now().seconds())
+      file_details.set_times(path, time, time)
+    }
+    :remove => if place is not :top { io.remove(path) }
+    :take_away => if place is not :top { io.rename(path, "taken-{Clock.now().seconds()}") }
+    :look => _ = io.read(path)
+  }
+}
+
+test "the watches hear of a change to the parts exactly when an inspection finds one" (
+  deeds: Deeds,
+) {
+  var held = List<io.File>(), earlier = new_bundle("one")
+  for (deed, place) in deeds {
+    var activity = Activity("scans")
+    expect activity.follow(earlier)
+    _ = tasks.sleep(1s)
+    attempt(deed, place, edit held) catch _ {}  // What can't be done changes nothing.
+    later = inspect("one")
+
+    // The folder's own time is left to the inspections, since its event is the same as a chmod's.
+    expect activity.wait(1s).touched.has(earlier.id)
+      == (later.contents.parts != earlier.contents.parts)
+    earlier = later
+  }
 }
 
 fn swap_names() {
