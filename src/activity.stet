@@ -112,12 +112,13 @@ fn Activity.attribute(self, changes: [unix.Change]) -> Heard {
   var heard = Heard {}
   for change in changes {
     owner = @owners.get(change.id) else continue
-    if change.kind is :written | :closed_after_write | :removed | :moved_away | :moved_here {
-      heard.touched.add(owner)
+    match change.kind {
+      // Despite this event's name, the watch goes on after a move.
+      :watch_ended => heard.moved.add(owner)
+      // A bundle's own folder isn't one of its parts, and a subfolder is reported by its name too.
+      :metadata_changed if change.is_folder and change.name.is_empty() => {}
+      else => heard.touched.add(owner)
     }
-
-    // Despite this event's name, the watch goes on after a move.
-    if change.kind is :watch_ended { heard.moved.add(owner) }
   }
 
   heard
