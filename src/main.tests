@@ -7,6 +7,7 @@ import sockets { FakeSignals }
 import system { Disks, FakeDisk, FakeEnv, FakeLog, FakeStdout }
 import tasks
 import unix { FakeProcess, FakeWatch, Watch }
+import ./batches { Batches }
 import ./fake_proc { add_process, add_thread, close_file, open_file, own_pid }
 
 with Env = FakeEnv {
@@ -185,6 +186,21 @@ test "nor is one in which a helper has just begun a new file" {
     expect ready_after(5s).is_empty() and not printed().has("ready one")
     draft.close()
   })
+}
+
+test "nor is one whose page was removed just after a flurry of writes to another" {
+  prepare()
+  io.save("scans/one/b", "ink")
+  add_bundle("other")
+  add_empty_bundles()
+  with Watch = Batches { size: 2 } {
+    beside_main(() => {
+      wait_for_last_check()
+      for page in ["a", "maps/b", "a", "maps/b"] { touch("other/{page}") }
+      io.remove("scans/one/a", durable: false)
+      expect ready_after(5s).is_empty() and not printed().has("ready one")
+    })
+  }
 }
 
 test "a quiet period doesn't start while its bundle moves away from the watch" {
