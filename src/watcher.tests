@@ -4,7 +4,8 @@ import clock { FakeRandom }
 import exec { FakeExec, FakeStreams, Script, Scripts }
 import sim
 import system { Disks, FakeDisk, FakeLog }
-import unix { FakeProcess, FakeWatch }
+import unix { FakeProcess, FakeWatch, Watch }
+import ./batches { Batches }
 import ./fake_proc { add_process, add_thread, close_file, open_file, own_pid }
 
 with Fs, Disk, Disks, FileInfo, FileControl = FakeDisk.new(),
@@ -228,7 +229,8 @@ fn play(history: History) {
   office.pause(:all_of_quiet)
 }
 
-fn watch_during(history: History) {
+// The watcher's events go to the log.
+fn watch_during(scene: concurrent fn() fails io.Error) {
   add_thread(own_pid, own_pid)
   Exec.register("scan", Script { steps: [:sleep(1h)] })
   io.make_folders("scans")
@@ -239,24 +241,24 @@ fn watch_during(history: History) {
   timing = Timing { quiet, interval, keeps_watching: false }
   var watcher = Watcher("scans", timing, software, Notices.open("out"))
   _ = tasks.cancel_when(
-    () => watcher.run(_ => {}),
-    () => play(history) catch e { panic("the history failed: {e}") },
+    () => watcher.run(event => Log.line(system.unquoted_line(event))),
+    () => scene() catch e { panic("the scene failed: {e}") },
   )
 }
 
 test "the notices follow the rules through any history" (history: History) {
   sim.set_max_delay(0ms)
-  watch_during(history)
+  watch_during(() => play(history))
 }
 
 test "and when the steps fall in the middle of inspections" (history: History) {
   sim.set_max_delay(2ms)
-  watch_during(history)
+  watch_during(() => play(history))
 }
 
 test "a bundle that's renamed twice in one inspection keeps its quiet time" {
   sim.set_max_delay(2ms)
-  watch_during([
+  watch_during(() => play([
     (:left, :write, :no_time),
     (:middle, :remove_page, :into_inspection),
     (:right, :write, :into_inspection),
@@ -265,5 +267,32 @@ test "a bundle that's renamed twice in one inspection keeps its quiet time" {
     (:left, :move_to(:right), :into_inspection),
     (:right, :touch_and_move_to(:middle), :into_inspection),
     (:middle, :touch_and_move_to(:left), :part_of_quiet),
-  ])
+  ]))
+}
+
+// Linux reports all of these at once, apart from the harmless `read`.
+type Reported = Action where it is :write | :touch | :read | :remove_page | :remove
+type Burst = List<(Name, Reported)> where it.size <= 8
+type BatchSize = Size where 1 <= it <= 8
+
+// The burst comes after the last look at three bundles that are about to be announced.
+fn interrupt_announcement(burst: Burst) {
+  var office = Office { scans: io.Folder.open_to_edit("scans") }
+  for name in Name.all { office.act(name, :write) }
+  while FileInfo.has_writer_in.calls.is_empty() { _ = tasks.sleep(1ms) }
+  began = Clock.monotonic()
+  expect not Log.lines.any(line => line.starts_with("ready"))
+  for (name, action) in burst { office.act(name, action) }
+
+  _ = tasks.sleep(lag)
+  for name in Name.all {
+    is_finished =
+      office.folders.get(name) is some(folder) and folder.has_page and folder.disturbed_at < began
+    expect Log.lines.has("ready {name.name}") == is_finished
+  }
+}
+
+test "nothing is announced against what Linux has reported" (burst: Burst, size: BatchSize) {
+  sim.set_max_delay(0ms)
+  with Watch = Batches { size } { watch_during(() => interrupt_announcement(burst)) }
 }
