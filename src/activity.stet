@@ -93,23 +93,35 @@ fn leads_to(path: Path, folder: FileId) -> Bool {
   io.stat_no_follow(path) is some(stat) and FileId.of(stat) == folder
 }
 
-// Waits for at most `time`, and returns as soon as there's anything to tell.
-pub fn Activity.wait(edit self, time: Duration) -> Heard {
+// Waits for at most `time`, and returns as soon as there's anything to tell. Linux hands over its
+// events a batch at a time, and any beyond `max_batches` are left for the next call.
+pub fn Activity.wait(edit self, time: Duration, max_batches: Int = 1) -> Heard {
+  var heard = Heard {}
+  for batch in 0..max_batches {
+    changes = @next_batch(if batch == 0 { time } else { 1ms })
+    if changes.is_empty() { break }
+    @attribute(changes, edit heard)
+  }
+
+  heard
+}
+
+// Unlike a deadline, the sleep can't end before the events that are already queued have been read.
+fn Activity.next_batch(edit self, time: Duration) -> List<unix.Change> {
   if @watcher is some(watcher) {
-    match tasks.limit_waits(time, () => Watch.read(watcher)) {
-      :ok(changes) => return @attribute(changes)
-      :timed_out | :canceled => return Heard {}
+    match tasks.cancel_when(() => Watch.read(watcher), () => { _ = tasks.sleep(time) }) {
+      :ok(changes) => return changes
+      :timed_out | :canceled => return []
       // The next inspection starts the watches again.
       :failed(_) | :malformed => self = Activity { scans: @scans, has_warned: @has_warned }
     }
   }
 
   _ = tasks.sleep(time)
-  Heard {}
+  []
 }
 
-fn Activity.attribute(self, changes: [unix.Change]) -> Heard {
-  var heard = Heard {}
+fn Activity.attribute(self, changes: [unix.Change], edit heard: Heard) {
   for change in changes {
     owner = @owners.get(change.id) else continue
     match change.kind {
@@ -120,6 +132,4 @@ fn Activity.attribute(self, changes: [unix.Change]) -> Heard {
       else => heard.touched.add(owner)
     }
   }
-
-  heard
 }

@@ -11,6 +11,10 @@ import ./processes
 import ./software { Software }
 import ./tracker { Tracker }
 
+// Linux queues 16,384 events by default, which are some 70 batches if every name is long. Reading
+// on until none is left would let a busy helper hold up the withdrawals.
+const batches_in_a_full_queue = 100
+
 pub data Timing { quiet: QuietPeriod, interval: Duration, keeps_watching: Bool }
 
 pub table Outcome | exit_code: u8 {
@@ -112,9 +116,8 @@ fn Watcher.inspect(edit self) -> List<Text> {
   @tracker.update(found, writers, Span { began, ended: Clock.monotonic() })
   for id in unheard { _ = @tracker.disturb(id) }
 
-  // In a large folder, the first bundles were read some time ago. This only waits if no events
-  // are queued, but with too short a limit, it could time out before it had read them.
-  _ = @listen(20ms)
+  // In a large folder, the first bundles were read some time ago.
+  _ = @listen(20ms, batches_in_a_full_queue)
   problems
 }
 
@@ -152,7 +155,7 @@ fn Watcher.pause(edit self, say: fn(Text)) {
 }
 
 // Disturbs the bundles that are reported as touched, and returns whether any of them was ready.
-fn Watcher.listen(edit self, time: Duration) -> Bool {
+fn Watcher.listen(edit self, time: Duration, max_batches: Int = 1) -> Bool {
   claim any Activity.wait returned told {
     every id, _ in (old @tracker).bundles {
       if told.touched.has(id) {
@@ -163,7 +166,7 @@ fn Watcher.listen(edit self, time: Duration) -> Bool {
     }
   }
 
-  heard = @activity.wait(time)
+  heard = @activity.wait(time, max_batches)
   if heard.moved.any(id => @tracker.is_ready(id)) { @has_stale_name = true }
 
   var was_any_ready = false
