@@ -154,6 +154,33 @@ test "a notice doesn't wait for the next inspection to leave a name that's been 
   })
 }
 
+test "nor is that name announced, if it's reused just after the last look" {
+  sim.set_max_delay(0ms)
+  prepare()
+  io.save("scans/one/b", "ink")
+  beside_main(() => {
+    wait_for_last_check()
+    io.rename("scans/one", "scans/filed", durable: false)
+    io.make_folders("scans/one", durable: false)
+    expect ready_after(1s) == ["filed"] and not printed().has("ready one")
+  })
+}
+
+test "a run doesn't end with a notice under a name that it knows to be stale" {
+  sim.set_max_delay(0ms)
+  prepare(Script {})
+  io.save("scans/one/b", "ink")
+  (exit_code, _) = tasks.all(
+    () => main(),
+    () => {
+      wait_for_last_check()
+      io.rename("scans/one", "scans/filed", durable: false)
+    },
+  )
+
+  expect exit_code == 0 and io.list_names("out/ready") == ["filed"]
+}
+
 // Makes inspections long, with bundles that are read after "one".
 fn add_empty_bundles() {
   for number in 0..50 { io.make_folders("scans/other-{number}") }
