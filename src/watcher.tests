@@ -270,8 +270,8 @@ test "a bundle that's renamed twice in one inspection keeps its quiet time" {
   ]))
 }
 
-// Linux reports all of these at once, apart from the harmless `read`.
-type Reported = Action where it is :write | :touch | :read | :remove_page | :remove
+// Linux doesn't report that a file was opened, or that a helper can't be inspected.
+type Reported = Action where it is not :hold(_) | :hide_helper
 type Burst = List<(Name, Reported)> where it.size <= 8
 type BatchSize = Size where 1 <= it <= 8
 
