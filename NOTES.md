@@ -45,7 +45,8 @@
 - A helper that can't be inspected, such as one that runs as another user, delays every bundle. A
   folder that can't be read only delays its own.
 - A bundle loses its notice and its state once an inspection finds it removed or moved away.
-- When a ready bundle is moved or renamed, the next inspection doesn't wait for `--every`.
+- When a ready bundle is moved or renamed, its notice is withdrawn at once. The next inspection
+  doesn't wait for `--every`, and announces it under its new name.
 - A bundle that keeps being renamed all through an inspection may have to start its quiet period
   again.
 - The notices folder has to be new, empty or from an earlier run. It can't overlap the scans folder,

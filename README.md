@@ -63,6 +63,8 @@ These hold for whatever the inspections and the watches report, and for any numb
 - Each inspection carries on the state of the same folder, whatever it's called now. Only a folder
   that the last inspection didn't find starts afresh, and none gets another's quiet time.
 - A reported touch ends that bundle's readiness and its quiet time, and changes no other bundle.
+- A reported move leaves a bundle's quiet time alone. If it's ready, it goes by no name, and so is
+  due no notice, until the next inspection.
 
 **What clerks see**
 - A file is only saved in ready/ under the name of a bundle that's ready, and in waiting/ under the
@@ -71,7 +73,7 @@ These hold for whatever the inspections and the watches report, and for any numb
 - After they've been brought up to date, every ready bundle has its file in ready/, every other one
   has its file in waiting/, and there are no other notices, unless a save or a removal failed. A
   save that fails doesn't stop a withdrawal. A name that two bundles seem to share is only
-  announced if both are ready.
+  announced if both are ready. A bundle that goes by no name is left out of all this.
 - Clearing the notices leaves none, unless a removal failed.
 - No other code in the program writes a file, apart from making the notices' folders and lock.
 

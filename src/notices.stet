@@ -40,12 +40,13 @@ pub fn Notices.open(folder: Path) -> Notices {
 // Every bundle of this name is ready. Two can only share one if they were renamed as they were
 // listed.
 pub spec fn is_announced(tracked: Tracker, name: Str) -> Bool {
-  (any _, each in tracked.bundles { each.name == name })
-    and every _, each in tracked.bundles { each.name != name or each.bundle.status is :ready(_) }
+  (any _, each in tracked.bundles { each.goes_by(name) }) and every _, each in tracked.bundles {
+    not each.goes_by(name) or each.bundle.status is :ready(_)
+  }
 }
 
 pub spec fn is_held_back(tracked: Tracker, name: Str) -> Bool {
-  any _, each in tracked.bundles { each.name == name and each.bundle.status is not :ready(_) }
+  any _, each in tracked.bundles { each.goes_by(name) and each.bundle.status is not :ready(_) }
 }
 
 pub spec fn is_due(tracked: Tracker, kind: Kind, name: Str) -> Bool {
@@ -55,7 +56,7 @@ pub spec fn is_due(tracked: Tracker, kind: Kind, name: Str) -> Bool {
 // This is the text for the state of a bundle of that name, on the shelf for that state.
 spec fn describes(tracked: Tracker, kind: Kind, name: Str, text: Str) -> Bool {
   any _, each in tracked.bundles {
-    each.name == name
+    each.goes_by(name)
       and (each.bundle.status is :ready(_)) == (kind is :ready)
       and text == notice_text(each.bundle.status, tracked.quiet)
   }
@@ -91,7 +92,7 @@ pub fn Notices.publish(edit self, tracked: Tracker) -> Changes {
   // Clerks are never sent to a bundle that was unfinished, or any different, within a quiet period.
   claim before Shelf.save(shelf, name, _) {
     every _, each in tracked.bundles {
-      if shelf.kind is :ready and each.name == name {
+      if shelf.kind is :ready and each.goes_by(name) {
         has_lain_finished(each.bundle, tracked.quiet)
       }
     }
@@ -138,6 +139,7 @@ fn due_notices(tracked: Tracker) -> (Map<Text, Text>, Map<Text, Text>) {
     invariant every name, text in waiting { describes(tracked, :waiting, name, text) }
     invariant every id, done in tracked.bundles {
       _rest.has(id)
+        or done.has_moved
         or if done.bundle.status is :ready(_) {
           ready.has(done.name)
         } else {
@@ -145,6 +147,7 @@ fn due_notices(tracked: Tracker) -> (Map<Text, Text>, Map<Text, Text>) {
         }
     }
 
+    if each.has_moved { continue }
     text = notice_text(each.bundle.status, tracked.quiet)
     if each.bundle.status is :ready(_) {
       ready[each.name] = text

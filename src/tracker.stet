@@ -2,7 +2,14 @@
 import ./bundle { Bundle, QuietPeriod, Span, follows, is_restarted }
 import ./inspection { Contents, FileId, Found, Writers, is_clear }
 
-pub data Tracked { name: Text, bundle: Bundle }
+pub data Tracked {
+  name: Text,  // as of the latest inspection
+  bundle: Bundle,
+  // It has moved since then, while it was ready. An unfinished bundle may have that name by now.
+  has_moved: Bool = false,
+}
+
+pub spec fn Tracked.goes_by(self, name: Str) -> Bool { @name == name and not @has_moved }
 
 pub type Tracker {
   pub readonly quiet: QuietPeriod,
@@ -27,7 +34,7 @@ pub fn Tracker.update(edit self, found: Map<FileId, Found>, writers: Writers, sp
   // No bundle stays ready on the strength of an earlier inspection, or under an earlier name.
   claim every id, tracked in @bundles {
     found.get(id) is some(latest)
-      and tracked.name == latest.name
+      and tracked.goes_by(latest.name)
       and (tracked.bundle.status is not :ready(_) or is_clear(latest.reading, writers))
   }
 
@@ -65,7 +72,9 @@ pub fn Tracker.disturb(edit self, id: FileId) -> Bool {
   claim result == (old self).is_ready(id)
   claim @bundles.has(id) == (old @bundles).has(id) and @quiet == old @quiet
   claim if (old @bundles).get(id) is some(earlier) {
-    @bundles[id].name == earlier.name and is_restarted(@bundles[id].bundle, earlier.bundle)
+    @bundles[id].name == earlier.name
+      and @bundles[id].has_moved == earlier.has_moved
+      and is_restarted(@bundles[id].bundle, earlier.bundle)
   }
 
   // No other bundle loses its notice or its quiet time.
@@ -78,6 +87,25 @@ pub fn Tracker.disturb(edit self, id: FileId) -> Bool {
   tracked.bundle.disturb()
   was_ready
 }
+
+// Notes that this bundle's folder has moved, and returns whether it's ready. It keeps its state.
+pub fn Tracker.note_move(edit self, id: FileId) -> Bool {
+  claim result == (old self).is_ready(id)
+  claim @bundles.has(id) == (old @bundles).has(id) and @quiet == old @quiet
+  claim if (old @bundles).get(id) is some(earlier) {
+    identical(@bundles[id], Tracked { ..earlier, has_moved: earlier.has_moved or result })
+  }
+
+  claim every other: FileId {
+    other == id or identical(@bundles.get(other), (old @bundles).get(other))
+  }
+
+  if not @is_ready(id) { return false }
+  @bundles[id].has_moved = true
+  true
+}
+
+pub fn Tracker.has_stale_name(self) -> Bool { @bundles.any((_, each) => each.has_moved) }
 
 pub fn Tracker.is_ready(self, id: FileId) -> Bool {
   @bundles.get(id) is some(tracked) and tracked.bundle.status is :ready(_)

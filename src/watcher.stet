@@ -9,7 +9,7 @@ import ./inspection { FileId, Found, Writers, delays }
 import ./notices { Changes, Notices }
 import ./processes
 import ./software { Software }
-import ./tracker { Tracker }
+import ./tracker { Tracked, Tracker }
 
 // Linux queues 16,384 events by default, which are some 70 batches if every name is long. Reading
 // on until none is left would let a busy helper hold up the withdrawals.
@@ -32,8 +32,6 @@ pub type Watcher {
   activity: Activity,
   // What went wrong in the latest round. A problem that lasts is only logged once.
   problems: Set<Text> = Set(),
-  // A ready bundle has moved, so its notice may name a folder that's now an unfinished one.
-  has_stale_name: Bool = false,
 }
 
 pub fn Watcher.new(
@@ -63,7 +61,8 @@ pub fn Watcher.run(edit self, say: fn(Text)) -> Outcome {
     if not tasks.is_canceled() { @publish(problems, say) }
     if tasks.is_canceled() { break }
 
-    is_settling = @tracker.bundles.any((_, each) => each.bundle.status is :settling)
+    is_settling =
+      @tracker.bundles.any((_, each) => each.bundle.status is :settling or each.has_moved)
     if is_over and not is_settling and not @timing.keeps_watching { return @outcome() }
     @pause(say)
   }
@@ -101,7 +100,6 @@ fn Watcher.inspect(edit self) -> List<Text> {
 
   var problems = List<Text>()
   began = Clock.monotonic()
-  @has_stale_name = false
 
   // The processes come first. Whatever a writer did before it let go then shows in the files.
   writers = processes.find_writers(@software.strangers)
@@ -146,7 +144,7 @@ fn Watcher.place_watches(edit self, found: Map<FileId, Found>, writers: Writers)
 // Waits until the next inspection is due. A withdrawal doesn't wait for that.
 fn Watcher.pause(edit self, say: fn(Text)) {
   deadline = Clock.monotonic() + @timing.interval
-  while Clock.monotonic() < deadline and not @has_stale_name and not tasks.is_canceled() {
+  while Clock.monotonic() < deadline and not @tracker.has_stale_name() and not tasks.is_canceled() {
     if @listen(deadline - Clock.monotonic()) { @publish([], say) }
 
     // Events gather meanwhile, so that a busy helper doesn't wake this program for every write.
@@ -154,35 +152,53 @@ fn Watcher.pause(edit self, say: fn(Text)) {
   }
 }
 
-// Disturbs the bundles that are reported as touched, and returns whether any of them was ready.
+// Passes on which bundles were touched or moved, and returns whether any of them was ready.
 fn Watcher.listen(edit self, time: Duration, max_batches: Int = 1) -> Bool {
   claim any Activity.wait returned told {
-    every id, _ in (old @tracker).bundles {
-      if told.touched.has(id) {
-        @tracker.bundles.get(id) is some(now) and now.bundle.baseline is none
-      } else {
-        identical(@tracker.bundles.get(id), (old @tracker).bundles.get(id))
-      }
+    every id, earlier in (old @tracker).bundles {
+      @tracker.bundles.get(id) is some(now)
+        and heeds(now, earlier, told.touched.has(id), told.moved.has(id))
     }
   }
 
   heard = @activity.wait(time, max_batches)
-  if heard.moved.any(id => @tracker.is_ready(id)) { @has_stale_name = true }
-
   var was_any_ready = false
+  for id in heard.moved {
+    invariant every other, earlier in (old @tracker).bundles {
+      @tracker.bundles.get(other) is some(now)
+        and heeds(now, earlier, false, heard.moved.has(other) and not _rest.has(other))
+    }
+
+    if @tracker.note_move(id) { was_any_ready = true }
+  }
+
   for id in heard.touched {
-    invariant every other, _ in (old @tracker).bundles {
-      if heard.touched.has(other) and not _rest.has(other) {
-        @tracker.bundles.get(other) is some(now) and now.bundle.baseline is none
-      } else {
-        identical(@tracker.bundles.get(other), (old @tracker).bundles.get(other))
-      }
+    invariant every other, earlier in (old @tracker).bundles {
+      @tracker.bundles.get(other) is some(now)
+        and heeds(
+          now,
+          earlier,
+          heard.touched.has(other) and not _rest.has(other),
+          heard.moved.has(other),
+        )
     }
 
     if @tracker.disturb(id) { was_any_ready = true }
   }
 
   was_any_ready
+}
+
+// A touch costs a bundle its quiet time, and a move costs a ready one its name. Nothing else
+// changes.
+spec fn heeds(now: Tracked, earlier: Tracked, was_touched: Bool, was_moved: Bool) -> Bool {
+  now.name == earlier.name
+    and now.has_moved == (earlier.has_moved or was_moved and earlier.bundle.status is :ready(_))
+    and if was_touched {
+      now.bundle.baseline is none
+    } else {
+      identical(now.bundle, earlier.bundle)
+    }
 }
 
 fn Watcher.publish(edit self, other_problems: List<Text>, say: fn(Text)) {
