@@ -91,6 +91,16 @@ def test_a_brief_writer_that_leaves_no_trace_withdraws_the_notice():
         wait_for(is_ready)
 
 
+def test_so_does_one_that_uses_a_name_outside_the_bundle():
+    os.link("scans/one/a", "elsewhere")
+    with Run() as run:
+        wait_for(is_ready)
+        with run.stopped():
+            run.do("os.close(os.open('elsewhere', os.O_RDWR))")
+        wait_for(lambda: events("withdrawn"))
+        wait_for(is_ready)
+
+
 def test_a_ready_bundle_stays_ready_under_a_new_name():
     with Run() as run:
         wait_for(is_ready)
