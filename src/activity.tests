@@ -103,6 +103,37 @@ test "the watches hear of a change to the parts exactly when an inspection finds
   }
 }
 
+type Alias = outside | in_left | in_right
+type Aliases = List<Alias> where 1 <= it.size <= 4
+
+table name_of(alias: Alias) -> Path {
+  :outside  => "elsewhere"
+  :in_left  => "scans/left/shared"
+  :in_right => "scans/right/maps/shared"
+}
+
+test "a touch counts for each bundle that has the file, by any name" (
+  aliases: Aliases,
+  used: Size,
+) {
+  for name in ["left", "right"] { _ = new_bundle(name) }
+  io.save("original", "ink")
+  for alias in Set.of(aliases) { file_details.make_hard_link("original", name_of(alias)) }
+  io.remove("original")
+  (left, right) = (inspect("left"), inspect("right"))
+  var activity = Activity("scans")
+  expect activity.follow(left) and activity.follow(right)
+  for kept in [Set.of([left.id, right.id]), Set.of([left.id]), Set()] {
+    activity.keep_only(kept)
+    io.open_to_write(name_of(aliases[used % aliases.size])).close()
+    touched = activity.wait(1s).touched
+    expect touched.has(left.id) == (aliases.has(:in_left) and kept.has(left.id))
+    expect touched.has(right.id) == (aliases.has(:in_right) and kept.has(right.id))
+  }
+
+  expect Fs.watch_count_() == 0
+}
+
 fn swap_names() {
   scans = io.Folder.open_to_edit("scans") catch e { panic("the folder is there: {e}") }
   expect FileControl.swap_in(scans.handle, "one", scans.handle, "two") is :done
