@@ -14,9 +14,8 @@
   its notice moves to the new name.
 - **Should a bundle be held back when brief writers can't be heard?** One that opens and closes a
   page between two inspections, and changes nothing, only shows in Linux's events. Those are missed
-  if Linux runs out of watches (which is logged) or of room for events, or if the page is opened by
-  a hard link outside the bundle. Here the quiet period runs on, since inspections still find every
-  change.
+  if Linux runs out of watches (which is logged) or of room for events. Here the quiet period runs
+  on, since inspections still find every change.
 
 ## Rules that must always hold
 1. A bundle is never announced while a listed page is missing.

@@ -3,7 +3,8 @@
 //
 // Each folder has a watch of its own, which stays with it through renames. A watch on the whole
 // tree would report a touch by a name that may be another bundle's by the time that it's read, and
-// would miss one that comes just after a rename.
+// would miss one that comes just after a rename. A folder's watch only hears of what's done through
+// that folder, so a file with several names has a watch of its own too.
 //
 // The inspections find every other change by themselves. So events that were lost are no gap, and
 // the program carries on if a folder can't be watched.
@@ -12,14 +13,14 @@ import tasks
 import unix { Watch }
 import ./inspection { Contents, FileId }
 
-// The bundles that were touched, and those with a folder that was itself moved or removed.
+// The bundles that were touched, and those with a watch on something that was moved or removed.
 pub data Heard { touched: Set<FileId> = Set(), moved: Set<FileId> = Set() }
 
 pub type Activity {
   scans: Path,
   watcher: unix.Watcher? = none,
-  owners: Map<Int, FileId> = Map(),  // the bundle that each watch is for
-  watched: Set<FileId> = Set(),      // the bundles that have a watch on every folder
+  owners: Map<Int, Set<FileId>> = Map(),  // the bundles that each watch is for
+  watched: Set<FileId> = Set(),           // the bundles that have all their watches
   has_warned: Bool = false,
 }
 
@@ -28,32 +29,40 @@ pub fn Activity.new(scans: Path) -> Activity { Activity { scans } }
 // Stops watching all the other bundles, and ignores what has yet to be read about them.
 pub fn Activity.keep_only(edit self, bundles: Set<FileId>) {
   watcher = @watcher else return
-  for watch, owner in @owners {
-    // This only fails if the watch has already ended with its folder.
-    if not bundles.has(owner) { _ = Watch.remove(watcher, watch) }
+  for watch, edit owners in @owners {
+    owners.retain(id => bundles.has(id))
+
+    // This only fails if the watch has already ended with its file or folder.
+    if owners.is_empty() { _ = Watch.remove(watcher, watch) }
   }
 
-  @owners.retain((_, owner) => bundles.has(owner))
+  @owners.retain((_, owners) => not owners.is_empty())
   @watched.retain(id => bundles.has(id))
 }
 
-// Watches each of a bundle's folders, unless that's been done. Returns false if one of them is no
-// longer where the inspection found it.
+// Gives a bundle its watches, unless that's been done. Returns false if something that needs one is
+// no longer where the inspection found it.
 pub fn Activity.watch(edit self, id: FileId, name: Str, contents: Contents) -> Bool {
   if @watched.has(id) { return true }
   {
-    if not @watch_folder(name, id, owner: id) { return false }
+    if not @add_watch(name, id, owner: id) { return false }
     for path, part in contents.parts {
-      if part.kind is :folder and not @watch_folder("{name}/{path}", part.id, owner: id) {
+      if part.kind is :folder and not @add_watch("{name}/{path}", part.id, owner: id) {
         return false
       }
+    }
+
+    // These come last, since one that can't be read can't be watched.
+    for path, part in contents.parts {
+      is_linked = part.kind is :file and part.links > 1
+      if is_linked and not @add_watch("{name}/{path}", part.id, owner: id) { return false }
     }
 
     @watched.add(id)
   } catch e {
     if e.reason is :missing | :not_folder { return false }
     if not @has_warned and not tasks.is_canceled() {
-      Log.line("finished-scan: brief writers may go unnoticed, as a folder can't be watched: {e}")
+      Log.line("finished-scan: brief writers may go unnoticed, as a bundle can't be watched: {e}")
       @has_warned = true
     }
   }
@@ -61,20 +70,20 @@ pub fn Activity.watch(edit self, id: FileId, name: Str, contents: Contents) -> B
   true
 }
 
-// A watch can only be added by name, so this checks before and after that it's the right folder's.
-fn Activity.watch_folder(edit self, below: Str, folder: FileId, owner: FileId) -> Bool {
+// A watch can only be added by name, so this checks before and after that it's the right one's.
+fn Activity.add_watch(edit self, below: Str, target: FileId, owner: FileId) -> Bool {
   path = @scans.inside(below) else fail io.error(@scans, :invalid)
   if @watcher is none { @watcher = open_watcher(path) }
   watcher = @watcher else panic("it has just been opened")
 
-  if not leads_to(path, folder) { return false }
+  if not leads_to(path, target) { return false }
   watch = match Watch.add(watcher, path) {
     :ok(added) => added
     :failed(reason) => fail io.error(path, reason)
   }
 
-  if leads_to(path, folder) catch _ { false } {
-    @owners[watch] = owner
+  if leads_to(path, target) catch _ { false } {
+    @owners.get_or_insert(watch, Set()).add(owner)
     return true
   }
 
@@ -89,8 +98,8 @@ fn open_watcher(path: Path) -> unix.Watcher {
   }
 }
 
-fn leads_to(path: Path, folder: FileId) -> Bool {
-  io.stat_no_follow(path) is some(stat) and FileId.of(stat) == folder
+fn leads_to(path: Path, target: FileId) -> Bool {
+  io.stat_no_follow(path) is some(stat) and FileId.of(stat) == target
 }
 
 // Waits for at most `time`, and returns as soon as there's anything to tell. Linux hands over its
@@ -123,13 +132,13 @@ fn Activity.next_batch(edit self, time: Duration) -> List<unix.Change> {
 
 fn Activity.attribute(self, changes: [unix.Change], edit heard: Heard) {
   for change in changes {
-    owner = @owners.get(change.id) else continue
+    owners = @owners.get(change.id) else continue
     match change.kind {
       // Despite this event's name, the watch goes on after a move.
-      :watch_ended => heard.moved.add(owner)
+      :watch_ended => heard.moved.add_all(owners)
       // A bundle's own folder isn't one of its parts, and a subfolder is reported by its name too.
       :metadata_changed if change.is_folder and change.name.is_empty() => {}
-      else => heard.touched.add(owner)
+      else => heard.touched.add_all(owners)
     }
   }
 }

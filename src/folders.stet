@@ -109,6 +109,7 @@ fn read_parts(folder: io.Folder, checks_writers: Bool) -> Map<Text, Part> {
         size: found.size,
         modified: found.modified,
         changed: found.changed,
+        links: found.links,
         has_writer,
       }
     }

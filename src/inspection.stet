@@ -17,6 +17,7 @@ pub data Part {
   size: Int,
   modified: FileTime,
   changed: FileTime,         // Unlike `modified`, a program can't set this back.
+  links: Int = 1,            // how many names it has, in any folder
   has_writer: Bool = false,  // Linux was asked, and said that some program has it open for writing.
 }
 
