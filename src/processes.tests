@@ -59,6 +59,15 @@ test "a thread may have descriptors of its own" {
   expect find_writers(Set()) == stamp_has_the_page()
 }
 
+test "even under the same numbers as another thread's" {
+  start_family()
+  add_thread(12, 13)
+  io.save("diary", "")
+  open_file(12, 3, "diary", "0")
+  open_file(12, 3, "page", "01", thread: 13)
+  expect find_writers(Set()) == stamp_has_the_page()
+}
+
 fn map_page(permissions: Str, thread: Int = 12) {
   inode = io.stat("page")?.inode else panic("the page is there")
   line = "7f00-7f10 {permissions} 00000000 fe:01 {inode}    /here/page\n"
