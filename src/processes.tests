@@ -68,6 +68,37 @@ test "even under the same numbers as another thread's" {
   expect find_writers(Set()) == stamp_has_the_page()
 }
 
+type Holder = scanner | shell | stamp | second_thread | third_thread
+type Number = Int where 3 <= it <= 4
+type Page = Int where 0 <= it <= 2
+type Descriptors = List<(Holder, Number, Page, Bool)> where it.size <= 10
+
+table thread_of(holder: Holder) -> (Int, Int) {
+  :scanner       => (10, 10)
+  :shell         => (11, 11)
+  :stamp         => (12, 12)
+  :second_thread => (12, 13)
+  :third_thread  => (12, 14)
+}
+
+test "exactly the files that some thread can write to are found" (descriptors: Descriptors) {
+  start_family()
+  for thread in [13, 14] { add_thread(12, thread) }
+  for page in 0..=2 { io.save("page-{page}", "ink") }
+  var taken = Set<(Holder, Int)>(), written = Set<FileId>()
+  for (holder, number, page, is_writable) in descriptors {
+    if not taken.add((holder, number)) { continue }
+    (pid, thread) = thread_of(holder)
+    open_file(pid, number, "page-{page}", if is_writable { "01" } else { "0" }, thread)
+    if is_writable {
+      written.add(FileId.of(io.stat("page-{page}") else panic("it's there")))
+    }
+  }
+
+  writers = find_writers(Set())
+  expect Set.of(writers.files.keys()) == written and writers.gaps.is_empty()
+}
+
 fn map_page(permissions: Str, thread: Int = 12) {
   inode = io.stat("page")?.inode else panic("the page is there")
   line = "7f00-7f10 {permissions} 00000000 fe:01 {inode}    /here/page\n"
