@@ -111,19 +111,12 @@ fn children_of(pid: Pid) -> List<Pid> {
   children
 }
 
+// Threads nearly always share their descriptors, but nothing in /proc says whether they do.
 fn writable_files(pid: Pid) -> List<FileId> {
-  var files = List<FileId>(), tables = Set<List<Text>>()
+  var files = List<FileId>()
   for_each_thread(pid, thread => {
-    // Threads nearly always share their descriptors, and there may be hundreds of both. So a thread
-    // is only looked at if its descriptors have other numbers than those already seen.
-    descriptors = io.list_names("{thread}/fd")
-    if not tables.has(descriptors) {
-      for descriptor in descriptors {
-        if written_through(thread, descriptor) is some(file) { files.push(file) }
-      }
-
-      // If this thread ended partway through, its descriptors only seemed to be closed.
-      if not has_ended(thread) { tables.add(descriptors) }
+    for descriptor in io.list_names("{thread}/fd") {
+      if written_through(thread, descriptor) is some(file) { files.push(file) }
     }
   })
 
