@@ -4,8 +4,10 @@ import contextlib
 import fcntl
 import os
 import signal
+import time
+from pathlib import Path
 
-from harness import Run, is_ready, make_bundle, run_tests, wait_for
+from harness import QUIET, Run, events, is_ready, make_bundle, reasons, run_tests, wait_for
 
 signal.signal(signal.SIGIO, lambda *_: None)  # This is Linux's request to give the lease up.
 
@@ -33,6 +35,41 @@ def test_a_reader_that_keeps_its_lease_does_not_hold_up_a_withdrawal():
             wait_for(lambda: is_asked_for(page))
             os.remove("scans/one/b")
             wait_for(lambda: not is_ready(), 15)
+
+
+FILES = ["pages.txt", "a", "maps/unlisted"]
+
+
+def make_second_bundle():
+    make_bundle("two")
+    Path("scans/two/maps").mkdir()
+    Path("scans/two/maps/unlisted").touch()
+
+
+def test_whichever_file_cannot_be_opened_it_is_named_and_other_bundles_go_on():
+    make_second_bundle()
+    with Run():
+        for name in FILES:
+            wait_for(lambda: is_ready("one") and is_ready("two"))
+            with leased(f"scans/two/{name}", fcntl.F_WRLCK) as file:
+                wait_for(lambda: is_asked_for(file))
+                os.remove("scans/one/b")
+                wait_for(lambda: not is_ready(), 15)
+                Path("scans/one/b").write_text("ink")
+                wait_for(is_ready, 15)
+                wait_for(lambda: f"two/{name}" in reasons("two"), 15)
+
+
+def test_a_reader_that_shares_its_lease_delays_nothing():
+    make_second_bundle()
+    with Run():
+        wait_for(lambda: is_ready("one") and is_ready("two"))
+        for name in FILES:
+            with leased(f"scans/two/{name}", fcntl.F_WRLCK) as file:
+                wait_for(lambda: is_asked_for(file))
+                fcntl.fcntl(file, fcntl.F_SETLEASE, fcntl.F_RDLCK)
+                time.sleep(QUIET)
+        assert events("withdrawn") == []
 
 
 run_tests(globals())
