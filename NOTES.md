@@ -16,6 +16,11 @@
   page between two inspections, and changes nothing, only shows in Linux's events. Those are missed
   if Linux runs out of watches (which is logged) or of room for events. Here the quiet period runs
   on, since inspections still find every change.
+- **Should a reader that won't give up a lease delay its bundle?** A file server may take one for a
+  clerk. Until it's given up, the list can't be read, and nothing says whether a page's holder is
+  writing. Here the inspection of that bundle is incomplete after a second, so the reader does delay
+  it. The alternative is to take the holder for a reader, and risk announcing a remote scanner's
+  unfinished page.
 
 ## Rules that must always hold
 1. A bundle is never announced while a listed page is missing.
@@ -24,7 +29,7 @@
 3. A bundle is only announced after a whole quiet period. A change, a writer or an incomplete
    inspection starts that period again.
 4. A change to an announced bundle withdraws its notice.
-5. Somebody who only reads a bundle never delays it.
+5. Somebody who only reads a bundle never delays it, unless they won't give up a lease.
 6. A bundle that has settled is announced, and every other one comes with the reason why not.
 
 ## Other rules

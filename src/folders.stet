@@ -2,12 +2,17 @@
 import file_details
 import io
 import system
+import tasks
 import ./inspection { Contents, FileId, Found, Part, Reading, page_list }
 
 const byte_order_mark = "\u{feff}"
 
 // How often to look for a bundle that keeps being renamed, before calling it incomplete.
 const max_attempts = 20
+
+// Opening a file waits until another program's lease on it is given up, which can take 45 seconds.
+// No notice is withdrawn meanwhile, so after this long the file's bundle counts as incomplete.
+const max_wait_to_open = 1s
 
 // Returns every bundle, by the identity of its folder. For those in `to_check`, it asks Linux
 // whether each part is open for writing.
@@ -87,7 +92,13 @@ fn own_stat(folder: io.Folder) -> io.Stat { folder.stat() else fail folder.error
 
 // The times are read after what they describe, so a change partway through still shows in them.
 fn read_contents(folder: io.Folder, checks_writers: Bool) -> Contents {
-  list = folder.read(page_list) catch io.Error { reason: :missing, .. } { [] }
+  list = tasks.limit_waits(
+    max_wait_to_open,
+    () => folder.read(page_list),
+  ) catch io.Error { reason: :missing, .. } {
+    []
+  }
+
   parts = read_parts(folder, checks_writers)
   Contents { parts, pages: parse_page_list(list), modified: own_stat(folder).modified }
 }
@@ -100,7 +111,8 @@ fn read_parts(folder: io.Folder, checks_writers: Bool) -> Map<Text, Part> {
 
       // Linux can't tell for another user's file or on a network disk. That's no gap, since the
       // helpers' descriptors are inspected either way.
-      has_writer = checks_writers and folder.is_open_for_writing(path) == true
+      has_writer = checks_writers
+        and tasks.limit_waits(max_wait_to_open, () => folder.is_open_for_writing(path)) == true
       found = file_details.metadata_in(folder, path) else continue  // It has just been removed.
       if found.kind is :folder { unlisted.push(path) }
       parts[path] = Part {
