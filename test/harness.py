@@ -66,13 +66,17 @@ def expect_held(reason, name="one"):
 
 
 class Run:
-    def __init__(self, options=(), prefix=(), stdout=None):
+    def __init__(self, options=(), prefix=(), stdout=None, stderr=None):
         command = [*prefix, os.environ["PROGRAM"], "--scans", "scans"]
         command += ["--notices", "notices", "--quiet", f"{int(QUIET * 1000)}ms", "--every", "20ms"]
         command += [*options, sys.executable, "-c", SCANNER]
         with open("log", "w") as log:
             self.process = subprocess.Popen(
-                command, stdin=subprocess.PIPE, stdout=stdout or log, start_new_session=True
+                command,
+                stdin=subprocess.PIPE,
+                stdout=stdout or log,
+                stderr=stderr,
+                start_new_session=True,
             )
         self.sent = 0
 

@@ -211,6 +211,21 @@ def test_notices_are_kept_up_while_nobody_reads_the_output():
         wait_for(is_ready)
 
 
+def test_and_while_nobody_reads_the_problems():
+    reader, writer = os.pipe()
+    backlog = os.write(writer, bytes(fcntl.fcntl(writer, fcntl.F_GETPIPE_SZ)))
+    with Run(stderr=writer):
+        wait_for(is_ready)
+        os.makedirs("notices/waiting/two/stuck")
+        os.mkdir("scans/two")
+        os.mkdir("scans/three")  # Its notice shows that the other's has been tried.
+        wait_for(lambda: os.path.exists("notices/waiting/three"))
+        os.remove("scans/one/b")
+        wait_for(lambda: not is_ready())
+        assert len(os.read(reader, backlog)) == backlog
+        assert os.read(reader, 1000).startswith(b"finished-scan: can't save a notice")
+
+
 def test_stopping_withdraws_the_notices():
     with Run() as run:
         wait_for(is_ready)
