@@ -52,6 +52,10 @@ pub fn Watcher.new(
 
 // Watches until nothing more can happen, or until the task is canceled. `say` gets each event.
 pub fn Watcher.run(edit self, say: fn(Text)) -> Outcome {
+  // A print blocks while nobody reads it, and no notice could be withdrawn meanwhile.
+  claim never uses Log except [say]
+  claim never uses Stdout except [say]
+
   loop {
     if @software.poll() is some(ending) { say(ending.describe()) }
 
