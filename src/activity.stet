@@ -22,9 +22,13 @@ pub type Activity {
   owners: Map<Int, Set<FileId>> = Map(),  // the bundles that each watch is for
   watched: Set<FileId> = Set(),           // the bundles that have all their watches
   has_warned: Bool = false,
+  warning: Text? = none,
 }
 
 pub fn Activity.new(scans: Path) -> Activity { Activity { scans } }
+
+// Returns the warning that a bundle couldn't be watched. There's only one in a run.
+pub fn Activity.take_warning(edit self) -> Text? { @warning.take() }
 
 // Stops watching all the other bundles, and ignores what has yet to be read about them.
 pub fn Activity.keep_only(edit self, bundles: Set<FileId>) {
@@ -62,7 +66,7 @@ pub fn Activity.watch(edit self, id: FileId, name: Str, contents: Contents) -> B
   } catch e {
     if e.reason is :missing | :not_folder { return false }
     if not @has_warned and not tasks.is_canceled() {
-      Log.line("finished-scan: brief writers may go unnoticed, as a bundle can't be watched: {e}")
+      @warning = "brief writers may go unnoticed, as a bundle can't be watched: {e}"
       @has_warned = true
     }
   }
@@ -122,7 +126,11 @@ fn Activity.next_batch(edit self, time: Duration) -> List<unix.Change> {
       :ok(changes) => return changes
       :timed_out | :canceled => return []
       // The next inspection starts the watches again.
-      :failed(_) | :malformed => self = Activity { scans: @scans, has_warned: @has_warned }
+      :failed(_) | :malformed => self = Activity {
+        scans: @scans,
+        has_warned: @has_warned,
+        warning: @warning,
+      }
     }
   }
 

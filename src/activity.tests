@@ -1,11 +1,9 @@
 import file_details
-import system { Disks, FakeDisk, FakeLog }
+import system { Disks, FakeDisk }
 import unix { FakeWatch, FileControl }
 import ./folders
 
-with Fs, Disk, Disks, FileInfo, FileControl = FakeDisk.new(),
-  Watch = FakeWatch.new(),
-  Log = FakeLog.new()
+with Fs, Disk, Disks, FileInfo, FileControl = FakeDisk.new(), Watch = FakeWatch.new()
 
 type Sighting { id: FileId, name: Text, contents: Contents }
 
@@ -169,7 +167,7 @@ test "a bundle that has gone can't be watched, and that's no cause for a warning
   one = new_bundle("one")
   io.remove_tree("scans/one")
   var activity = Activity("scans")
-  expect not activity.follow(one) and Log.lines.is_empty()
+  expect not activity.follow(one) and activity.take_warning() is none
 }
 
 test "a bundle that isn't kept gives up its watches" {
@@ -185,7 +183,8 @@ test "a bundle is watched after all, once there's room" {
   one = new_bundle("one")
   var activity = Activity("scans")
   Fs.max_watches = each(0, 1)
-  expect activity.follow(one) and activity.follow(one) and Log.lines.size == 1
+  expect activity.follow(one) and activity.take_warning() is not none
+  expect activity.follow(one) and activity.take_warning() is none
   Fs.max_watches = none
   expect activity.follow(one) and activity.hear_touch("one") == [one.id]
 }

@@ -4,7 +4,7 @@ with Console, Stdout = FakeStdout.new(), Log = FakeLog.new()
 
 test "a bundle's name can't pass for another line" {
   expect with_printer(say => {
-    say("waiting a\nready b")
+    say(:event("waiting a\nready b"))
     7
   }) == 7
 
@@ -13,7 +13,7 @@ test "a bundle's name can't pass for another line" {
 
 test "lines that don't fit are counted" {
   _ = with_printer(capacity: 2, work: say => {
-    for number in 1..=5 { say("{number}") }
+    for number in 1..=5 { say(:event("{number}")) }
     0
   })
 

@@ -5,7 +5,7 @@ import exec
 import io
 import sockets
 import ./bundle { QuietPeriod }
-import ./journal
+import ./journal { Line }
 import ./notices { Notices }
 import ./software { Software }
 import ./tracker
@@ -44,7 +44,7 @@ claim never uses tracker.Tracker.new except [Watcher.new]
 
 type Interval = Duration where it > 0s, "has to be longer than 0s"
 
-fn watch(scans: Path, notices_folder: Path, command: Command, timing: Timing, say: fn(Text)) -> u8 {
+fn watch(scans: Path, notices_folder: Path, command: Command, timing: Timing, say: fn(Line)) -> u8 {
   _ = io.Folder.open_to_read(scans)
   if io.is_within(notices_folder, scans) or io.is_within(scans, notices_folder) {
     fail error.other("neither of --scans and --notices can be inside the other")
@@ -53,7 +53,7 @@ fn watch(scans: Path, notices_folder: Path, command: Command, timing: Timing, sa
   // An earlier run's notices have to go before the software can change their bundles.
   var board = Notices.open(notices_folder)
   cleared = board.clear()
-  for event in cleared.events { say(event) }
+  for event in cleared.events { say(:event(event)) }
   if cleared.problems.first() is some(problem) { fail error.other("{problem}") }
 
   var watching = Watcher(scans, timing, Software.start(command), board)

@@ -1,11 +1,11 @@
 // The loop that inspects the software and its bundles, and publishes what it finds.
 import io
-import system
 import tasks
 import ./activity { Activity }
 import ./bundle { QuietPeriod, Span }
 import ./folders
 import ./inspection { FileId, Found, Writers, delays }
+import ./journal { Line }
 import ./notices { Changes, Notices }
 import ./processes
 import ./software { Software }
@@ -50,18 +50,19 @@ pub fn Watcher.new(
   }
 }
 
-// Watches until nothing more can happen, or until the task is canceled. `say` gets each event.
-pub fn Watcher.run(edit self, say: fn(Text)) -> Outcome {
+// Watches until nothing more can happen, or until the task is canceled. `say` gets each line.
+pub fn Watcher.run(edit self, say: fn(Line)) -> Outcome {
   // A print blocks while nobody reads it, and no notice could be withdrawn meanwhile.
   claim never uses Log except [say]
   claim never uses Stdout except [say]
 
   loop {
-    if @software.poll() is some(ending) { say(ending.describe()) }
+    if @software.poll() is some(ending) { say(:event(ending.describe())) }
 
     // This is asked first, so that the inspection sees all that the software ever did.
     is_over = @software.is_over()
     problems = @inspect()
+    if @activity.take_warning() is some(warning) { say(:problem(warning)) }
     if not tasks.is_canceled() { @publish(problems, say) }
     if tasks.is_canceled() { break }
 
@@ -146,7 +147,7 @@ fn Watcher.place_watches(edit self, found: Map<FileId, Found>, writers: Writers)
 }
 
 // Waits until the next inspection is due. A withdrawal doesn't wait for that.
-fn Watcher.pause(edit self, say: fn(Text)) {
+fn Watcher.pause(edit self, say: fn(Line)) {
   deadline = Clock.monotonic() + @timing.interval
   while Clock.monotonic() < deadline and not @tracker.has_stale_name() and not tasks.is_canceled() {
     if @listen(deadline - Clock.monotonic()) { @publish([], say) }
@@ -205,7 +206,7 @@ spec fn heeds(now: Tracked, earlier: Tracked, was_touched: Bool, was_moved: Bool
     }
 }
 
-fn Watcher.publish(edit self, other_problems: List<Text>, say: fn(Text)) {
+fn Watcher.publish(edit self, other_problems: List<Text>, say: fn(Line)) {
   claim before Notices.publish(_, tracked) { identical(tracked, old @tracker) }
 
   var changes = @notices.publish(@tracker)
@@ -216,10 +217,10 @@ fn Watcher.publish(edit self, other_problems: List<Text>, say: fn(Text)) {
   @report(changes, say)
 }
 
-fn Watcher.report(edit self, changes: Changes, say: fn(Text)) {
-  for event in changes.events { say(event) }
+fn Watcher.report(edit self, changes: Changes, say: fn(Line)) {
+  for event in changes.events { say(:event(event)) }
   for problem in changes.problems {
-    if not @problems.has(problem) { Log.line("finished-scan: {system.unquoted_line(problem)}") }
+    if not @problems.has(problem) { say(:problem(problem)) }
   }
 
   @problems = Set.of(changes.problems)

@@ -241,7 +241,7 @@ fn watch_during(scene: concurrent fn() fails io.Error) {
   timing = Timing { quiet, interval, keeps_watching: false }
   var watcher = Watcher("scans", timing, software, Notices.open("out"))
   _ = tasks.cancel_when(
-    () => watcher.run(event => Log.line(system.unquoted_line(event))),
+    () => watcher.run(line => if line is :event(event) { Log.line(system.unquoted_line(event)) }),
     () => scene() catch e { panic("the scene failed: {e}") },
   )
 }
