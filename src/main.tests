@@ -329,6 +329,19 @@ test "the software isn't started while an earlier run's notice is stuck" {
   expect main() == 2 and Exec.calls.is_empty()
 }
 
+fn leave_a_notice() {
+  io.make_folders("out/ready")
+  io.save("out/finished-scan.lock", "")
+  io.save("out/ready/one", "a\nb\n")
+}
+
+test "an earlier run's notices go even if the scans have gone" {
+  prepare()
+  leave_a_notice()
+  io.remove_tree("scans")
+  expect main() == 2 and io.list_names("out/ready").is_empty()
+}
+
 test "a signal withdraws every notice, and is passed on to the program" {
   prepare()
   io.save("scans/one/b", "ink")
