@@ -342,6 +342,25 @@ test "an earlier run's notices go even if the scans have gone" {
   expect main() == 2 and io.list_names("out/ready").is_empty()
 }
 
+type Obstacle = scans_denied | scans_are_a_file | no_proc | no_program
+
+test "and whatever else keeps the software from starting" {
+  prepare()
+  leave_a_notice()
+  match each(Obstacle.all) {
+    :scans_denied => Fs.denied = ["scans"]
+    :scans_are_a_file => {
+      io.remove_tree("scans")
+      io.save("scans", "")
+    }
+    :no_proc => io.remove_tree("/proc")
+    :no_program => Exec.scripts = []
+  }
+
+  Exec.only_scripts = true
+  expect main() == 2 and io.list_names("out/ready").is_empty()
+}
+
 test "a signal withdraws every notice, and is passed on to the program" {
   prepare()
   io.save("scans/one/b", "ink")
