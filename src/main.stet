@@ -44,18 +44,28 @@ claim never uses tracker.Tracker.new except [Watcher.new]
 
 type Interval = Duration where it > 0s, "has to be longer than 0s"
 
-fn watch(scans: Path, notices_folder: Path, command: Command, timing: Timing, say: fn(Line)) -> u8 {
-  _ = io.Folder.open_to_read(scans)
-  if io.is_within(notices_folder, scans) or io.is_within(scans, notices_folder) {
-    fail error.other("neither of --scans and --notices can be inside the other")
-  }
-
-  // An earlier run's notices have to go before the software can change their bundles.
-  var board = Notices.open(notices_folder)
+fn withdraw_old_notices(folder: Path, say: fn(Line)) -> Notices {
+  var board = Notices.open(folder)
   cleared = board.clear()
   for event in cleared.events { say(:event(event)) }
   if cleared.problems.first() is some(problem) { fail error.other("{problem}") }
+  board
+}
 
+// An earlier run's notices have to go before the software can change their bundles, and even if the
+// scans can't be reached.
+fn watch(scans: Path, notices_folder: Path, command: Command, timing: Timing, say: fn(Line)) -> u8 {
+  overlaps = (io.is_within(notices_folder, scans) or io.is_within(scans, notices_folder)) catch e {
+    _ = withdraw_old_notices(notices_folder, say)
+    fail e
+  }
+
+  if overlaps {
+    fail error.other("neither of --scans and --notices can be inside the other")
+  }
+
+  board = withdraw_old_notices(notices_folder, say)
+  _ = io.Folder.open_to_read(scans)
   var watching = Watcher(scans, timing, Software.start(command), board)
   watching.run(say).exit_code
 }
