@@ -42,6 +42,10 @@ test "a list may come from Windows or from find" {
   expect parse_page_list([]).is_empty()
 }
 
+test "a carriage return is ignored even if no line feed follows it" {
+  expect parse_page_list("a\r\r\nb\r".bytes) == ["a", "b"]
+}
+
 test "neither a path nor a link makes a file outside the bundle one of its pages" {
   Fs.files["scans/outside"] = []
   file_details.make_symlink("../outside", "scans/one/link")
