@@ -132,7 +132,7 @@ fn read_parts(folder: io.Folder, checks_writers: Bool) -> Map<Text, Part> {
 
 // The names are only compared with those in the bundle, so a list can't lead anywhere outside it.
 fn parse_page_list(list: [u8]) -> List<Text> {
-  text = system.decode_file_name(list)
+  text = system.decode_file_name(list).replace("\r", "")
   text.trim_prefix(byte_order_mark).lines().filter_map(line => {
     if line.is_blank() { none } else { copy line.trim_prefix("./") }
   })
