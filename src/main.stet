@@ -56,7 +56,7 @@ fn withdraw_old_notices(folder: Path, say: fn(Line)) -> Notices {
 // scans can't be reached.
 fn watch(scans: Path, notices_folder: Path, command: Command, timing: Timing, say: fn(Line)) -> u8 {
   overlaps = (io.is_within(notices_folder, scans) or io.is_within(scans, notices_folder)) catch e {
-    _ = withdraw_old_notices(notices_folder, say)
+    _board = withdraw_old_notices(notices_folder, say)
     fail e
   }
 
