@@ -56,6 +56,8 @@ These hold for whatever the inspections and the watches report, and for any numb
   or an incomplete inspection ends a bundle's readiness.
 - It does count as ready once inspections have found it that way for a quiet period, unless it was
   reported as touched meanwhile. One that moves before it can be watched counts as touched.
+- That period is the one that the watcher was given, and runs from the end of one inspection to the
+  beginning of another.
 - One that fails an inspection has at least one reason, and that inspection really found each of
   them. Whether it lists every fault is only tested.
 

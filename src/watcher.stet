@@ -33,6 +33,7 @@ pub type Watcher {
   // What went wrong in the latest round. A problem that lasts is only logged once.
   problems: Set<Text> = Set(),
 }
+  claim @tracker.quiet == @timing.quiet
 
 pub fn Watcher.new(
   scans: Path,
@@ -40,6 +41,8 @@ pub fn Watcher.new(
   take software: Software,
   take notices: Notices,
 ) -> Watcher {
+  claim result.timing == timing
+
   Watcher {
     scans,
     timing,
@@ -103,6 +106,20 @@ fn Watcher.inspect(edit self) -> List<Text> {
 
   claim before folders.survey(_, _) { processes.find_writers returned _ }
 
+  // The span covers the whole inspection, so none of its time is taken for quiet.
+  claim before Tracker.update(_, _, _, span) {
+    last Clock.monotonic returned now and span.ended == now and Clock.monotonic.calls.size == 2
+  }
+
+  claim before processes.find_writers(_) { Clock.monotonic.calls.size == 1 }
+  claim before Watcher.place_watches(_, _, _) { Clock.monotonic.calls.size == 1 }
+
+  // No bundle loses its quiet time without a cause.
+  claim before Tracker.disturb(_, id) {
+    (any Watcher.place_watches returned unheard { unheard.has(id) })
+      or any Activity.wait returned told { told.touched.has(id) }
+  }
+
   var problems = List<Text>()
   began = Clock.monotonic()
 
@@ -128,6 +145,8 @@ fn Watcher.inspect(edit self) -> List<Text> {
 // bundle may have new folders, even under the old inodes. Returns the bundles whose quiet period
 // can't start yet, because they moved before they could be watched.
 fn Watcher.place_watches(edit self, found: Map<FileId, Found>, writers: Writers) -> List<FileId> {
+  claim every unheard in result { Activity.watch(id: unheard) returned false }
+
   var clear = List<FileId>(), unchanged = Set<FileId>()
   for id, latest in found {
     if latest.reading is :complete(contents) and delays(latest.reading, writers).is_empty() {
