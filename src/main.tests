@@ -315,6 +315,17 @@ test "a run ends once the software has, and its exit code says what's left" {
   expect io.exists("out/ready/one") == is_whole and io.exists("out/waiting/one") == not is_whole
 }
 
+test "with --keep-watching, a change after the software has ended still withdraws the notice" {
+  prepare(Script {})
+  io.save("scans/one/b", "ink")
+  Env.arguments = ["--scans", "scans", "--notices", "out", "--keep-watching", "scan"]
+  beside_main(() => {
+    expect ready_after(1m) == ["one"]
+    io.remove("scans/one/b")
+    expect ready_after(1s).is_empty() and io.read_text("out/waiting/one") == "\"b\" is missing\n"
+  })
+}
+
 test "a notice that can't be saved is logged once, and the run doesn't count as a success" {
   prepare(Script { steps: [:sleep(20s)] })
   io.save("scans/one/b", "ink")

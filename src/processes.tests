@@ -152,6 +152,13 @@ test "a helper that's missing from /proc is a gap, unless it has gone" {
   expect find_writers(Set()) == Writers {}
 }
 
+test "it's a gap if this program's own children can't be listed" {
+  start_family()
+  Fs.denied = ["/proc/{own_pid}/task"]
+  expect find_writers(Set()).gaps
+    == [`the helpers can't be listed ("/proc/4242/task": access is denied)`]
+}
+
 test "whichever call fails, the writer is found or a gap is reported" {
   start_family()
   open_file(12, 3, "page", "01")
