@@ -1,7 +1,8 @@
-// Linux hands over only as many events at a time as fit in a buffer. The fake has no such limit.
+// Linux hands over only as many events at a time as fit in a buffer, and drops those that its queue
+// has no room for. The fake has no such limits.
 import unix { Watch }
 
-pub data Batches { size: Size, unread: List<unix.Change> = [] }
+pub data Batches { size: Size, room: Size = 16_384, unread: List<unix.Change> = [] }
 
 pub Batches is Watch {
   forward open, add, add_tree, remove, close
@@ -11,6 +12,10 @@ pub Batches is Watch {
       answer = Watch.read(watcher)
       :ok(changes) = answer else return answer
       @unread = changes
+      if @unread.size > @room {
+        @unread.truncate(@room)
+        @unread.push(unix.Change { id: -1, kind: :events_lost })
+      }
     }
 
     rest = @unread.split_off(min(@size, @unread.size))

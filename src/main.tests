@@ -230,6 +230,22 @@ test "nor is one whose page was removed just after a flurry of writes to another
   }
 }
 
+test "nor if that flurry left no room to report the removal" {
+  sim.set_max_delay(0ms)
+  prepare()
+  io.save("scans/one/b", "ink")
+  add_bundle("other")
+  with Watch = Batches { size: 10, room: 2 } {
+    beside_main(() => {
+      wait_for_last_check()
+      for page in ["a", "maps/b", "a", "maps/b"] { touch("other/{page}") }
+      io.remove("scans/one/a", durable: false)
+      expect ready_after(5s).is_empty() and not printed().has("ready one")
+      expect ready_after(6s) == ["other"]
+    })
+  }
+}
+
 test "a quiet period doesn't start while its bundle moves away from the watch" {
   sim.set_max_delay(0ms)
   prepare()
