@@ -276,7 +276,7 @@ type Burst = List<(Name, Reported)> where it.size <= 8
 type BatchSize = Size where 1 <= it <= 8
 
 // The burst comes after the last look at three bundles that are about to be announced.
-fn interrupt_announcement(burst: Burst) {
+fn interrupt_announcement(burst: Burst, room: Size = 16_384) {
   var office = Office { scans: io.Folder.open_to_edit("scans") }
   for name in Name.all { office.act(name, :write) }
   while FileInfo.has_writer_in.calls.is_empty() { _ = tasks.sleep(1ms) }
@@ -285,14 +285,22 @@ fn interrupt_announcement(burst: Burst) {
   for (name, action) in burst { office.act(name, action) }
 
   _ = tasks.sleep(lag)
+
+  // These are the fake's own answers, before `Batches` cut them short.
+  were_events_lost = Watch.read.calls.any(call => call.result is :ok(all) and all.size > room)
   for name in Name.all {
     is_finished =
       office.folders.get(name) is some(folder) and folder.has_page and folder.disturbed_at < began
-    expect Log.lines.has("ready {name.name}") == is_finished
+    expect Log.lines.has("ready {name.name}") == (is_finished and not were_events_lost)
   }
 }
 
 test "nothing is announced against what Linux has reported" (burst: Burst, size: BatchSize) {
   sim.set_max_delay(0ms)
   with Watch = Batches { size } { watch_during(() => interrupt_announcement(burst)) }
+}
+
+test "nor anything at all, once it has dropped events" (burst: Burst, room: BatchSize) {
+  sim.set_max_delay(0ms)
+  with Watch = Batches { size: 3, room } { watch_during(() => interrupt_announcement(burst, room)) }
 }
