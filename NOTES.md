@@ -12,10 +12,10 @@
   quiet period starts again.
 - **Is renaming a bundle's folder a change?** Here it isn't. The bundle keeps its quiet time, and
   its notice moves to the new name.
-- **Should a bundle be held back when brief writers can't be heard?** One that opens and closes a
-  page between two inspections, and changes nothing, only shows in Linux's events. Those are missed
-  if Linux runs out of watches (which is logged) or of room for events. Here the quiet period runs
-  on, since inspections still find every change.
+- **Should a bundle be held back if it can't be watched?** That happens if Linux runs out of
+  watches, and is logged. A writer that comes and goes between two inspections is then missed unless
+  it changes a size or a time, and a change during an inspection is only found by the next. Here the
+  quiet period runs on. The alternative is to announce no such bundle until there's room.
 - **Should a reader that won't give up a lease delay its bundle?** A file server may take one for a
   clerk. Until it's given up, the list can't be read, and nothing says whether a page's holder is
   writing. Here the inspection of that bundle is incomplete after a second, so the reader does delay
@@ -51,6 +51,8 @@
 - A bundle loses its notice and its state once an inspection finds it removed or moved away.
 - When a ready bundle is moved or renamed, its notice is withdrawn at once. The next inspection
   doesn't wait for `--every`, and announces it under its new name.
+- If Linux drops events, as it does once 16,384 are waiting, every bundle starts its quiet period
+  again. Removing that many pages during one inspection is enough.
 - A bundle that keeps being renamed all through an inspection may have to start its quiet period
   again.
 - The notices folder has to be new, empty or from an earlier run. It can't overlap the scans folder,

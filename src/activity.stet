@@ -6,8 +6,8 @@
 // would miss one that comes just after a rename. A folder's watch only hears of what's done through
 // that folder, so a file with several names has a watch of its own too.
 //
-// The inspections find every other change by themselves. So events that were lost are no gap, and
-// the program carries on if a folder can't be watched.
+// If events are lost, any watched bundle may have been touched. If a folder can't be watched at
+// all, the program carries on with the inspections alone, or it might never announce that bundle.
 import io
 import tasks
 import unix { Watch }
@@ -113,6 +113,12 @@ pub fn Activity.wait(edit self, time: Duration, max_batches: Int = 1) -> Heard {
   for batch in 0..max_batches {
     changes = @next_batch(if batch == 0 { time } else { 1ms })
     if changes.is_empty() { break }
+    if changes.any(change => change.kind is :events_lost) {
+      for _, owners in @owners { heard.touched.add_all(owners) }
+      @start_over()
+      break
+    }
+
     @attribute(changes, edit heard)
   }
 
@@ -120,22 +126,23 @@ pub fn Activity.wait(edit self, time: Duration, max_batches: Int = 1) -> Heard {
 }
 
 // Unlike a deadline, the sleep can't end before the events that are already queued have been read.
-fn Activity.next_batch(edit self, time: Duration) -> List<unix.Change> {
+fn Activity.next_batch(self, time: Duration) -> List<unix.Change> {
   if @watcher is some(watcher) {
     match tasks.cancel_when(() => Watch.read(watcher), () => { _ = tasks.sleep(time) }) {
       :ok(changes) => return changes
       :timed_out | :canceled => return []
-      // The next inspection starts the watches again.
-      :failed(_) | :malformed => self = Activity {
-        scans: @scans,
-        has_warned: @has_warned,
-        warning: @warning,
-      }
+      :failed(_) | :malformed => return [unix.Change { id: -1, kind: :events_lost }]
     }
   }
 
   _ = tasks.sleep(time)
   []
+}
+
+// Drops all the watches at once, for the next inspection to place again. Removing each would queue
+// an event, and with enough of them, events would be lost in every round.
+fn Activity.start_over(edit self) {
+  self = Activity { scans: @scans, has_warned: @has_warned, warning: @warning }
 }
 
 fn Activity.attribute(self, changes: [unix.Change], edit heard: Heard) {

@@ -194,6 +194,6 @@ test "the watches start again after their events couldn't be read" {
   var activity = Activity("scans")
   expect activity.follow(one)
   Watch.read.answer_next(:failed(:other))
-  expect activity.wait(1s) == Heard {}
+  expect activity.wait(1s) == Heard { touched: Set.of([one.id]) }
   expect activity.follow(one) and activity.hear_touch("one") == [one.id]
 }

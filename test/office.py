@@ -91,6 +91,22 @@ def test_a_thousand_bundles_and_one_of_five_thousand_pages():
         assert run.process.wait(60) == 0 and len(os.listdir("notices/ready")) == 1002
 
 
+def test_lost_events_cost_one_quiet_period_even_with_more_folders_than_the_queue_holds():
+    room = int(Path("/proc/sys/fs/inotify/max_queued_events").read_text())
+    make_bundle("busy")
+    for number in range(min(room, 16384) + 100):
+        os.mkdir(f"scans/one/{number}")
+    with Run() as run:
+        wait_for(lambda: is_ready("one") and is_ready("busy"), 60)
+        with run.stopped():
+            run.do(
+                "pages = [os.open(f'scans/busy/{page}', os.O_WRONLY) for page in 'ab']\n"
+                f"for turn in range({room} + 1): os.pwrite(pages[turn % 2], b'x', 0)"
+            )
+        wait_for(lambda: events("withdrawn one"), 60)
+        wait_for(is_ready, 60)
+
+
 def test_bundles_that_are_renamed_while_the_folder_is_listed_keep_their_quiet_time():
     for number in range(1500):
         make_bundle(f"old-{number}")
