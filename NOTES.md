@@ -21,6 +21,12 @@
   writing. Here the inspection of that bundle is incomplete after a second, so the reader does delay
   it. The alternative is to take the holder for a reader, and risk announcing a remote scanner's
   unfinished page.
+- **Is a read-only mapping a writer, if it was made through a writable descriptor?** The helper
+  could make it writable later. Here it only counts where Linux can tell by a lease, so not for
+  another user's file or on a network disk. The alternative is to count it everywhere.
+- **Should pages.txt have a limit on its size?** Here it has none. A 50 MB file saved under that
+  name by mistake takes 600 MB of memory, and slows every inspection by a second. A far larger one
+  can crash the program, which leaves the notices standing.
 
 ## Rules that must always hold
 1. A bundle is never announced while a listed page is missing.
@@ -36,7 +42,8 @@
 - Only folders directly in the scans folder are bundles. Links, and names that begin with a dot,
   are ignored there.
 - A bundle's parts are everything below its folder, listed or not. A viewer that saves a thumbnail
-  or a lock file there has changed the bundle, and so has a `chmod` of a page.
+  or a lock file there has changed the bundle, and so has a `chmod` of a page, a new hard link to
+  it, or a backup that resets its times.
 - A listed page has to be a regular file in the bundle, or in one of its subfolders. It may be
   empty, so listing a marker file that the last helper makes will hold the bundle until then.
 - In pages.txt, blank lines, carriage returns, a byte-order mark and a leading `./` are ignored.

@@ -35,7 +35,7 @@ Clerks and their programs look in the notices folder, and skip names that begin 
 | Option | Default | Meaning |
 |-|-|-|
 | `--quiet` | 10s | The quiet period. Make it longer than any pause between two helpers |
-| `--every` | 500ms | The pause between inspections. One of 100,000 pages takes about a second, so move old bundles away |
+| `--every` | 500ms | The pause between inspections. One of 100,000 pages takes about a second, so move old bundles away. A helper with 200 threads and 200 descriptors adds over half a second |
 | `--keep-watching` | | Go on until stopped, even after the software has ended |
 
 Without `--keep-watching`, it exits once the software has ended and nothing is left to settle, and
@@ -43,8 +43,9 @@ the notices stay. The exit code is 0 if every bundle is ready, 1 if one isn't or
 with the folders, 2 if it couldn't start, and 3 if the scanning program failed.
 
 SIGTERM, SIGINT or SIGHUP withdraws all the notices, and sends SIGTERM to the scanning program.
-After a SIGKILL or a power failure, notices stay until the next start, so have a service manager
-restart it. Every start withdraws the old notices, and each bundle then has to settle again.
+After any other fatal signal, a crash or a power failure, notices stay until the next start, so have
+a service manager restart it. Every start withdraws the old notices, and each bundle then has to
+settle again.
 
 ## What's proved
 These hold for whatever the inspections and the watches report, and for any number of bundles.
@@ -87,16 +88,18 @@ That inspections are taken in the order of their times is checked on every call.
 ## What's only tested
 - What the inspections and watches report: finding the helpers and their writers, telling readers
   from writers, reading the bundles and their lists, knowing a folder after a rename, and telling
-  which bundle was touched. So the rule that readers never delay a bundle is only tested.
-- That the notices are brought up to date after each inspection and each touch of a ready bundle,
-  and cleared at the start and on a signal.
+  which bundle was touched or moved. So the rule that readers don't delay a bundle is only tested.
+- That the queued events are read before an announcement, and that lost ones count as touches.
+- That the notices are brought up to date after each inspection and each touch or move of a ready
+  bundle, and cleared at the start and on a signal.
 - The notices' wording and file paths, the printed lines and the exit codes.
 
 The tests in src/ use a fake disk and a fake /proc. src/watcher.tests plays drawn histories of
 writes, holds, reads, renames, swaps and removals past the whole watcher, and compares its notices
-with the rules. The scripts in test/ need Python 3, and use real daemons, threads, mappings, renames
-and several helpers at once.
+with the rules. The scripts in test/ need Python 3, and use real daemons, threads, mappings, leases,
+renames and several helpers at once.
 
-The notices are always a little behind. A helper can reopen a page, or give another folder a ready
-bundle's name, just after the last look at it. The notice then goes out or stays up, and the next
-inspection withdraws it. NOTES.md has the open questions and the finer rules.
+The notices are always a little behind. Linux doesn't report here that a page was opened, so a
+helper can reopen one after an inspection has looked at it. Any other change, or a rename, can come
+just after the events were last read. The notice then goes out or stays up, and is withdrawn by the
+end of the next inspection. NOTES.md has the open questions and the finer rules.
