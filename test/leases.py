@@ -37,6 +37,25 @@ def test_a_reader_that_keeps_its_lease_does_not_hold_up_a_withdrawal():
             wait_for(lambda: not is_ready(), 15)
 
 
+def seconds_until(condition):
+    began = time.monotonic()
+    wait_for(condition)
+    return time.monotonic() - began
+
+
+def test_nor_do_twenty_such_readers():
+    names = [f"leased-{number}" for number in range(20)]
+    for name in names:
+        make_bundle(name)
+    with Run(), contextlib.ExitStack() as leases:
+        wait_for(lambda: len(events("ready")) == 21)
+        pages = [leases.enter_context(leased(f"scans/{name}/a", fcntl.F_WRLCK)) for name in names]
+        wait_for(lambda: any(is_asked_for(page) for page in pages))
+        os.remove("scans/one/b")
+        took = seconds_until(lambda: not is_ready())
+        assert took < 2, f"the notice stayed up for {took:.1f} s"
+
+
 FILES = ["pages.txt", "a", "maps/unlisted"]
 
 
