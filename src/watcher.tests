@@ -7,6 +7,7 @@ import system { Disks, FakeDisk, FakeLog }
 import unix { FakeProcess, FakeWatch, Watch }
 import ./batches { Batches }
 import ./fake_proc { add_process, add_thread, close_file, open_file, own_pid }
+import ./leases { Holders, LeasedDisk, LeasedFileInfo, LeasedFs, Leases, take_lease }
 
 with Fs, Disk, Disks, FileInfo, FileControl = FakeDisk.new(),
   Watch = FakeWatch.new(),
@@ -14,7 +15,8 @@ with Fs, Disk, Disks, FileInfo, FileControl = FakeDisk.new(),
   Exec, Scripts = FakeExec.new(),
   Net = FakeStreams.new(),
   Random = FakeRandom.new(),
-  Log = FakeLog.new()
+  Log = FakeLog.new(),
+  Leases = Holders.new()
 
 const quiet = 2s
 const interval = 200ms
@@ -303,4 +305,104 @@ test "nothing is announced against what Linux has reported" (burst: Burst, size:
 test "nor anything at all, once it has dropped events" (burst: Burst, room: BatchSize) {
   sim.set_max_delay(0ms)
   with Watch = Batches { size: 3, room } { watch_during(() => interrupt_announcement(burst, room)) }
+}
+
+// NOTES.md allows leases to make another bundle's notice this much later.
+const max_cost_of_leases = 2s
+
+table Answer | time: Duration {
+  at_once    | 5ms
+  soon       | 200ms
+  slowly     | 800ms
+  not_at_all | 1h
+}
+
+type Target = list | page | both
+
+// Each reader has a bundle to itself. One that's busy takes its leases again after it has answered.
+data Reader { target: Target, answer: Answer, is_busy: Bool }
+type Crowd = List<Reader> where it.size <= 8
+type Milliseconds = Int where 0 <= it <= 1200
+
+fn Reader.files(self, bundle: Str) -> List<Text> {
+  match @target {
+    :list => ["{bundle}/pages.txt"]
+    :page => ["{bundle}/a"]
+    :both => ["{bundle}/pages.txt", "{bundle}/a"]
+  }
+}
+
+fn Reader.take_leases(self, bundle: Str) {
+  for file in @files(bundle) { take_lease(system.any_path("scans/{file}"), @answer.time) }
+}
+
+fn add_finished(name: Str) {
+  io.make_folders("scans/{name}", durable: false)
+  io.save("scans/{name}/pages.txt", "a\n", durable: false)
+  io.save("scans/{name}/a", "ink", durable: false)
+}
+
+fn is_ready(name: Str) -> Bool { io.exists("out/ready/{name}") }
+
+// Nothing reports that a helper has opened the page, so that takes an inspection to find.
+type Change = page_removed | page_opened
+
+// Changes a bundle that has no lease, and then mends it.
+fn change_and_mend(change: Change, wait: Duration) {
+  _ = tasks.sleep(wait)
+  changed_at = Clock.monotonic()
+  match change {
+    :page_removed => io.remove("scans/free/a", durable: false)
+    :page_opened => open_file(helper, 3, "scans/free/a", "02")
+  }
+
+  while is_ready("free") { _ = tasks.sleep(10ms) }
+  expect Clock.monotonic() - changed_at <= max_cost_of_leases
+
+  _ = tasks.sleep(wait)
+  mended_at = Clock.monotonic()
+  match change {
+    :page_removed => io.save("scans/free/a", "ink", durable: false)
+    :page_opened => close_file(helper, 3)
+  }
+
+  while not is_ready("free") { _ = tasks.sleep(10ms) }
+  expect quiet <= Clock.monotonic() - mended_at <= quiet + max_cost_of_leases
+}
+
+fn among_readers(crowd: Crowd, scene: fn() fails io.Error) {
+  add_finished("free")
+  for number in 0..crowd.size { add_finished("read-{number}") }
+  _ = tasks.sleep(latest_announcement)
+  for number, reader in crowd { reader.take_leases("read-{number}") }
+  tasks.cancel_when(scene, () => {
+    while tasks.sleep(700ms) is :woke {
+      for number, reader in crowd {
+        if reader.is_busy {
+          reader.take_leases("read-{number}") catch e { panic("{e}") }
+        }
+      }
+    }
+  })
+
+  for number, reader in crowd {
+    name = "read-{number}"
+    if reader.answer is :not_at_all {
+      reason = io.read_text("out/waiting/{name}")
+      expect not is_ready(name) and reader.files(name).any(file => reason.contains(file))
+    } else {
+      expect is_ready(name) and not Log.lines.has("withdrawn {name}")
+    }
+  }
+}
+
+test "leases cost other bundles two seconds at most, and only one that's kept delays its own" (
+  crowd: Crowd,
+  change: Change,
+  wait: Milliseconds,
+) {
+  sim.set_max_delay(0ms)
+  with FileInfo = LeasedFileInfo {}, Disk = LeasedDisk {}, Fs = LeasedFs {} {
+    watch_during(() => among_readers(crowd, () => change_and_mend(change, 1ms * wait)))
+  }
 }
