@@ -16,11 +16,6 @@
   watches, and is logged. A writer that comes and goes between two inspections is then missed unless
   it changes a size or a time, and a change during an inspection is only found by the next. Here the
   quiet period runs on. The alternative is to announce no such bundle until there's room.
-- **Should a reader that won't give up a lease delay its bundle?** A file server may take one for a
-  clerk. Until it's given up, the list can't be read, and nothing says whether a page's holder is
-  writing. Here the inspection of that bundle is incomplete after a second, so the reader does delay
-  it. The alternative is to take the holder for a reader, and risk announcing a remote scanner's
-  unfinished page.
 - **Is a read-only mapping a writer, if it was made through a writable descriptor?** The helper
   could make it writable later. Here it only counts where Linux can tell by a lease, so not for
   another user's file or on a network disk. The alternative is to count it everywhere.
@@ -35,8 +30,11 @@
 3. A bundle is only announced after a whole quiet period. A change, a writer or an incomplete
    inspection starts that period again.
 4. A change to an announced bundle withdraws its notice.
-5. Somebody who only reads a bundle never delays it, unless they won't give up a lease.
+5. Somebody who only reads a bundle never delays it, except by keeping a lease, which makes that
+   bundle's inspection incomplete.
 6. A bundle that has settled is announced, and every other one comes with the reason why not.
+7. Leases on other bundles, however many, never make a notice's withdrawal or its issue more than
+   two seconds later.
 
 ## Other rules
 - Only folders directly in the scans folder are bundles. Links, and names that begin with a dot,
@@ -52,6 +50,11 @@
   writable mapping. Any other program is one too if Linux can tell, which it can for this user's
   files on a local disk. That's asked once the quiet period is over, by taking a lease for an
   instant, during which a nonblocking `open` for writing fails.
+- A reader has 900 ms to answer Linux's request for its write lease, since it takes two inspections
+  to announce a bundle. Meanwhile that bundle's notice stays as it is, unless a change is reported.
+  After that the lease counts as kept, and so does one that's always taken again between two tries.
+- A lease on the list is found by every inspection. One on a page is found once the quiet period is
+  over, and Linux is then asked about that bundle's writers for as long as it's kept.
 - A writer of a file that has been deleted or moved out of the bundle doesn't delay it.
 - A helper that can't be inspected, such as one that runs as another user, delays every bundle. A
   folder that can't be read only delays its own.

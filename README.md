@@ -52,7 +52,8 @@ These hold for whatever the inspections and the watches report, and for any numb
 
 **When a bundle is ready**
 - It counts as ready only if its latest inspection was complete, and found a list with at least one
-  page, every listed page, and no writer on any part of it.
+  page, every listed page, and no writer on any part of it. An inspection that's waiting for a lease
+  on the bundle doesn't count yet, and leaves its state alone.
 - Every inspection within the last quiet period found the same, with the same contents. So a change
   or an incomplete inspection ends a bundle's readiness.
 - It does count as ready once inspections have found it that way for a quiet period, unless it was
@@ -89,6 +90,7 @@ That inspections are taken in the order of their times is checked on every call.
 - What the inspections and watches report: finding the helpers and their writers, telling readers
   from writers, reading the bundles and their lists, knowing a folder after a rename, and telling
   which bundle was touched or moved. So the rule that readers don't delay a bundle is only tested.
+- How long leases can hold up a notice, and that every wait for one ends before the next inspection.
 - That the queued events are read before an announcement, and that lost ones count as touches.
 - That the notices are brought up to date after each inspection and each touch or move of a ready
   bundle, and cleared at the start and on a signal.
@@ -96,8 +98,8 @@ That inspections are taken in the order of their times is checked on every call.
 
 The tests in src/ use a fake disk and a fake /proc. src/watcher.tests plays drawn histories of
 writes, holds, reads, renames, swaps and removals past the whole watcher, and compares its notices
-with the rules. The scripts in test/ need Python 3, and use real daemons, threads, mappings, leases,
-renames and several helpers at once.
+with the rules. It also times them among drawn crowds of readers with leases. The scripts in test/
+need Python 3, and use real daemons, threads, mappings, leases, renames and several helpers at once.
 
 The notices are always a little behind. Linux doesn't report here that a page was opened, so a
 helper can reopen one after an inspection has looked at it. Any other change, or a rename, can come

@@ -15,7 +15,7 @@ fn new_bundle(name: Str) -> Sighting {
 }
 
 fn inspect(name: Str) -> Sighting {
-  for id, found in folders.survey(io.Folder.open_to_read("scans"), Set()) {
+  for id, found in folders.survey(io.Folder.open_to_read("scans"), Set()).found {
     if found.name == name and found.reading is :complete(contents) {
       return Sighting { id, name, contents }
     }

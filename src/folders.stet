@@ -10,21 +10,68 @@ const byte_order_mark = "\u{feff}"
 // How often to look for a bundle that keeps being renamed, before calling it incomplete.
 const max_attempts = 20
 
-// Opening a file waits until another program's lease on it is given up, which can take 45 seconds.
-// No notice is withdrawn meanwhile, so after this long the file's bundle counts as incomplete.
-const max_wait_to_open = 1s
+// What has been read of a bundle so far.
+pub type Draft {
+  pub readonly checks_writers: Bool,
+  pages: List<Text> = [],
+  parts: Map<Text, Part> = Map(),
+  leased: Set<Text> = Set(),  // the files that couldn't be opened yet
+}
 
-// Returns every bundle, by the identity of its folder. For those in `to_check`, it asks Linux
-// whether each part is open for writing.
-pub fn survey(scans: io.Folder, to_check: Set<FileId>) -> Map<FileId, Found> {
-  var readings = Map<FileId, Reading>(), names = bundle_names(scans)
-  _ = read_the_rest(scans, names, to_check, edit readings)
+// The bundles go by the identities of their folders. One with a leased file is found incomplete,
+// and has a draft to go on from.
+pub data Survey { found: Map<FileId, Found>, drafts: Map<FileId, Draft> = Map() }
+
+// Reads every bundle. For those in `to_check`, it asks Linux whether each part is open for writing.
+pub fn survey(scans: io.Folder, to_check: Set<FileId>) -> Survey {
+  var drafts = Map<FileId, Draft>()
+  found = read_bundles(
+    scans,
+    bundle_names(scans),
+    _ => true,
+    (id, folder) => {
+      conclude(folder, read_draft(folder, to_check.has(id)), id, edit drafts)
+    },
+  )
+
+  drafts.retain((id, _) => found.has(id))
+  Survey { found, drafts }
+}
+
+// Tries the leased files again. The result only has the bundles that had drafts.
+pub fn resume(scans: io.Folder, take earlier: Survey) -> Survey {
+  var names = Map<FileId, Text>(), drafts = take earlier.drafts
+  for id, _ in drafts { names[id] = earlier.found[id].name }
+  found = read_bundles(
+    scans,
+    names,
+    id => names.has(id),
+    (id, folder) => {
+      var draft = drafts.swap_remove(id) else panic("each bundle is only read once")
+      draft.retry(folder)
+      conclude(folder, draft, id, edit drafts)
+    },
+  )
+
+  drafts.retain((id, _) => found.has(id))
+  Survey { found, drafts }
+}
+
+fn read_bundles(
+  scans: io.Folder,
+  first_names: Map<FileId, Text>,
+  is_wanted: fn(FileId) -> Bool,
+  read: fn(FileId, io.Folder) -> Reading fails io.Error,
+) -> Map<FileId, Found> {
+  var readings = Map<FileId, Reading>(), names = copy first_names
+  _ = read_the_rest(scans, names, edit readings, read)
 
   // Reading many bundles takes a while. One that was renamed meanwhile would seem to have gone, and
   // would lose its state, so the names come from a later listing.
   for _ in 0..max_attempts {
     names = latest_names(scans, names)
-    if read_the_rest(scans, names, to_check, edit readings) { break }
+    names.retain((id, _) => is_wanted(id))
+    if read_the_rest(scans, names, edit readings, read) { break }
   }
 
   var bundles = Map<FileId, Found>()
@@ -41,12 +88,12 @@ pub fn survey(scans: io.Folder, to_check: Set<FileId>) -> Map<FileId, Found> {
 fn read_the_rest(
   scans: io.Folder,
   names: Map<FileId, Text>,
-  to_check: Set<FileId>,
   edit readings: Map<FileId, Reading>,
+  read: fn(FileId, io.Folder) -> Reading fails io.Error,
 ) -> Bool {
   for id, name in names {
     if readings.has(id) { continue }
-    if read_bundle(scans, name, id, to_check.has(id)) is some(reading) { readings[id] = reading }
+    if read_bundle(scans, name, id, read) is some(reading) { readings[id] = reading }
   }
 
   names.all((id, _) => readings.has(id))
@@ -75,14 +122,19 @@ fn bundle_names(scans: io.Folder) -> Map<FileId, Text> {
 }
 
 // Returns none if the name no longer leads to the folder `id`.
-fn read_bundle(scans: io.Folder, name: Str, id: FileId, checks_writers: Bool) -> Reading? {
+fn read_bundle(
+  scans: io.Folder,
+  name: Str,
+  id: FileId,
+  read: fn(FileId, io.Folder) -> Reading fails io.Error,
+) -> Reading? {
   folder = scans.subfolder(name) catch e {
     return if e.reason is :missing { none } else { :incomplete("{e}") }
   }
 
   {
     if FileId.of(own_stat(folder)) != id { return none }
-    :complete(read_contents(folder, checks_writers))
+    read(id, folder)
   } catch e {
     :incomplete("{e}")
   }
@@ -91,43 +143,82 @@ fn read_bundle(scans: io.Folder, name: Str, id: FileId, checks_writers: Bool) ->
 fn own_stat(folder: io.Folder) -> io.Stat { folder.stat() else fail folder.error("", :missing) }
 
 // The times are read after what they describe, so a change partway through still shows in them.
-fn read_contents(folder: io.Folder, checks_writers: Bool) -> Contents {
-  list = tasks.limit_waits(
-    max_wait_to_open,
-    () => folder.read(page_list),
-  ) catch io.Error { reason: :missing, .. } {
-    []
-  }
-
-  parts = read_parts(folder, checks_writers)
-  Contents { parts, pages: parse_page_list(list), modified: own_stat(folder).modified }
-}
-
-fn read_parts(folder: io.Folder, checks_writers: Bool) -> Map<Text, Part> {
-  var parts = Map<Text, Part>(), unlisted: List<Text> = [""]
+fn read_draft(folder: io.Folder, checks_writers: Bool) -> Draft {
+  var draft = Draft { checks_writers }, unlisted: List<Text> = [""]
+  draft.read_list(folder)
   while unlisted.pop() is some(subfolder) {
     for name in folder.list_names(subfolder) {
       path = if subfolder.is_empty() { name } else { "{subfolder}/{name}" }
-
-      // Linux can't tell for another user's file or on a network disk. That's no gap, since the
-      // helpers' descriptors are inspected either way.
-      has_writer = checks_writers
-        and tasks.limit_waits(max_wait_to_open, () => folder.is_open_for_writing(path)) == true
-      found = file_details.metadata_in(folder, path) else continue  // It has just been removed.
-      if found.kind is :folder { unlisted.push(path) }
-      parts[path] = Part {
-        id: FileId { device: found.device, inode: found.inode },
-        kind: found.kind,
-        size: found.size,
-        modified: found.modified,
-        changed: found.changed,
-        links: found.links,
-        has_writer,
-      }
+      if draft.read_part(folder, path) == :folder { unlisted.push(path) }
     }
   }
 
-  parts
+  draft
+}
+
+fn Draft.retry(edit self, folder: io.Folder) {
+  for path in replace(edit @leased, Set()) {
+    if path == page_list { @read_list(folder) }
+    @parts.swap_remove(path)
+    _ = @read_part(folder, path)
+  }
+}
+
+// Puts the draft in `drafts` if it's unfinished.
+fn conclude(
+  folder: io.Folder,
+  take draft: Draft,
+  id: FileId,
+  edit drafts: Map<FileId, Draft>,
+) -> Reading {
+  if draft.leased.keys().min() is some(path) {
+    drafts[id] = draft
+    return :incomplete("{folder.error(path, :busy)}")
+  }
+
+  Draft { parts, pages, .. } = take draft
+  :complete(Contents { parts, pages, modified: own_stat(folder).modified })
+}
+
+// Opening a leased file asks its holder to give the lease up, and would then block every task for
+// up to 45 seconds. This only asks, and returns none.
+fn Draft.unless_leased<T: Owned>(edit self, path: Str, open: fn() -> T fails io.Error) -> T? {
+  tasks.limit_waits(0s, open) catch io.Error { reason: :busy, .. } {
+    @leased.add(path)
+    return none
+  }
+}
+
+fn Draft.read_list(edit self, folder: io.Folder) {
+  @pages = []
+  file = @unless_leased(
+    page_list,
+    () => folder.open(page_list),
+  ) catch io.Error { reason: :missing, .. } {
+    none
+  }
+
+  if file is some(list) { @pages = parse_page_list(list.read_all()) }
+}
+
+// Returns the part's kind, or none if it has just been removed.
+fn Draft.read_part(edit self, folder: io.Folder, path: Str) -> system.FileKind? {
+  // Linux can't tell for another user's file or on a network disk. That's no gap, since the
+  // helpers' descriptors are inspected either way.
+  has_writer =
+    @checks_writers and @unless_leased(path, () => folder.is_open_for_writing(path) == true) == true
+  found = try file_details.metadata_in(folder, path)
+  @parts[path] = Part {
+    id: FileId { device: found.device, inode: found.inode },
+    kind: found.kind,
+    size: found.size,
+    modified: found.modified,
+    changed: found.changed,
+    links: found.links,
+    has_writer,
+  }
+
+  found.kind
 }
 
 // The names are only compared with those in the bundle, so a list can't lead anywhere outside it.

@@ -13,7 +13,7 @@ fn disk_with_a_bundle() -> FakeDisk {
 
 with Fs, Disk, FileInfo, FileControl = disk_with_a_bundle()
 
-fn look() -> Map<FileId, Found> { survey(io.Folder.open_to_read("scans"), Set()) }
+fn look() -> Map<FileId, Found> { survey(io.Folder.open_to_read("scans"), Set()).found }
 
 fn reading_of(name: Str) -> Reading {
   found = look().values().first_where(found => found.name == name) else panic("no such bundle")
@@ -99,13 +99,16 @@ test "wherever in a survey two bundles swap names, each is read as itself" {
   Fs.files["scans/two/pages.txt"] = []
   _page = io.open_to_write("scans/one/a")
   to_check = Set.of(look().keys())
-  before = survey(io.Folder.open_to_read("scans"), to_check)
+  before = survey(io.Folder.open_to_read("scans"), to_check).found
   operation = each(1..=40)
   (exit_code, swapped) = sim.pause_at_file_operation(
     operation,
     1m,
     () => sim.process(() => {
-      during = survey(io.Folder.open_to_read("scans"), to_check) catch _ { return 1 }
+      Survey { found: during, .. } = survey(io.Folder.open_to_read("scans"), to_check) catch _ {
+        return 1
+      }
+
       expect during.size == 2 and during.all((id, found) => found.reading == before[id].reading)
       0
     }),
@@ -120,10 +123,12 @@ test "whichever call fails, a bundle is read as it is or reported as incomplete"
   _page = io.open_to_write("scans/one/maps/b")
   scans = io.Folder.open_to_read("scans")
   to_check = Set.of(look().keys())
-  expected = survey(scans, to_check)
+  expected = survey(scans, to_check).found
   call = each(0..40)
   Fs.failing_calls = [call]
-  found = survey(scans, to_check) catch _ { return }  // The watcher then delays every bundle.
+
+  // If this fails, the watcher delays every bundle.
+  Survey { found, .. } = survey(scans, to_check) catch _ { return }
   expect found.keys() == expected.keys()
   expect found == expected or found.values()[0].reading is :incomplete(_)
   if call == 39 { expect found == expected and not Fs.failing_calls.is_empty() }  // It made fewer.

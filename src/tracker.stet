@@ -27,21 +27,30 @@ spec fn Tracker.state_of(self, id: FileId) -> Bundle {
   if @bundles.get(id) is some(known) { known.bundle } else { Bundle(@quiet) }
 }
 
-// Takes in one inspection, and forgets the bundles that have gone.
-pub fn Tracker.update(edit self, found: Map<FileId, Found>, writers: Writers, span: Span) {
-  claim every id, _ in found { @bundles.has(id) }
+// Takes in one inspection, and forgets the bundles that have gone. If leases hold up part of the
+// inspection, it takes several calls, and each skips the bundles that are left to the others.
+pub fn Tracker.update(
+  edit self,
+  found: Map<FileId, Found>,
+  writers: Writers,
+  span: Span,
+  skipped: Set<FileId> = Set(),
+) {
+  claim every id in skipped { identical(@bundles.get(id), (old @bundles).get(id)) }
 
-  // No bundle stays ready on the strength of an earlier inspection, or under an earlier name.
+  // No other bundle stays ready on the strength of an earlier inspection, or under an earlier name.
   claim every id, tracked in @bundles {
-    found.get(id) is some(latest)
-      and tracked.goes_by(latest.name)
-      and (tracked.bundle.status is not :ready(_) or is_clear(latest.reading, writers))
+    skipped.has(id)
+      or found.get(id) is some(latest)
+        and tracked.goes_by(latest.name)
+        and (tracked.bundle.status is not :ready(_) or is_clear(latest.reading, writers))
   }
 
   // Each bundle goes on from its own folder's state, and only a new folder gets a fresh one.
   claim every id, latest in found {
-    @bundles.get(id) is some(tracked)
-      and follows(tracked.bundle, (old self).state_of(id), latest.reading, writers, span)
+    skipped.has(id)
+      or @bundles.get(id) is some(tracked)
+        and follows(tracked.bundle, (old self).state_of(id), latest.reading, writers, span)
   }
 
   claim @quiet == old @quiet
@@ -49,19 +58,35 @@ pub fn Tracker.update(edit self, found: Map<FileId, Found>, writers: Writers, sp
   spec earlier = self
   var updated = Map<FileId, Tracked>()
   for id, latest in found {
-    invariant every other, _ in found {
-      if _rest.has(other) { identical(@bundles.get(other), earlier.bundles.get(other)) }
+    invariant every other: FileId {
+      if _rest.has(other) or skipped.has(other) {
+        identical(@bundles.get(other), earlier.bundles.get(other))
+      }
     }
 
     invariant every other, seen in found {
       _rest.has(other)
+        or skipped.has(other)
         or updated.get(other) is some(tracked)
           and follows(tracked.bundle, earlier.state_of(other), seen.reading, writers, span)
     }
 
+    if skipped.has(id) { continue }
     var state = if @bundles.swap_remove(id) is some(known) { known.bundle } else { Bundle(@quiet) }
     state.observe(latest.reading, writers, span)
     updated[id] = Tracked { name: latest.name, bundle: state }
+  }
+
+  for id in skipped {
+    invariant every other in skipped {
+      if _rest.has(other) {
+        identical(@bundles.get(other), earlier.bundles.get(other)) and not updated.has(other)
+      } else {
+        identical(updated.get(other), earlier.bundles.get(other))
+      }
+    }
+
+    if @bundles.swap_remove(id) is some(known) { updated[id] = known }
   }
 
   @bundles = updated

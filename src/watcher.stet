@@ -3,7 +3,7 @@ import io
 import tasks
 import ./activity { Activity }
 import ./bundle { QuietPeriod, Span }
-import ./folders
+import ./folders { Draft, Survey }
 import ./inspection { FileId, Found, Writers, delays }
 import ./journal { Line }
 import ./notices { Changes, Notices }
@@ -15,6 +15,10 @@ import ./tracker { Tracked, Tracker }
 // on until none is left would let a busy helper hold up the withdrawals.
 const batches_in_a_full_queue = 100
 
+// How long readers have to give up their leases. The next inspection waits for them, and it takes
+// two to announce a bundle, so twice this has to be under the two seconds that leases may cost.
+const max_wait_for_leases = 900ms
+
 pub data Timing { quiet: QuietPeriod, interval: Duration, keeps_watching: Bool }
 
 pub table Outcome | exit_code: u8 {
@@ -23,6 +27,9 @@ pub table Outcome | exit_code: u8 {
   software_failed | 3
 }
 
+// One inspection. It's over once its survey has no drafts left.
+data Round { span: Span, writers: Writers, survey: Survey }
+
 pub type Watcher {
   scans: Path,
   timing: Timing,
@@ -30,6 +37,8 @@ pub type Watcher {
   notices: Notices,
   tracker: Tracker,
   activity: Activity,
+  // The bundles whose leases outlasted the latest inspection.
+  kept: Map<FileId, Draft> = Map(),
   // What went wrong in the latest round. A problem that lasts is only logged once.
   problems: Set<Text> = Set(),
 }
@@ -64,15 +73,17 @@ pub fn Watcher.run(edit self, say: fn(Line)) -> Outcome {
 
     // This is asked first, so that the inspection sees all that the software ever did.
     is_over = @software.is_over()
-    problems = @inspect()
-    if @activity.take_warning() is some(warning) { say(:problem(warning)) }
+    (round, problems) = @inspect()
     if not tasks.is_canceled() { @publish(problems, say) }
+    next_inspection = Clock.monotonic() + @timing.interval
+    @wait_for_leases(round, next_inspection, say)
+    if @activity.take_warning() is some(warning) { say(:problem(warning)) }
     if tasks.is_canceled() { break }
 
     is_settling =
       @tracker.bundles.any((_, each) => each.bundle.status is :settling or each.has_moved)
     if is_over and not is_settling and not @timing.keeps_watching { return @outcome() }
-    @pause(say)
+    @pause(next_inspection, say)
   }
 
   // Helpers may go on working, and nobody would be left to withdraw a notice.
@@ -84,14 +95,15 @@ pub fn Watcher.run(edit self, say: fn(Line)) -> Outcome {
   :unfinished
 }
 
-// Updates every bundle's state, and returns the problems that aren't about any one bundle.
-fn Watcher.inspect(edit self) -> List<Text> {
+// Updates the state of every bundle that has no leased file. It also returns the problems that
+// aren't about any one bundle.
+fn Watcher.inspect(edit self) -> (Round, List<Text>) {
   // The states are updated once, from this round's own findings.
   claim Tracker.update.calls.size == 1
   claim before Tracker.update(_, findings, held, _) {
     last processes.find_writers returned seen
       and identical(seen, held)
-      and (last folders.survey returned surveyed and identical(surveyed, findings)
+      and (last folders.survey returned surveyed and identical(surveyed.found, findings)
         or last Tracker.all_unreadable returned assumed and identical(assumed, findings))
   }
 
@@ -112,39 +124,145 @@ fn Watcher.inspect(edit self) -> List<Text> {
   }
 
   claim before processes.find_writers(_) { Clock.monotonic.calls.size == 1 }
-  claim before Watcher.place_watches(_, _, _) { Clock.monotonic.calls.size == 1 }
+  claim before Watcher.place_watches { Clock.monotonic.calls.size == 1 }
 
-  // No bundle loses its quiet time without a cause.
-  claim before Tracker.disturb(_, id) {
-    (any Watcher.place_watches returned unheard { unheard.has(id) })
-      or any Activity.wait returned told { told.touched.has(id) }
+  // A bundle is only left for later if it has a draft, and the round has what's needed then.
+  claim every Tracker.update(_, _, held, span, skipped) returned _ {
+    identical(result.0.writers, held)
+      and result.0.span == span
+      and every id in skipped { result.0.survey.drafts.has(id) }
   }
+
+  claim before Tracker.disturb(_, id) { has_cause_to_restart(id) }
 
   var problems = List<Text>()
   began = Clock.monotonic()
 
   // The processes come first. Whatever a writer did before it let go then shows in the files.
   writers = processes.find_writers(@software.strangers)
-  to_check = @tracker.needing_last_check(began)
-  found = folders.survey(io.Folder.open_to_read(@scans), to_check) catch e {
+  var to_check = @tracker.needing_last_check(began)
+
+  // Only that check opens the pages, so without it a lease on one would seem to have ended.
+  to_check.extend(@kept.filter_map((id, draft) => if draft.checks_writers { id } else { none }))
+  survey = folders.survey(io.Folder.open_to_read(@scans), to_check) catch e {
     problems.push("can't read the scans: {e}")
-    @tracker.all_unreadable("{e}")
+    Survey { found: @tracker.all_unreadable("{e}") }
   }
 
+  span = @take_in(survey.found, writers, began, skipped: Set.of(survey.drafts.keys()))
+  (Round { span, writers, survey }, problems)
+}
+
+// Finishes the inspection. All the leases share one wait, and each bundle's notice is brought up to
+// date as soon as its own have been given up.
+fn Watcher.wait_for_leases(
+  edit self,
+  take round: Round,
+  next_inspection: MonotonicTime,
+  say: fn(Line),
+) {
+  claim before Tracker.disturb(_, id) { has_cause_to_restart(id) }
+
+  began = Clock.monotonic()
+  kept_before = replace(edit @kept, Map())
+  while not round.survey.drafts.is_empty() and not tasks.is_canceled() {
+    // Readers that have already let their time run out don't put off another inspection.
+    var deadline = round.span.ended + max_wait_for_leases
+    if round.survey.drafts.all((id, _) => kept_before.has(id)) {
+      deadline = min(deadline, next_inspection)
+    }
+
+    // Nothing reports an answer. Most come at once, so the tries begin close together.
+    now = Clock.monotonic()
+    _ = tasks.sleep(min((now - began) / 16, deadline - now))
+    if @listen(1ms, batches_in_a_full_queue) { @publish([], say) }
+    if @retry_leases(edit round, is_last_try: Clock.monotonic() >= deadline) is some(problems) {
+      if not tasks.is_canceled() { @publish(problems, say) }
+    }
+  }
+}
+
+// Returns none if every bundle is still waiting, and otherwise the problems, as `inspect` does.
+fn Watcher.retry_leases(edit self, edit round: Round, is_last_try: Bool) -> List<Text>? {
+  claim identical(round, Round { ..old round, survey: round.survey })
+  claim if is_last_try { round.survey.drafts.is_empty() }
+
+  // A bundle has its turn as soon as it has no draft, and no bundle has a second.
+  claim Tracker.update.calls.size <= 1
+  claim every id, _ in (old round).survey.drafts {
+    round.survey.drafts.has(id)
+      or any Tracker.update(_, _, _, _, skipped) returned _ { not skipped.has(id) }
+  }
+
+  claim before Tracker.update(tracker, _, _, _, skipped) {
+    every id, _ in tracker.bundles { skipped.has(id) or (old round).survey.drafts.has(id) }
+  }
+
+  // It's still the same inspection, with the same writers, and its span covers the wait.
+  claim before Tracker.update(_, findings, held, span, _) {
+    identical(held, (old round).writers)
+      and span.began == (old round).span.began
+      and last Clock.monotonic returned now
+      and span.ended == now
+      and (last folders.resume returned resumed and identical(resumed.found, findings)
+        or last Tracker.all_unreadable returned assumed and identical(assumed, findings))
+  }
+
+  claim before folders.resume { Clock.monotonic never called }
+  claim before Watcher.place_watches { Clock.monotonic never called }
+
+  var problems = List<Text>()
+  awaited = Set.of(round.survey.drafts.keys())
+  earlier = replace(edit round.survey, Survey { found: Map() })
+  round.survey = folders.resume(io.Folder.open_to_read(@scans), earlier) catch e {
+    problems.push("can't read the scans: {e}")
+    Survey { found: @tracker.all_unreadable("{e}") }
+  }
+
+  if is_last_try { @kept = replace(edit round.survey.drafts, Map()) }
+  if awaited.all(id => round.survey.drafts.has(id)) { return none }
+
+  var skipped = Set.of(@tracker.bundles.keys()).difference(awaited)
+  skipped.extend(round.survey.drafts.keys())
+  _ = @take_in(round.survey.found, round.writers, round.span.began, skipped)
+  problems
+}
+
+// Updates all but the skipped bundles from an inspection's findings, and returns its span.
+fn Watcher.take_in(
+  edit self,
+  found: Map<FileId, Found>,
+  writers: Writers,
+  began: MonotonicTime,
+  skipped: Set<FileId>,
+) -> Span {
   // A quiet period starts at `ended`, so its watches have to be in place by then.
-  unheard = @place_watches(found, writers)
-  @tracker.update(found, writers, Span { began, ended: Clock.monotonic() })
+  unheard = @place_watches(found, writers, skipped)
+  span = Span { began, ended: Clock.monotonic() }
+  @tracker.update(found, writers, span, skipped)
   for id in unheard { _ = @tracker.disturb(id) }
 
   // In a large folder, the first bundles were read some time ago.
   _ = @listen(20ms, batches_in_a_full_queue)
-  problems
+  span
+}
+
+// No bundle loses its quiet time without one of these.
+spec fn has_cause_to_restart(id: FileId) -> Bool {
+  (any Watcher.place_watches returned unheard { unheard.has(id) })
+    or any Activity.wait returned told { told.touched.has(id) }
 }
 
 // Watches the bundles that nothing delays. Each quiet period gets new watches, since a changed
 // bundle may have new folders, even under the old inodes. Returns the bundles whose quiet period
-// can't start yet, because they moved before they could be watched.
-fn Watcher.place_watches(edit self, found: Map<FileId, Found>, writers: Writers) -> List<FileId> {
+// can't start yet, because they moved before they could be watched. Skipped ones keep their
+// watches.
+fn Watcher.place_watches(
+  edit self,
+  found: Map<FileId, Found>,
+  writers: Writers,
+  skipped: Set<FileId>,
+) -> List<FileId> {
   claim every unheard in result { Activity.watch(id: unheard) returned false }
 
   var clear = List<FileId>(), unchanged = Set<FileId>()
@@ -155,7 +273,7 @@ fn Watcher.place_watches(edit self, found: Map<FileId, Found>, writers: Writers)
     }
   }
 
-  @activity.keep_only(unchanged)
+  @activity.keep_only(unchanged.union(skipped))
   var unheard = List<FileId>()
   for id in clear {
     Found { name, reading: :complete(contents) } = found[id] else panic("it was just found clear")
@@ -166,8 +284,7 @@ fn Watcher.place_watches(edit self, found: Map<FileId, Found>, writers: Writers)
 }
 
 // Waits until the next inspection is due. A withdrawal doesn't wait for that.
-fn Watcher.pause(edit self, say: fn(Line)) {
-  deadline = Clock.monotonic() + @timing.interval
+fn Watcher.pause(edit self, deadline: MonotonicTime, say: fn(Line)) {
   while Clock.monotonic() < deadline and not @tracker.has_stale_name() and not tasks.is_canceled() {
     if @listen(deadline - Clock.monotonic()) { @publish([], say) }
 

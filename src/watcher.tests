@@ -406,3 +406,22 @@ test "leases cost other bundles two seconds at most, and only one that's kept de
     watch_during(() => among_readers(crowd, () => change_and_mend(change, 1ms * wait)))
   }
 }
+
+test "a lease that's kept is the reason for as long as it lasts" {
+  sim.set_max_delay(0ms)
+  reader = Reader { target: each(Target.all), answer: :not_at_all, is_busy: false }
+  with FileInfo = LeasedFileInfo {}, Disk = LeasedDisk {}, Fs = LeasedFs {} {
+    watch_during(() => {
+      add_finished("one")
+      _ = tasks.sleep(latest_announcement)
+      reader.take_leases("one")
+      _ = tasks.sleep(4 * quiet)
+      file = if reader.target is :list { "pages.txt" } else { "a" }
+      expect Log.lines[1..] == [
+        "ready one",
+        "withdrawn one",
+        "waiting one: the inspection was incomplete: \"scans/one/{file}\": it's busy",
+      ]
+    })
+  }
+}
