@@ -2,6 +2,7 @@
 // the rules in NOTES.md. The model shares no code with the watcher.
 import clock { FakeRandom }
 import exec { FakeExec, FakeStreams, Script, Scripts }
+import file_details
 import sim
 import system { Disks, FakeDisk, FakeLog }
 import unix { FakeProcess, FakeWatch, Watch }
@@ -422,6 +423,49 @@ test "a lease that's kept is the reason for as long as it lasts" {
         "withdrawn one",
         "waiting one: the inspection was incomplete: \"scans/one/{file}\": it's busy",
       ]
+    })
+  }
+}
+
+type Meanwhile = nothing | renamed | swapped | removed | written | page_removed | scans_denied
+
+test "whatever happens to a bundle while its reader answers, its notice follows" {
+  sim.set_max_delay(0ms)
+  reader = Reader { target: each(Target.all), answer: :slowly, is_busy: false }
+  meanwhile = each(Meanwhile.all)
+  with FileInfo = LeasedFileInfo {}, Disk = LeasedDisk {}, Fs = LeasedFs {} {
+    watch_during(() => {
+      add_finished("one")
+      io.make_folders("scans/two")
+      _ = tasks.sleep(latest_announcement)
+      reader.take_leases("one")
+      _ = tasks.sleep(lag)
+
+      scans = io.Folder.open_to_edit("scans")
+      match meanwhile {
+        :nothing => {}
+        :renamed => scans.rename("one", "three", durable: false)
+        :swapped => expect scans.swap("one", "two", durable: false)
+        :removed => scans.remove_tree("one", durable: false)
+        :written => scans.save("one/draft", "ink", durable: false)
+        :page_removed => scans.remove("one/a", durable: false)
+        :scans_denied => file_details.chmod("scans", 0)
+      }
+
+      // A withdrawal doesn't wait for the reader.
+      _ = tasks.sleep(100ms)
+      expect is_ready("one") == (meanwhile is :nothing)
+
+      _ = tasks.sleep(1s)
+      expect io.list_names("out/ready").join(" ") == match meanwhile {
+        :nothing => "one"
+        :renamed => "three"
+        :swapped => "two"
+        :removed | :written | :page_removed | :scans_denied => ""
+      }
+
+      expect io.exists("out/waiting/one") == (meanwhile is not :nothing | :renamed | :removed)
+      expect not Log.lines.any(line => line.contains("busy") or line.contains("moved"))
     })
   }
 }

@@ -91,4 +91,39 @@ def test_a_reader_that_shares_its_lease_delays_nothing():
         assert events("withdrawn") == []
 
 
+def test_five_hundred_kept_leases_delay_neither_a_notice_nor_a_reader_that_answers():
+    files = {f"leased-{number}": FILES[number % 2] for number in range(500)}
+    for name in [*files, "two"]:
+        make_bundle(name)
+    with Run(), contextlib.ExitStack() as leases:
+        wait_for(lambda: len(events("ready")) == 502)
+        for name, file in files.items():
+            leases.enter_context(leased(f"scans/{name}/{file}", fcntl.F_WRLCK))
+        for file in ["pages.txt", "a"]:
+            with leased(f"scans/two/{file}", fcntl.F_WRLCK) as held:
+                wait_for(lambda: is_asked_for(held))
+                time.sleep(0.2)
+            os.remove("scans/one/b")
+            assert seconds_until(lambda: not is_ready()) < 2
+            Path("scans/one/b").write_text("ink")
+            assert seconds_until(is_ready) < QUIET + 2
+        assert is_ready("two") and not events("withdrawn two")
+        wait_for(lambda: all(f"{name}/{file}" in reasons(name) for name, file in files.items()))
+
+
+def test_a_run_waits_for_an_answer_before_it_ends_but_not_for_a_lease_that_is_kept():
+    make_bundle("two")
+    with leased("scans/two/pages.txt", fcntl.F_WRLCK):
+        with leased("scans/one/pages.txt", fcntl.F_WRLCK) as answering, Run() as run:
+            run.end_scanner()
+            wait_for(lambda: is_asked_for(answering))
+            time.sleep(0.2)
+            fcntl.fcntl(answering, fcntl.F_SETLEASE, fcntl.F_RDLCK)
+            assert run.process.wait(30) == 1
+    assert is_ready() and len(events("waiting one")) == 1
+    assert events("waiting two") == [
+        "waiting two: the inspection was incomplete: \"scans/two/pages.txt\": it's busy"
+    ]
+
+
 run_tests(globals())
