@@ -22,8 +22,22 @@ pub type Draft {
 // and has a draft to go on from.
 pub data Survey { found: Map<FileId, Found>, drafts: Map<FileId, Draft> = Map() }
 
+// Only a complete reading can lead to an announcement.
+spec fn has_no_long_list(reading: Reading) -> Bool {
+  if reading is :complete(contents) and contents.parts.get(page_list) is some(list) {
+    list.size <= 1_048_576
+  }
+}
+
 // Reads every bundle. For those in `to_check`, it asks Linux whether each part is open for writing.
 pub fn survey(scans: io.Folder, to_check: Set<FileId>) -> Survey {
+  // Others decide how large the files are, so no more of one is read than a list may have.
+  claim never uses Fs.read except [io.File.read_all]
+  claim before io.File.read_all(_, max_bytes) { max_bytes <= 1_048_576 }
+  claim if succeeds {
+    every _, each in result.found { has_no_long_list(each.reading) }
+  }
+
   var drafts = Map<FileId, Draft>()
   found = read_bundles(
     scans,
@@ -40,6 +54,12 @@ pub fn survey(scans: io.Folder, to_check: Set<FileId>) -> Survey {
 
 // Tries the leased files again. The result only has the bundles that had drafts.
 pub fn resume(scans: io.Folder, take earlier: Survey) -> Survey {
+  claim never uses Fs.read except [io.File.read_all]
+  claim before io.File.read_all(_, max_bytes) { max_bytes <= 1_048_576 }
+  claim if succeeds {
+    every _, each in result.found { has_no_long_list(each.reading) }
+  }
+
   var names = Map<FileId, Text>(), drafts = take earlier.drafts
   for id, _ in drafts { names[id] = earlier.found[id].name }
   found = read_bundles(
