@@ -19,9 +19,6 @@
 - **Is a read-only mapping a writer, if it was made through a writable descriptor?** The helper
   could make it writable later. Here it only counts where Linux can tell by a lease, so not for
   another user's file or on a network disk. The alternative is to count it everywhere.
-- **Should pages.txt have a limit on its size?** Here it has none. A 50 MB file saved under that
-  name by mistake takes 600 MB of memory, and slows every inspection by a second. A far larger one
-  can crash the program, which leaves the notices standing.
 
 ## Rules that must always hold
 1. A bundle is never announced while a listed page is missing.
@@ -35,6 +32,8 @@
 6. A bundle that has settled is announced, and every other one comes with the reason why not.
 7. Leases on other bundles, however many, never make a notice's withdrawal or its issue more than
    two seconds later.
+8. A bundle whose list is over the limit is never announced, and never keeps another from being
+   announced or withdrawn.
 
 ## Other rules
 - Only folders directly in the scans folder are bundles. Links, and names that begin with a dot,

@@ -7,6 +7,10 @@ A bundle is a folder in the scans folder, with a file pages.txt that names one p
 It's ready when every listed page is there, nothing in it is open for writing, and it has stayed
 that way, unchanged, for a quiet period.
 
+That pages.txt may have at most 1,048,576 bytes, counting blank lines and all else that's ignored.
+A larger one isn't used, and its bundle waits until it's short enough. Other files have no limit,
+including a pages.txt in a subfolder.
+
 ## Running it
 Build it with `stet release -o out/finished-scan`. In this example, the scanner writes a page and
 exits, and leaves behind a helper that takes two seconds to stamp it.
@@ -62,6 +66,11 @@ These hold for whatever the inspections and the watches report, and for any numb
   beginning of another.
 - One that fails an inspection has at least one reason, and that inspection really found each of
   them. Whether it lists every fault is only tested.
+
+**Long lists**
+- An inspection that finds a pages.txt of more than 1,048,576 bytes is never complete for that
+  bundle, and no read of a bundle's file asks for more than that. That a list within the limit is
+  used, and that other bundles go on, is only tested.
 
 **Whose quiet time it is**
 - Each inspection carries on the state of the same folder, whatever it's called now. Only a folder

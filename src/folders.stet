@@ -7,6 +7,8 @@ import ./inspection { Contents, FileId, Found, Part, Reading, page_list }
 
 const byte_order_mark = "\u{feff}"
 
+const max_list_bytes = 1_048_576
+
 // How often to look for a bundle that keeps being renamed, before calling it incomplete.
 const max_attempts = 20
 
@@ -14,6 +16,7 @@ const max_attempts = 20
 pub type Draft {
   pub readonly checks_writers: Bool,
   pages: List<Text> = [],
+  is_list_too_large: Bool = false,
   parts: Map<Text, Part> = Map(),
   leased: Set<Text> = Set(),  // the files that couldn't be opened yet
 }
@@ -83,6 +86,10 @@ fn read_bundles(
   is_wanted: fn(FileId) -> Bool,
   read: fn(FileId, io.Folder) -> Reading fails io.Error,
 ) -> Map<FileId, Found> {
+  claim if succeeds {
+    every _, each in result { has_no_long_list(each.reading) }
+  }
+
   var readings = Map<FileId, Reading>(), names = copy first_names
   _ = read_the_rest(scans, names, edit readings, read)
 
@@ -111,6 +118,10 @@ fn read_the_rest(
   edit readings: Map<FileId, Reading>,
   read: fn(FileId, io.Folder) -> Reading fails io.Error,
 ) -> Bool {
+  claim every id, reading in readings {
+    has_no_long_list(reading) or (old readings).has(id) and identical((old readings)[id], reading)
+  }
+
   for id, name in names {
     if readings.has(id) { continue }
     if read_bundle(scans, name, id, read) is some(reading) { readings[id] = reading }
@@ -166,6 +177,7 @@ fn own_stat(folder: io.Folder) -> io.Stat { folder.stat() else fail folder.error
 fn read_draft(folder: io.Folder, checks_writers: Bool) -> Draft {
   var draft = Draft { checks_writers }, unlisted: List<Text> = [""]
   draft.read_list(folder)
+  if draft.is_list_too_large { return draft }
   while unlisted.pop() is some(subfolder) {
     for name in folder.list_names(subfolder) {
       path = if subfolder.is_empty() { name } else { "{subfolder}/{name}" }
@@ -191,6 +203,12 @@ fn conclude(
   id: FileId,
   edit drafts: Map<FileId, Draft>,
 ) -> Reading {
+  // The size also tells of a list that's leased, or that grew just after it was read.
+  if draft.is_list_too_large
+      or draft.parts.get(page_list) is some(list) and list.size > max_list_bytes {
+    return :incomplete("{page_list} is larger than {max_list_bytes} bytes")
+  }
+
   if draft.leased.keys().min() is some(path) {
     drafts[id] = draft
     return :incomplete("{folder.error(path, :busy)}")
@@ -211,14 +229,16 @@ fn Draft.unless_leased<T: Owned>(edit self, path: Str, open: fn() -> T fails io.
 
 fn Draft.read_list(edit self, folder: io.Folder) {
   @pages = []
-  file = @unless_leased(
-    page_list,
-    () => folder.open(page_list),
-  ) catch io.Error { reason: :missing, .. } {
-    none
+  {
+    file = @unless_leased(page_list, () => folder.open(page_list)) else return
+    @pages = parse_page_list(file.read_all(max_list_bytes))
+  } catch e {
+    match e.reason {
+      :missing => {}
+      :too_large => @is_list_too_large = true
+      else => fail e
+    }
   }
-
-  if file is some(list) { @pages = parse_page_list(list.read_all()) }
 }
 
 // Returns the part's kind, or none if it has just been removed.

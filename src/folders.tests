@@ -2,6 +2,7 @@ import sim
 import system { FakeDisk }
 import tasks
 import ./inspection { Writers, delays }
+import ./leases { Holders, LeasedDisk, Leases, take_lease }
 
 fn disk_with_a_bundle() -> FakeDisk {
   var disk = FakeDisk.new()
@@ -117,6 +118,34 @@ test "wherever in a survey two bundles swap names, each is read as itself" {
 
   expect exit_code == 0 and swapped != false
   if operation == 40 { expect swapped is none }  // So no operation was left out.
+}
+
+test "wherever in a survey a list passes the limit, it's read as it was or not used at all" {
+  before = reading_of("one")
+  operation = each(1..=25)
+  (exit_code, grown) = sim.pause_at_file_operation(
+    operation,
+    1m,
+    () => sim.process(() => {
+      during = reading_of("one") catch _ { return 1 }
+      expect during == before or during == too_large()
+      0
+    }),
+    _ => io.open_to_write("scans/one/pages.txt").resize(1_048_577) catch e { panic("{e}") },
+  )
+
+  expect exit_code == 0 and (grown is none or reading_of("one") == too_large())
+  if operation == 25 { expect grown is none }  // So no operation was left out.
+}
+
+fn too_large() -> Reading { :incomplete("pages.txt is larger than 1048576 bytes") }
+
+test "a list that's too large is reported as that, even while it's leased" {
+  io.open_to_write("scans/one/pages.txt").resize(1_048_577)
+  with Leases = Holders.new(), Disk = LeasedDisk {} {
+    take_lease("scans/one/pages.txt", 1h)
+    expect reading_of("one") == too_large()
+  }
 }
 
 test "whichever call fails, a bundle is read as it is or reported as incomplete" {
