@@ -233,6 +233,16 @@ def test_stopping_withdraws_the_notices():
         assert run.process.wait(30) == -signal.SIGTERM and not is_ready()
 
 
+def test_so_does_quitting():
+    signal.signal(signal.SIGQUIT, signal.SIG_DFL)  # A shell's background jobs ignore it.
+    with Run() as run:
+        run.do("import signal; signal.signal(signal.SIGTERM, lambda *_: os.mkdir('terminated'))")
+        wait_for(is_ready)
+        run.process.send_signal(signal.SIGQUIT)
+        assert run.process.wait(30) == -signal.SIGQUIT and not is_ready()
+        wait_for(Path("terminated").exists)
+
+
 def test_the_scanner_survives_a_crash_of_its_watcher():
     with Run() as run:
         run.do("page = open('scans/one/a', 'w')")
