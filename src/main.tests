@@ -9,6 +9,7 @@ import tasks
 import unix { FakeProcess, FakeWatch, Watch }
 import ./batches { Batches }
 import ./fake_proc { add_process, add_thread, close_file, open_file, own_pid }
+import ./leases { Holders, LeasedFileInfo, Leases, take_lease }
 
 with Env = FakeEnv {
   vars: Map(),
@@ -395,6 +396,24 @@ test "a signal withdraws every notice, and is passed on to the program" {
   _ = main()
   expect printed() == ["waiting one: it has to stay quiet for 10s", "ready one", "withdrawn one"]
   expect io.list_names("out/ready").is_empty() and Exec.signals == [:term]
+}
+
+test "each signal that asks it to stop leaves no notice, whenever it comes, and then ends it" {
+  sim.set_max_delay(0ms)
+  prepare()
+  add_bundle("ready")
+  add_bundle("leased")
+  signal = each(unix.SignalKind.int, :term, :hup, :quit)
+
+  // By the last of these, a notice is out and an inspection is waiting for the lease.
+  Signals.after(each(1s, 10_200ms, 11_500ms), signal)
+  with Leases = Holders.new(), FileInfo = LeasedFileInfo {} {
+    take_lease("scans/leased/a", 1h)
+    _ = tasks.limit_waits(1m, () => main())
+  }
+
+  expect io.list_names("out/ready").is_empty() and io.list_names("out/waiting").is_empty()
+  expect Exec.signals == [:term] and Signals.exit_signal == signal
 }
 
 test "the software isn't started if the folders won't do" {
