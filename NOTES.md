@@ -34,6 +34,7 @@
    two seconds later.
 8. A bundle whose list is over the limit is never announced, and never keeps another from being
    announced or withdrawn.
+9. SIGQUIT, like SIGTERM, SIGINT and SIGHUP, leaves no notice behind.
 
 ## Other rules
 - Only folders directly in the scans folder are bundles. Links, and names that begin with a dot,

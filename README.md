@@ -46,10 +46,10 @@ Without `--keep-watching`, it exits once the software has ended and nothing is l
 the notices stay. The exit code is 0 if every bundle is ready, 1 if one isn't or there was trouble
 with the folders, 2 if it couldn't start, and 3 if the scanning program failed.
 
-SIGTERM, SIGINT or SIGHUP withdraws all the notices, and sends SIGTERM to the scanning program.
-After any other fatal signal, a crash or a power failure, notices stay until the next start, so have
-a service manager restart it. Every start withdraws the old notices, and each bundle then has to
-settle again.
+SIGTERM, SIGINT, SIGHUP or SIGQUIT withdraws all the notices, sends SIGTERM to the scanning program,
+and then ends this one by that signal. After any other fatal signal, a crash or a power failure,
+notices stay until the next start, so have a service manager restart it. Every start withdraws the
+old notices, and each bundle then has to settle again.
 
 ## What's proved
 These hold for whatever the inspections and the watches report, and for any number of bundles.

@@ -79,7 +79,7 @@ fn main() -> u8 {
     keeps_watching: options.keep_watching,
   }
 
-  (exit_code, received) = sockets.until_signal([:int, :term, :hup], 10s, () => {
+  (exit_code, received) = sockets.until_signal([:int, :term, :hup, :quit], 10s, () => {
     journal.with_printer(say => {
       watch(options.scans.path(), options.notices.path(), command, timing, say) catch e {
         io.report(2, "finished-scan: {e}")
