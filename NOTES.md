@@ -1,24 +1,7 @@
 # Notes
 
 ## Open questions
-- **How are a bundle's pages listed?** The spec doesn't say. Here a bundle is a folder, and its
-  pages.txt names one page on each line. The scanning software has to write that file.
-- **How long is the quiet period?** Here it's 10 seconds unless the operator says otherwise. A longer
-  pause between two helpers can't be told from the end of the work, so the bundle is announced and
-  then withdrawn.
-- **Should a helper that crashes hold its bundle back?** Here it doesn't. Its files are closed, so
-  the bundle settles with whatever it wrote.
-- **Does an incomplete inspection withdraw a notice that's already out?** Here it does, since the
-  quiet period starts again.
-- **Is renaming a bundle's folder a change?** Here it isn't. The bundle keeps its quiet time, and
-  its notice moves to the new name.
-- **Should a bundle be held back if it can't be watched?** That happens if Linux runs out of
-  watches, and is logged. A writer that comes and goes between two inspections is then missed unless
-  it changes a size or a time, and a change during an inspection is only found by the next. Here the
-  quiet period runs on. The alternative is to announce no such bundle until there's room.
-- **Is a read-only mapping a writer, if it was made through a writable descriptor?** The helper
-  could make it writable later. Here it only counts where Linux can tell by a lease, so not for
-  another user's file or on a network disk. The alternative is to count it everywhere.
+None.
 
 ## Rules that must always hold
 1. A bundle is never announced while a listed page is missing.
@@ -37,6 +20,16 @@
 9. SIGQUIT, like SIGTERM, SIGINT and SIGHUP, leaves no notice behind.
 
 ## Other rules
+- An incomplete inspection withdraws a notice that's already out.
+- Renaming a bundle's folder is no change. The bundle keeps its quiet time.
+- A bundle that can't be watched, as when Linux runs out of watches, isn't held back, and the
+  problem is logged. A writer that comes and goes between two inspections is then missed unless it
+  changes a size or a time, and a change during an inspection is only found by the next.
+- For now, a helper that crashes doesn't hold its bundle back. Its files are closed, so the bundle
+  settles with whatever it wrote.
+- A bundle's pages.txt lists its pages, and the scanning software has to write it.
+- The default quiet period is 10 seconds. A longer pause between two helpers can't be told from the
+  end of the work, so the bundle is announced and then withdrawn.
 - Only folders directly in the scans folder are bundles. Links, and names that begin with a dot,
   are ignored there.
 - A bundle's parts are everything below its folder, listed or not. A viewer that saves a thumbnail
@@ -50,6 +43,8 @@
   writable mapping. Any other program is one too if Linux can tell, which it can for this user's
   files on a local disk. That's asked once the quiet period is over, by taking a lease for an
   instant, during which a nonblocking `open` for writing fails.
+- A read-only mapping that was made through a writable descriptor is a writer only where Linux says
+  so, and so not for another user's file or on a network disk.
 - A reader has 900 ms to answer Linux's request for its write lease, since it takes two inspections
   to announce a bundle. Meanwhile that bundle's notice stays as it is, unless a change is reported.
   After that the lease counts as kept, and so does one that's always taken again between two tries.

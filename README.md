@@ -113,4 +113,4 @@ need Python 3, and use real daemons, threads, mappings, leases, renames and seve
 The notices are always a little behind. Linux doesn't report here that a page was opened, so a
 helper can reopen one after an inspection has looked at it. Any other change, or a rename, can come
 just after the events were last read. The notice then goes out or stays up, and is withdrawn by the
-end of the next inspection. NOTES.md has the open questions and the finer rules.
+end of the next inspection. NOTES.md has the finer rules.
