@@ -1,7 +1,9 @@
 # Notes
 
 ## Open questions
-None.
+- Should a process that has left its check's process group, as by `setsid` or `timeout`, outlive
+  the check? The ticket only speaks of the group. For now it's killed with the rest. Otherwise it
+  would be taken for one of the scanning program's helpers, and keep the run from ending.
 
 ## Rules that must always hold
 1. A bundle is never announced while a listed page is missing.
@@ -12,12 +14,17 @@ None.
 4. A change to an announced bundle withdraws its notice.
 5. Somebody who only reads a bundle never delays it, except by keeping a lease, which makes that
    bundle's inspection incomplete.
-6. A bundle that has settled is announced, and every other one comes with the reason why not.
+6. A bundle that has settled, and passed any check, is announced. Every other one comes with the
+   reason why not.
 7. Leases on other bundles, however many, never make a notice's withdrawal or its issue more than
    two seconds later.
 8. A bundle whose list is over the limit is never announced, and never keeps another from being
    announced or withdrawn.
-9. SIGQUIT, like SIGTERM, SIGINT and SIGHUP, leaves no notice behind.
+9. SIGQUIT, like SIGTERM, SIGINT and SIGHUP, leaves no notice behind, and no check running.
+10. With `--check`, a bundle is announced only if a check passed that began after its latest quiet
+    period had run out, and nothing has restarted that period since.
+11. A check that hangs, crashes or prints without end never delays a withdrawal, and delays another
+    bundle's notice only by taking one of the four places.
 
 ## Other rules
 - An incomplete inspection withdraws a notice that's already out.
@@ -26,10 +33,10 @@ None.
   problem is logged. A writer that comes and goes between two inspections is then missed unless it
   changes a size or a time, and a change during an inspection is only found by the next.
 - For now, a helper that crashes doesn't hold its bundle back. Its files are closed, so the bundle
-  settles with whatever it wrote.
+  settles with whatever it wrote, and only a check can tell.
 - A bundle's pages.txt lists its pages, and the scanning software has to write it.
 - The default quiet period is 10 seconds. A longer pause between two helpers can't be told from the
-  end of the work, so the bundle is announced and then withdrawn.
+  end of the work, so unless it fails a check, the bundle is announced and then withdrawn.
 - Only folders directly in the scans folder are bundles. Links, and names that begin with a dot,
   are ignored there.
 - A bundle's parts are everything below its folder, listed or not. A viewer that saves a thumbnail
@@ -54,8 +61,9 @@ None.
 - A helper that can't be inspected, such as one that runs as another user, delays every bundle. A
   folder that can't be read only delays its own.
 - A bundle loses its notice and its state once an inspection finds it removed or moved away.
-- When a ready bundle is moved or renamed, its notice is withdrawn at once. The next inspection
-  doesn't wait for `--every`, and announces it under its new name.
+- When a settled bundle is moved or renamed, its notice is withdrawn at once, even if that says that
+  it's being checked or has failed. The next inspection doesn't wait for `--every`, and posts the
+  notice under its new name.
 - If Linux drops events, as it does once 16,384 are waiting, every bundle starts its quiet period
   again. Removing that many pages during one inspection is enough.
 - A bundle that keeps being renamed all through an inspection may have to start its quiet period
@@ -67,3 +75,13 @@ None.
 - The scanning program shares this program's input and output, and runs on if this one crashes.
 - Output that nobody reads never holds up a notice. Beyond 100,000 waiting lines, the rest are
   counted and skipped.
+- Checks start in the order in which they fell due. Among those that fell due in one inspection, the
+  bundle that has been quiet for longest goes first.
+- A bundle that passes is inspected once more before it's announced. That doesn't wait for
+  `--every`, or for leases on other bundles. A failure is posted at once.
+- A check isn't a helper, so one that can't be inspected delays no bundle, and one that holds a page
+  open for writing counts as "another program". But a process that can't be killed with its check,
+  as under sudo, counts as a helper from then on.
+- In a check's output, only a line feed ends a line, Unicode's spaces are trimmed too, and a byte
+  that isn't UTF-8 counts as one character.
+- A check gets this program's environment, and can't read from the terminal.
