@@ -1,5 +1,6 @@
 // A bundle's state from one inspection to the next. It uses no ports, so its rules can be proved.
 import ./inspection { Contents, Delay, Reading, Writers, has_every_page, is_clear, is_founded }
+import ./verdict { Failure, Verdict }
 
 pub type QuietPeriod = Duration where it > 0s, "has to be longer than 0s"
 
@@ -7,29 +8,46 @@ pub type QuietPeriod = Duration where it > 0s, "has to be longer than 0s"
 // measured from the end of one inspection to the beginning of another.
 pub data Span { began: MonotonicTime, ended: MonotonicTime }
 
-pub type Status = delayed(List<Delay>) | settling | ready(Contents)
+pub type Status = delayed(List<Delay>) | settling | checking | failed(Failure) | ready(Contents)
+
+// Whether the quiet period has run out.
+pub fn Status.is_settled(self) -> Bool { self is :checking | :failed(_) | :ready(_) }
 
 // One inspection, as the proofs remember it.
 pub data Seen { ended: MonotonicTime, reading: Reading, was_clear: Bool }
 
 pub type Bundle {
   pub readonly quiet: QuietPeriod,
+  pub readonly needs_pass: Bool,
   pub readonly status: Status = :settling,
   // What the latest inspection found, or none if something delayed the bundle then.
   pub readonly baseline: Contents? = none,
   pub readonly quiet_since: MonotonicTime = MonotonicTime.distant_past(),
   pub readonly inspected_at: MonotonicTime = MonotonicTime.distant_past(),
+  pub readonly verdict: Verdict? = none,
   pub readonly history: ProofOnly<List<Seen>> = proof_only([]),
 }
   claim @baseline is none or @status is not :delayed(_)
   claim if @status is :ready(contents) { @baseline == contents }
-  claim if @status is :ready(_) { @inspected_at - @quiet_since >= @quiet }
+  claim if @status.is_settled() {
+    @baseline is not none and @inspected_at - @quiet_since >= @quiet
+  }
+  claim if @verdict is some(given) {
+    @status.is_settled() and given.began - @quiet_since >= @quiet
+  }
+  claim if @status is :ready(_) and @needs_pass { has_passed_by(@verdict, @inspected_at) }
+  claim if @status is :checking | :failed(_) { @needs_pass }
+  claim (if @status is :failed(why) { some(why) } else { none }) == @verdict?.failure
   claim if @baseline is some(contents) { has_every_page(contents) }
   claim if @status is :delayed(reasons) { reasons.size > 0 }
   claim every seen in @history { seen.ended <= @inspected_at }
   claim every seen in @history {
     if seen.ended > @quiet_since { @baseline is some(contents) and confirms(seen, contents) }
   }
+
+pub spec fn has_passed_by(verdict: Verdict?, time: MonotonicTime) -> Bool {
+  verdict is some(given) and given.failure is none and given.ended <= time
+}
 
 pub spec fn confirms(seen: Seen, contents: Contents) -> Bool {
   seen.was_clear and seen.reading is :complete(found) and found == contents
@@ -53,23 +71,47 @@ pub spec fn follows(
     and (if next.status is :delayed(reasons) {
       every reason in reasons { is_founded(reason, reading, writers) }
     })
-    and (next.status is :ready(_))
+    and next.status.is_settled()
       == (is_undisturbed and span.began - next.quiet_since >= earlier.quiet)
+    and next.verdict == (if is_undisturbed { earlier.verdict } else { none })
+    and (next.status is :ready(_))
+      == (next.status.is_settled()
+        and (not earlier.needs_pass or has_passed_by(earlier.verdict, span.began)))
 }
 
-// `next` is the state that `earlier` has after a touch: it has no notice and no quiet time, and
-// keeps its reasons and its past.
+// `next` is the state that `earlier` has after a touch: it has no notice, no quiet time and no
+// verdict, and keeps its delays and its past.
 pub spec fn is_restarted(next: Bundle, earlier: Bundle) -> Bool {
   next.baseline is none
-    and next.status == (if earlier.status is :ready(_) { :settling } else { earlier.status })
+    and next.verdict is none
+    and next.status == (if earlier.status.is_settled() { :settling } else { earlier.status })
     and identical(next.history, earlier.history)
 }
 
-pub fn Bundle.new(quiet: QuietPeriod) -> Bundle {
+// `next` is the state that `earlier` has after a verdict. Only the first counts, and only if its
+// check began after the quiet period.
+pub spec fn is_judged(next: Bundle, earlier: Bundle, verdict: Verdict) -> Bool {
+  counts = earlier.awaits_verdict() and verdict.began - earlier.quiet_since >= earlier.quiet
+  next.verdict == (if counts { some(verdict) } else { earlier.verdict })
+    and (next.status is :ready(_)) == (earlier.status is :ready(_))
+    and next.status.is_settled() == earlier.status.is_settled()
+    and identical(next.baseline, earlier.baseline)
+    and next.quiet_since == earlier.quiet_since
+    and identical(next.history, earlier.history)
+}
+
+pub fn Bundle.new(quiet: QuietPeriod, needs_pass: Bool = false) -> Bundle {
+  claim result.needs_pass == needs_pass and result.verdict is none
   claim result.quiet == quiet and result.baseline is none and result.history.size == 0
 
-  Bundle { quiet }
+  Bundle { quiet, needs_pass }
 }
+
+// Whether its check is due or running.
+pub fn Bundle.awaits_verdict(self) -> Bool { @status is :checking and @verdict is none }
+
+// Whether it has passed, and has yet to be found still settled.
+pub fn Bundle.awaits_confirmation(self) -> Bool { @status is :checking and @verdict is not none }
 
 // Whether an inspection that begins now should also ask Linux about writers that aren't helpers.
 // Asking takes a lease for an instant, which could make a helper's nonblocking `open` fail. So it's
@@ -77,7 +119,7 @@ pub fn Bundle.new(quiet: QuietPeriod) -> Bundle {
 pub fn Bundle.needs_last_check(self, now: MonotonicTime) -> Bool {
   match @status {
     :delayed(delays) => delays.any(delay => delay is :open(_, :unidentified))
-    :settling | :ready(_) => now - @quiet_since >= @quiet
+    :settling | :checking | :failed(_) | :ready(_) => now - @quiet_since >= @quiet
   }
 }
 
@@ -86,9 +128,21 @@ pub fn Bundle.disturb(edit self) {
   claim @baseline is none and @status is not :ready(_)
   claim is_restarted(self, old self)
 
-  if @status is :ready(_) { @status = :settling }
+  if @status.is_settled() { @status = :settling }
   @baseline = none
+  @verdict = none
   @quiet_since = @inspected_at
+}
+
+// Takes a check's verdict, unless that check belongs to an earlier quiet period. A pass only counts
+// from the next inspection, since nothing would have reported a helper that opened a page
+// meanwhile.
+pub fn Bundle.judge(edit self, verdict: Verdict) {
+  claim is_judged(self, old self, verdict)
+
+  if not @awaits_verdict() or verdict.began - @quiet_since < @quiet { return }
+  if verdict.failure is some(why) { @status = :failed(why) }
+  @verdict = verdict
 }
 
 pub fn Bundle.observe(edit self, reading: Reading, writers: Writers, span: Span) {
@@ -98,14 +152,15 @@ pub fn Bundle.observe(edit self, reading: Reading, writers: Writers, span: Span)
 
   claim follows(self, old self, reading, writers, span)
 
-  // Anything else restarts the quiet period, and the bundle is ready exactly when that has passed.
+  // Anything else restarts the quiet period, and the bundle has settled exactly when that has
+  // passed.
   claim @quiet_since == if is_undisturbed { old @quiet_since } else { span.ended }
-  claim (@status is :ready(_)) == (is_undisturbed and span.began - @quiet_since >= @quiet)
+  claim @status.is_settled() == (is_undisturbed and span.began - @quiet_since >= @quiet)
   claim (@baseline is not none) == is_clear(reading, writers)
   claim if @baseline is some(kept) { reading is :complete(found) and kept == found }
-  claim @quiet == old @quiet
+  claim @quiet == old @quiet and @needs_pass == old @needs_pass
 
-  claim if @status is :ready(_) { (old self).needs_last_check(span.began) }
+  claim if @status.is_settled() { (old self).needs_last_check(span.began) }
 
   // A bundle that's held back has a reason.
   claim (@status is :delayed(reasons) and reasons.size > 0) == not is_clear(reading, writers)
@@ -122,15 +177,23 @@ pub fn Bundle.observe(edit self, reading: Reading, writers: Writers, span: Span)
   delays = inspection.delays(reading, writers)
   if reading is :complete(contents) and delays.is_empty() {
     if @baseline == contents {
-      @status = if span.began - @quiet_since >= @quiet { :ready(contents) } else { :settling }
+      @status = if span.began - @quiet_since < @quiet {
+        :settling
+      } else if @needs_pass {
+        status_by_verdict(@verdict, contents, span)
+      } else {
+        :ready(contents)
+      }
     } else {
       @status = :settling
       @baseline = contents
+      @verdict = none
       @quiet_since = span.ended
     }
   } else {
     @status = :delayed(delays)
     @baseline = none
+    @verdict = none
     @quiet_since = span.ended
   }
 
@@ -138,4 +201,10 @@ pub fn Bundle.observe(edit self, reading: Reading, writers: Writers, span: Span)
   @history = proof_only(
     @history + [Seen { ended: span.ended, reading, was_clear: is_clear(reading, writers) }],
   )
+}
+
+fn status_by_verdict(verdict: Verdict?, contents: Contents, inspection: Span) -> Status {
+  given = verdict else return :checking
+  if given.failure is some(why) { return :failed(why) }
+  if given.ended <= inspection.began { :ready(contents) } else { :checking }
 }

@@ -68,3 +68,49 @@ test "matches a model that looks back over every inspection" (steps: List<(Scene
     }
   }
 }
+
+fn verdict(began: Duration, ended: Duration, failure: Failure? = none) -> Verdict {
+  Verdict { began: at(began), ended: at(ended), failure }
+}
+
+// Its quiet period ran out at 10s.
+fn awaiting_verdict() -> Bundle {
+  var bundle = Bundle(10s, needs_pass: true)
+  for time in [0s, 10s] { bundle.see(:finished, time) }
+  bundle
+}
+
+test "a pass counts from the first inspection that begins after it" {
+  var bundle = awaiting_verdict()
+  expect not bundle.is_ready_at(1h) and bundle.awaits_verdict()
+  bundle.judge(verdict(1h, 2h))
+  bundle.see(:finished, 2h - 1ms, took: 1s)
+  expect bundle.awaits_confirmation() and bundle.is_ready_at(3h) and bundle.is_ready_at(4h)
+}
+
+test "a failure stands, whatever a later check says" {
+  var bundle = awaiting_verdict()
+  bundle.judge(verdict(10s, 11s, :killed(9)))
+  expect bundle.status == :failed(:killed(9))
+  bundle.judge(verdict(12s, 13s))
+  bundle.see(:finished, 1h)
+  expect bundle.status == :failed(:killed(9))
+}
+
+test "whatever restarts the quiet period discards a verdict, even one that comes late" {
+  var bundle = awaiting_verdict()
+  given = verdict(10s, 11s, each(none, some(Failure.killed(9))))
+  if each(true, false) { bundle.judge(given) }
+  if each(true, false) {
+    bundle.disturb()
+  } else {
+    bundle.see(each(:stamped, :page_missing, :page_open, :hidden_helper, :unreadable), 12s)
+  }
+
+  for time in [13s, 14s, 23s, 24s] {
+    bundle.judge(given)
+    expect not bundle.is_ready_at(time) and bundle.status.is_settled() == (time >= 23s)
+  }
+
+  expect bundle.awaits_verdict()
+}

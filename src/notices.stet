@@ -1,5 +1,5 @@
-// Keeps the notices folder in step with the bundles. It has ready/NAME for each bundle that has
-// settled, and waiting/NAME with the reasons for each of the others.
+// Keeps the notices folder in step with the bundles. It has ready/NAME for each bundle that is
+// ready, and waiting/NAME with the reasons for each of the others.
 import error
 import io
 import printf { replace_control_chars }
@@ -164,6 +164,8 @@ fn notice_text(status: Status, quiet: Duration) -> Text {
   match status {
     :ready(contents) => as_lines(contents.pages)
     :settling => "it has to stay quiet for {quiet}\n"
+    :checking => "it is being checked\n"
+    :failed(why) => "the check failed: {replace_control_chars(why.explain())}\n"
     :delayed(delays) => as_lines(delays.map(delay => replace_control_chars(delay.explain())))
   }
 }

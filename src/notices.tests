@@ -2,6 +2,7 @@ import system { FakeDisk }
 import ./bundle { Span }
 import ./inspection { FileId, Found, Writers }
 import ./samples { at, id, two_pages, writing }
+import ./verdict { Failure, Verdict }
 
 with Fs, Disk, FileInfo, FileControl = FakeDisk.new()
 
@@ -79,4 +80,22 @@ test "whichever change to the disk fails, the next call puts it right" {
   tracked.look_at(11, writers: writing(id(11)))
   if not notices.publish(tracked).problems.is_empty() { _ = notices.publish(tracked) }
   expect not io.exists("out/ready/one") and io.exists("out/waiting/one")
+}
+
+test "a bundle waits for its check, and then says why that failed" {
+  var notices = Notices.open("out"), tracked = Tracker(10s, needs_pass: true)
+  for seconds in [0, 10] { tracked.look_at(seconds) }
+  expect notices.publish(tracked).events == ["waiting one: it is being checked"]
+
+  (failure, reason) = each(
+    (Failure.not_started("no memory"), "it couldn't be started"),
+    (Failure.too_slow(1500ms), "it took longer than 1.5s"),
+    (Failure.killed(9), "it was killed by signal 9"),
+    (Failure.exited(1, "no\tmark\r\u{1b}[2J"), "no\u{fffd}mark\u{fffd}\u{fffd}[2J"),
+    (Failure.exited(3, none), "it exited with code 3"),
+  )
+
+  tracked.judge(id(1), Verdict { began: at(10s), ended: at(11s), failure })
+  expect notices.publish(tracked).events == ["waiting one: the check failed: {reason}"]
+  expect io.read_text("out/waiting/one") == "the check failed: {reason}\n"
 }

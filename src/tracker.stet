@@ -1,11 +1,12 @@
 // The states of all the bundles. Each follows its folder, and not that folder's name.
-import ./bundle { Bundle, QuietPeriod, Span, follows, is_restarted }
+import ./bundle { Bundle, QuietPeriod, Span, follows, is_judged, is_restarted }
 import ./inspection { Contents, FileId, Found, Writers, is_clear }
+import ./verdict { Verdict }
 
 pub data Tracked {
   name: Text,  // as of the latest inspection
   bundle: Bundle,
-  // It has moved since then, while it was ready. An unfinished bundle may have that name by now.
+  // It has moved since then, while it was settled. An unfinished bundle may have that name by now.
   has_moved: Bool = false,
 }
 
@@ -13,18 +14,21 @@ pub spec fn Tracked.goes_by(self, name: Str) -> Bool { @name == name and not @ha
 
 pub type Tracker {
   pub readonly quiet: QuietPeriod,
+  pub readonly needs_pass: Bool,  // A bundle isn't ready until it has passed a check.
   pub readonly bundles: Map<FileId, Tracked> = Map(),
 }
   claim every _, tracked in @bundles { tracked.bundle.quiet == @quiet }
+  claim every _, tracked in @bundles { tracked.bundle.needs_pass == @needs_pass }
+  claim every method { @needs_pass == old @needs_pass }
 
-pub fn Tracker.new(quiet: QuietPeriod) -> Tracker {
-  claim result.quiet == quiet and result.bundles.is_empty()
+pub fn Tracker.new(quiet: QuietPeriod, needs_pass: Bool = false) -> Tracker {
+  claim result.quiet == quiet and result.needs_pass == needs_pass and result.bundles.is_empty()
 
-  Tracker { quiet }
+  Tracker { quiet, needs_pass }
 }
 
 spec fn Tracker.state_of(self, id: FileId) -> Bundle {
-  if @bundles.get(id) is some(known) { known.bundle } else { Bundle(@quiet) }
+  if @bundles.get(id) is some(known) { known.bundle } else { Bundle(@quiet, @needs_pass) }
 }
 
 // Takes in one inspection, and forgets the bundles that have gone. If leases hold up part of the
@@ -72,7 +76,12 @@ pub fn Tracker.update(
     }
 
     if skipped.has(id) { continue }
-    var state = if @bundles.swap_remove(id) is some(known) { known.bundle } else { Bundle(@quiet) }
+    var state = if @bundles.swap_remove(id) is some(known) {
+      known.bundle
+    } else {
+      Bundle(@quiet, @needs_pass)
+    }
+
     state.observe(latest.reading, writers, span)
     updated[id] = Tracked { name: latest.name, bundle: state }
   }
@@ -92,9 +101,9 @@ pub fn Tracker.update(
   @bundles = updated
 }
 
-// Notes that this bundle was touched, and returns whether it had been ready.
+// Notes that this bundle was touched, and returns whether it had settled.
 pub fn Tracker.disturb(edit self, id: FileId) -> Bool {
-  claim result == (old self).is_ready(id)
+  claim result == (old self).is_settled(id)
   claim @bundles.has(id) == (old @bundles).has(id) and @quiet == old @quiet
   claim if (old @bundles).get(id) is some(earlier) {
     @bundles[id].name == earlier.name
@@ -108,14 +117,33 @@ pub fn Tracker.disturb(edit self, id: FileId) -> Bool {
   }
 
   edit tracked = @bundles.get(id) else return false
-  was_ready = tracked.bundle.status is :ready(_)
+  was_settled = tracked.bundle.status.is_settled()
   tracked.bundle.disturb()
-  was_ready
+  was_settled
 }
 
-// Notes that this bundle's folder has moved, and returns whether it's ready. It keeps its state.
+// Passes a check's verdict to its bundle, if that's still there.
+pub fn Tracker.judge(edit self, id: FileId, verdict: Verdict) {
+  claim @bundles.has(id) == (old @bundles).has(id) and @quiet == old @quiet
+  claim if (old @bundles).get(id) is some(earlier) {
+    @bundles[id].name == earlier.name
+      and @bundles[id].has_moved == earlier.has_moved
+      and is_judged(@bundles[id].bundle, earlier.bundle, verdict)
+  }
+
+  // No other bundle gets it.
+  claim every other: FileId {
+    other == id or identical(@bundles.get(other), (old @bundles).get(other))
+  }
+
+  edit tracked = @bundles.get(id) else return
+  tracked.bundle.judge(verdict)
+}
+
+// Notes that this bundle's folder has moved, and returns whether it has settled. It keeps its
+// state.
 pub fn Tracker.note_move(edit self, id: FileId) -> Bool {
-  claim result == (old self).is_ready(id)
+  claim result == (old self).is_settled(id)
   claim @bundles.has(id) == (old @bundles).has(id) and @quiet == old @quiet
   claim if (old @bundles).get(id) is some(earlier) {
     identical(@bundles[id], Tracked { ..earlier, has_moved: earlier.has_moved or result })
@@ -125,15 +153,15 @@ pub fn Tracker.note_move(edit self, id: FileId) -> Bool {
     other == id or identical(@bundles.get(other), (old @bundles).get(other))
   }
 
-  if not @is_ready(id) { return false }
+  if not @is_settled(id) { return false }
   @bundles[id].has_moved = true
   true
 }
 
 pub fn Tracker.has_stale_name(self) -> Bool { @bundles.any((_, each) => each.has_moved) }
 
-pub fn Tracker.is_ready(self, id: FileId) -> Bool {
-  @bundles.get(id) is some(tracked) and tracked.bundle.status is :ready(_)
+pub fn Tracker.is_settled(self, id: FileId) -> Bool {
+  @bundles.get(id) is some(tracked) and tracked.bundle.status.is_settled()
 }
 
 // Whether this bundle has a quiet period under way, which began with these same contents.

@@ -293,7 +293,7 @@ fn Watcher.pause(edit self, deadline: MonotonicTime, say: fn(Line)) {
   }
 }
 
-// Passes on which bundles were touched or moved, and returns whether any of them was ready.
+// Passes on which bundles were touched or moved, and returns whether any of them had settled.
 fn Watcher.listen(edit self, time: Duration, max_batches: Int = 1) -> Bool {
   claim any Activity.wait returned told {
     every id, earlier in (old @tracker).bundles {
@@ -303,14 +303,14 @@ fn Watcher.listen(edit self, time: Duration, max_batches: Int = 1) -> Bool {
   }
 
   heard = @activity.wait(time, max_batches)
-  var was_any_ready = false
+  var was_any_settled = false
   for id in heard.moved {
     invariant every other, earlier in (old @tracker).bundles {
       @tracker.bundles.get(other) is some(now)
         and heeds(now, earlier, false, heard.moved.has(other) and not _rest.has(other))
     }
 
-    if @tracker.note_move(id) { was_any_ready = true }
+    if @tracker.note_move(id) { was_any_settled = true }
   }
 
   for id in heard.touched {
@@ -324,17 +324,17 @@ fn Watcher.listen(edit self, time: Duration, max_batches: Int = 1) -> Bool {
         )
     }
 
-    if @tracker.disturb(id) { was_any_ready = true }
+    if @tracker.disturb(id) { was_any_settled = true }
   }
 
-  was_any_ready
+  was_any_settled
 }
 
-// A touch costs a bundle its quiet time, and a move costs a ready one its name. Nothing else
+// A touch costs a bundle its quiet time, and a move costs a settled one its name. Nothing else
 // changes.
 spec fn heeds(now: Tracked, earlier: Tracked, was_touched: Bool, was_moved: Bool) -> Bool {
   now.name == earlier.name
-    and now.has_moved == (earlier.has_moved or was_moved and earlier.bundle.status is :ready(_))
+    and now.has_moved == (earlier.has_moved or was_moved and earlier.bundle.status.is_settled())
     and if was_touched {
       now.bundle.baseline is none
     } else {
