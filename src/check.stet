@@ -1,0 +1,84 @@
+// Runs the office's check once, in one bundle's folder.
+import exec
+import io
+import net
+import tasks
+import ./last_line { LastLine }
+import ./verdict { Failure, Verdict }
+
+// A killed check is gone at once, unless it's stuck on a disk. The output of one that has ended is
+// closed, unless it passed that to another program.
+const max_wait_for_end = 1s
+
+// What a pipe holds by default.
+const chunk_bytes = 65_536
+
+pub data Check { command: Command, limit: Duration }
+
+// Returns none if the task is canceled, which kills the check.
+pub fn Check.run(self, folder: io.Folder) -> Verdict? {
+  began = Clock.monotonic()
+  failure = match start(@command, folder) catch e { exec.StartResult.failed(e) } {
+    :started(child) => supervise(child, @limit)
+    :not_runnable => some(Failure.not_started("the shell isn't a program"))
+    :failed(reason) => some(Failure.not_started("{reason}"))
+  }
+
+  if tasks.is_canceled() { return none }
+  Verdict { began, ended: Clock.monotonic(), failure }
+}
+
+// In a tree, all that the check leaves behind is killed when it ends, and its orphans don't pass to
+// this program, where they'd be taken for helpers.
+fn start(command: Command, folder: io.Folder) -> exec.StartResult {
+  options = exec.Start { input: :discard, output: :pipe, error: :same_as_output, group: :tree(0s) }
+  exec.start(command, options.in_folder(folder.handle))
+}
+
+// Returns none if the check passed.
+fn supervise(child: exec.Child, limit: Duration) -> Failure? {
+  output = Exec.stream(child, :output) else panic("the output is a pipe")
+  var last_line = LastLine.new()
+
+  // The output may be closed long before the check ends, or kept open by some other program.
+  tasks.limit_waits(
+    limit,
+    () => tasks.cancel_when(
+      () => {
+        read_to_end(output, edit last_line)
+        _ = tasks.sleep(forever)
+      },
+      () => { _ = Exec.wait_without_reaping(child) },
+    ),
+  )
+
+  is_overdue = not Exec.has_ended(child)
+  if is_overdue { _ = Exec.signal(child, :kill, true) }
+  ending = tasks.uncanceled(max_wait_for_end, () => {
+    // Otherwise leftovers are logged, which stops every task while standard error is full.
+    _ = exec.wait_and_kill_leftovers(child)
+    exec.wait_for_end(child)
+  })
+
+  if is_overdue { return Failure.too_slow(limit) }
+  match ending {
+    :exited(0) => none
+    :exited(code) => {
+      tasks.uncanceled(max_wait_for_end, () => read_to_end(output, edit last_line))
+      Failure.exited(code, last_line.finish())
+    }
+    :killed(signal) => Failure.killed(signal)
+    :timed_out | :gone => panic("it has ended, and is only waited for here")
+  }
+}
+
+fn read_to_end(output: net.ConnId, edit last_line: LastLine) {
+  var chunk = List<u8>()
+  while Net.read(output, edit chunk, chunk_bytes) is :ok(_) {
+    last_line.add(chunk)
+    chunk.clear()
+
+    // A flood never has to be waited for, and would take as much time as the inspections get.
+    _ = tasks.sleep(0s)
+  }
+}
