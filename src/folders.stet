@@ -80,6 +80,20 @@ pub fn resume(scans: io.Folder, take earlier: Survey) -> Survey {
   Survey { found, drafts }
 }
 
+// Opens a bundle's folder, whatever it's called by now. Returns none if it isn't in the scans.
+pub fn find(scans: io.Folder, id: FileId, last_name: Str) -> io.Folder? {
+  open_named(scans, id, last_name) else open_named(scans, id, try bundle_names(scans).get(id))
+}
+
+fn open_named(scans: io.Folder, id: FileId, name: Str) -> io.Folder? {
+  folder = scans.subfolder(name) catch e {
+    if e.reason is :missing | :not_folder | :link { return none }
+    fail e
+  }
+
+  if FileId.of(own_stat(folder)) == id { folder } else { none }
+}
+
 fn read_bundles(
   scans: io.Folder,
   first_names: Map<FileId, Text>,
