@@ -5,7 +5,7 @@ limits src/main.stet
   // A helper's descriptor is a link in /proc that may lead to any file.
   may read anything
   may edit $--notices
-  // The operator names the scanning program.
-  may run $1 *
+  // The operator names the scanning program, and supplies the check's shell command.
+  may run $1 *, /bin/sh -c *
   only src/main may use exec.any_program
   only src/processes may use system.any_path, system.Path.any_links

@@ -5,6 +5,7 @@ import exec
 import io
 import sockets
 import ./bundle { QuietPeriod }
+import ./check { Check }
 import ./journal { Line }
 import ./notices { Notices }
 import ./software { Software }
@@ -19,30 +20,37 @@ data Options {
   quiet: QuietPeriod = 10s,  // longer than any pause between two helpers
   every: Interval = 500ms,   // the pause between inspections
   keep_watching: Bool,       // go on after the program and its helpers have ended
+  check: ShellLine?,         // a shell command that has to succeed in a bundle's folder
+  check_limit: Interval?,    // how long one check may take (60s by default)
   program: cli.Setting,
   arguments: cli.Rest,
-}
+} where check is not none or check_limit is none, "--check-limit needs --check"
 
 Options is cli.Cli {
   scans as "--scans FOLDER"
   notices as "--notices FOLDER"
+  check as "--check COMMAND"
   program as "PROGRAM"
   arguments as "ARGUMENT"
 }
 
-// Apart from the scanning program, only the notices module changes a file.
+// Apart from the scanning program and the checks, only the notices module changes a file.
 claim never uses files except [
   files.read,
   Notices.open,
   Notices.publish,
   Notices.clear,
+  exec.start,
   exec.start_detached,
 ]
 
-// The states are made once, so nothing but an inspection or a touch can change them.
+// The states are made once, so nothing but an inspection, a touch or a verdict can change them.
 claim never uses tracker.Tracker.new except [Watcher.new]
 
 type Interval = Duration where it > 0s, "has to be longer than 0s"
+type ShellLine = Text where not it.is_blank(), "can't be blank"
+
+const default_check_limit = 60s
 
 fn withdraw_old_notices(folder: Path, say: fn(Line)) -> Notices {
   var board = Notices.open(folder)
@@ -54,7 +62,14 @@ fn withdraw_old_notices(folder: Path, say: fn(Line)) -> Notices {
 
 // An earlier run's notices have to go before the software can change their bundles, and even if the
 // scans can't be reached.
-fn watch(scans: Path, notices_folder: Path, command: Command, timing: Timing, say: fn(Line)) -> u8 {
+fn watch(
+  scans: Path,
+  notices_folder: Path,
+  command: Command,
+  check: Check?,
+  timing: Timing,
+  say: fn(Line),
+) -> u8 {
   overlaps = (io.is_within(notices_folder, scans) or io.is_within(scans, notices_folder)) catch e {
     _board = withdraw_old_notices(notices_folder, say)
     fail e
@@ -66,13 +81,18 @@ fn watch(scans: Path, notices_folder: Path, command: Command, timing: Timing, sa
 
   board = withdraw_old_notices(notices_folder, say)
   _ = io.Folder.open_to_read(scans)
-  var watching = Watcher(scans, timing, Software.start(command), board)
+  var watching = Watcher(scans, timing, Software.start(command), board, check)
   watching.run(say).exit_code
 }
 
 fn main() -> u8 {
   options = cli.read<Options>("finished-scan") catch e { return cli.report(e) }
   command = exec.any_program(options.program.setting(), options.arguments.texts())
+  check = options.check.map(line => Check {
+    command: exec.any_program("/bin/sh", ["-c", line]),
+    limit: options.check_limit else default_check_limit,
+  })
+
   timing = Timing {
     quiet: options.quiet,
     interval: options.every,
@@ -81,7 +101,7 @@ fn main() -> u8 {
 
   (exit_code, received) = sockets.until_signal([:int, :term, :hup, :quit], 10s, () => {
     journal.with_printer(say => {
-      watch(options.scans.path(), options.notices.path(), command, timing, say) catch e {
+      watch(options.scans.path(), options.notices.path(), command, check, timing, say) catch e {
         io.report(2, "finished-scan: {e}")
       }
     })

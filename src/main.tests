@@ -423,3 +423,110 @@ test "the software isn't started if the folders won't do" {
   Env.arguments = ["--scans", scans, "--notices", out, "scan"]
   expect main() == 2 and Exec.calls.is_empty() and io.list_names("scans") == ["one"]
 }
+
+// The bundle "one" is finished, and each check plays this script.
+fn prepare_check(
+  check: Script,
+  options: [Text] = [],
+  scan: Script = Script { steps: [:sleep(9h)] },
+) {
+  sim.set_max_delay(0ms)
+  prepare(scan)
+  io.save("scans/one/b", "ink")
+  Exec.register("/bin/sh", check)
+  Env.arguments = ["--scans", "scans", "--notices", "out", "--check", "look"]
+  Env.arguments.extend(options)
+  Env.arguments.push("scan")
+}
+
+fn checks_started() -> Int {
+  Exec.calls.count(words => words == ["/bin/sh", "-c", "look"])
+}
+
+const settling = "waiting one: it has to stay quiet for 10s"
+const checking = "waiting one: it is being checked"
+
+test "a run waits for the check, but not for --every, and its exit code has the verdict" {
+  (check_code, scan_code) = (each(0, 5), each(0, 9))
+  check = Script { steps: [:sleep(20s)], code: check_code }
+  prepare_check(check, ["--every", "1h"], Script { code: scan_code })
+  began = Clock.monotonic()
+  expect main() == if scan_code != 0 { 3 } else if check_code != 0 { 1 } else { 0 }
+  expect Clock.monotonic() - began < 1h + 21s and checks_started() == 1
+  expect printed().filter(line => line.contains("one")) == [
+    settling,
+    checking,
+    if check_code == 0 {
+      "ready one"
+    } else {
+      "waiting one: the check failed: it exited with code 5"
+    },
+  ]
+}
+
+test "a verdict stands through a rename, and goes with a touch" {
+  code = each(0, 1)
+  prepare_check(Script { code })
+  beside_main(() => {
+    expect ready_after(1m).size == 1 - code
+    io.rename("scans/one", "scans/two")
+    expect ready_after(1m).size == 1 - code and checks_started() == 1
+
+    Exec.register("/bin/sh", Script { code: 1 - code })
+    touch("two/a")
+    expect ready_after(20ms).is_empty() and io.read_text("out/waiting/two").contains("quiet")
+    expect ready_after(11s).size == code and checks_started() == 2
+  })
+}
+
+test "a check is killed at once if its bundle is touched, removed or moved away" {
+  prepare_check(Script { steps: [:sleep(50s)] }, ["--every", "1h"])
+  change = each(0..3)
+  beside_main(() => {
+    _ = tasks.sleep(1h + 10s)
+    expect printed() == [settling, checking] and Exec.signals.is_empty()
+    match change {
+      0 => touch("one/a")
+      1 => io.remove_tree("scans/one")
+      else => io.rename("scans/one", "away")
+    }
+
+    expect ready_after(100ms).is_empty() and Exec.signals == [:kill]
+    expect ready_after(10m).is_empty() and not printed().any(line => line.contains("failed"))
+  })
+}
+
+test "a pass isn't enough if a page was opened during the check" {
+  prepare_check(Script { steps: [:sleep(20s)] }, ["--every", "1h"])
+  beside_main(() => {
+    _ = tasks.sleep(1h + 10s)
+    page = io.open_to_write("scans/one/b")
+    expect ready_after(20s).is_empty()
+    expect printed()
+      == [settling, checking, `waiting one: "b" is open for writing by another program`]
+    page.close()
+  })
+}
+
+test "a check has a minute by default" {
+  prepare_check(Script { steps: [:sleep(61s)] }, scan: Script {})
+  expect main() == 1
+    and io.read_text("out/waiting/one") == "the check failed: it took longer than 60s\n"
+}
+
+test "why a check couldn't be started is logged" {
+  prepare_check(Script { runnable: false }, scan: Script {})
+  expect main() == 1 and printed().last() == "waiting one: the check failed: it couldn't be started"
+  expect Log.lines
+    == ["finished-scan: the check of one couldn't be started: the shell isn't a program"]
+}
+
+test "a signal kills the checks, and starts no more" {
+  prepare_check(Script { steps: [:sleep(50s)] })
+  for number in 0..5 { add_bundle("other-{number}") }
+  Signals.after(20s, each(unix.SignalKind.int, :term, :hup, :quit))
+  _ = tasks.limit_waits(21s, () => main())
+  expect checks_started() == 4 and Exec.signals.count(signal => signal is :kill) == 4
+  expect io.list_names("out/waiting").is_empty()
+    and not printed().any(line => line.contains("failed"))
+}

@@ -160,6 +160,10 @@ pub fn Tracker.note_move(edit self, id: FileId) -> Bool {
 
 pub fn Tracker.has_stale_name(self) -> Bool { @bundles.any((_, each) => each.has_moved) }
 
+pub fn Tracker.has_unconfirmed_pass(self) -> Bool {
+  @bundles.any((_, each) => each.bundle.awaits_confirmation())
+}
+
 pub fn Tracker.is_settled(self, id: FileId) -> Bool {
   @bundles.get(id) is some(tracked) and tracked.bundle.status.is_settled()
 }

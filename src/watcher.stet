@@ -3,9 +3,11 @@ import io
 import tasks
 import ./activity { Activity }
 import ./bundle { QuietPeriod, Span }
+import ./check { Check }
 import ./folders { Draft, Survey }
 import ./inspection { FileId, Found, Writers, delays }
 import ./journal { Line }
+import ./lineup { Checks, Lineup, Request }
 import ./notices { Changes, Notices }
 import ./processes
 import ./software { Software }
@@ -33,6 +35,7 @@ data Round { span: Span, writers: Writers, survey: Survey }
 pub type Watcher {
   scans: Path,
   timing: Timing,
+  check: Check?,
   software: Software,
   notices: Notices,
   tracker: Tracker,
@@ -42,22 +45,24 @@ pub type Watcher {
   // What went wrong in the latest round. A problem that lasts is only logged once.
   problems: Set<Text> = Set(),
 }
-  claim @tracker.quiet == @timing.quiet
+  claim @tracker.quiet == @timing.quiet and @tracker.needs_pass == (@check is not none)
 
 pub fn Watcher.new(
   scans: Path,
   timing: Timing,
   take software: Software,
   take notices: Notices,
+  check: Check? = none,
 ) -> Watcher {
-  claim result.timing == timing
+  claim result.timing == timing and result.tracker.needs_pass == (check is not none)
 
   Watcher {
     scans,
     timing,
+    check,
     software,
     notices,
-    tracker: Tracker(timing.quiet),
+    tracker: Tracker(timing.quiet, needs_pass: check is not none),
     activity: Activity(scans),
   }
 }
@@ -68,6 +73,14 @@ pub fn Watcher.run(edit self, say: fn(Line)) -> Outcome {
   claim never uses Log except [say]
   claim never uses Stdout except [say]
 
+  with Checks = Lineup.new() {
+    check = @check else return @watch(say)
+    scans = @scans
+    tasks.cancel_when(() => @watch(say), () => lineup.serve(scans, check))
+  }
+}
+
+fn Watcher.watch(edit self, say: fn(Line)) -> Outcome {
   loop {
     if @software.poll() is some(ending) { say(:event(ending.describe())) }
 
@@ -80,9 +93,7 @@ pub fn Watcher.run(edit self, say: fn(Line)) -> Outcome {
     if @activity.take_warning() is some(warning) { say(:problem(warning)) }
     if tasks.is_canceled() { break }
 
-    is_settling =
-      @tracker.bundles.any((_, each) => each.bundle.status is :settling or each.has_moved)
-    if is_over and not is_settling and not @timing.keeps_watching { return @outcome() }
+    if is_over and not @has_more_to_do() { return @outcome() }
     @pause(next_inspection, say)
   }
 
@@ -93,6 +104,14 @@ pub fn Watcher.run(edit self, say: fn(Line)) -> Outcome {
   })
 
   :unfinished
+}
+
+// Whether the run would go on without the software.
+fn Watcher.has_more_to_do(self) -> Bool {
+  @timing.keeps_watching
+    or @tracker.bundles.any(
+      (_, each) => each.bundle.status is :settling | :checking or each.has_moved
+    )
 }
 
 // Updates the state of every bundle that has no leased file. It also returns the problems that
@@ -176,6 +195,7 @@ fn Watcher.wait_for_leases(
     now = Clock.monotonic()
     _ = tasks.sleep(min((now - began) / 16, deadline - now))
     if @listen(1ms, batches_in_a_full_queue) { @publish([], say) }
+    _ = @hear_verdicts(say)
     if @retry_leases(edit round, is_last_try: Clock.monotonic() >= deadline) is some(problems) {
       if not tasks.is_canceled() { @publish(problems, say) }
     }
@@ -283,14 +303,38 @@ fn Watcher.place_watches(
   unheard
 }
 
-// Waits until the next inspection is due. A withdrawal doesn't wait for that.
+// Waits until the next inspection is due. Neither a withdrawal nor a verdict waits for that.
 fn Watcher.pause(edit self, deadline: MonotonicTime, say: fn(Line)) {
-  while Clock.monotonic() < deadline and not @tracker.has_stale_name() and not tasks.is_canceled() {
-    if @listen(deadline - Clock.monotonic()) { @publish([], say) }
+  while not @tracker.has_stale_name() and not tasks.is_canceled() {
+    // The run may only have been waiting for its checks.
+    if @hear_verdicts(say) and not @has_more_to_do() and @software.is_over() { return }
+    time = deadline - Clock.monotonic()
+    if time <= 0s or @tracker.has_stale_name() or @tracker.has_unconfirmed_pass() { return }
+    if Checks.has_verdicts() { continue }
+    if tasks.cancel_on_wake(lineup.verdict_given, () => @listen(time)) { @publish([], say) }
 
     // Events gather meanwhile, so that a busy helper doesn't wake this program for every write.
     _ = tasks.sleep(min(10ms, deadline - Clock.monotonic()))
   }
+}
+
+// Takes in the verdicts that have been given, and returns whether there were any.
+fn Watcher.hear_verdicts(edit self, say: fn(Line)) -> Bool {
+  verdicts = Checks.take_verdicts()
+  if verdicts.is_empty() { return false }
+
+  // A bundle that was touched during its check mustn't show that verdict, even for a moment.
+  _ = @listen(1ms, batches_in_a_full_queue)
+  for (id, verdict) in verdicts {
+    if verdict.failure is some(:not_started(cause)) and @tracker.bundles.get(id) is some(tracked) {
+      say(:problem("the check of {tracked.name} couldn't be started: {cause}"))
+    }
+
+    @tracker.judge(id, verdict)
+  }
+
+  @publish([], say)
+  true
 }
 
 // Passes on which bundles were touched or moved, and returns whether any of them had settled.
@@ -342,15 +386,25 @@ spec fn heeds(now: Tracked, earlier: Tracked, was_touched: Bool, was_moved: Bool
     }
 }
 
+// Brings the notices and the queue of checks into line with the states.
 fn Watcher.publish(edit self, other_problems: List<Text>, say: fn(Line)) {
   claim before Notices.publish(_, tracked) { identical(tracked, old @tracker) }
 
   var changes = @notices.publish(@tracker)
   changes.problems.extend(other_problems)
+  Checks.update(check_requests(@tracker))
 
   // A cancel makes every file call fail, which isn't worth reporting.
   if tasks.is_canceled() { changes.problems.clear() }
   @report(changes, say)
+}
+
+fn check_requests(tracker: Tracker) -> List<Request> {
+  tracker.bundles.filter_map((id, each) => if each.bundle.awaits_verdict() {
+    Request { id, name: each.name, quiet_since: each.bundle.quiet_since }
+  } else {
+    none
+  })
 }
 
 fn Watcher.report(edit self, changes: Changes, say: fn(Line)) {

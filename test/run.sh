@@ -37,5 +37,14 @@ expect_text log 'no such file or folder'
 expect_exit 2 --scans scans --notices notices --quiet 0s true
 expect_text log 'longer than 0s'
 
+expect_exit 2 $options --check ' ' true
+expect_text log '--check'
+
+expect_exit 2 $options --check-limit 1s true
+expect_text log '--check-limit'
+
+expect_exit 2 $options --check true --check-limit 0s true
+expect_text log '--check-limit'
+
 expect_exit 0 --help
 expect_text log usage
