@@ -6,9 +6,12 @@ import tasks
 import ./last_line { LastLine }
 import ./verdict { Failure, Verdict }
 
-// A killed check is gone at once, unless it's stuck on a disk. The output of one that has ended is
-// closed, unless it passed that to another program.
-const max_wait_for_end = 1s
+// A check that's dropped before it has ended would be taken for a helper. One that's stuck is given
+// up on within ten seconds of its kill.
+const max_wait_for_kill = 15s
+
+// The output of a check that has ended is closed, unless it passed that to another program.
+const max_wait_for_output = 1s
 
 // What a pipe holds by default.
 const chunk_bytes = 65_536
@@ -32,7 +35,10 @@ pub fn Check.run(self, folder: io.Folder) -> Verdict? {
 // this program, where they'd be taken for helpers.
 fn start(command: Command, folder: io.Folder) -> exec.StartResult {
   options = exec.Start { input: :discard, output: :pipe, error: :same_as_output, group: :tree(0s) }
-  exec.start(command, options.in_folder(folder.handle))
+  in_bundle = options.in_folder(folder.handle)
+
+  // A cancel would drop the check half started.
+  tasks.uncanceled(forever, () => exec.start(command, in_bundle))
 }
 
 // Returns none if the check passed.
@@ -54,7 +60,7 @@ fn supervise(child: exec.Child, limit: Duration) -> Failure? {
 
   is_overdue = not Exec.has_ended(child)
   if is_overdue { _ = Exec.signal(child, :kill, true) }
-  ending = tasks.uncanceled(max_wait_for_end, () => {
+  ending = tasks.uncanceled(max_wait_for_kill, () => {
     // Otherwise leftovers are logged, which stops every task while standard error is full.
     _ = exec.wait_and_kill_leftovers(child)
     exec.wait_for_end(child)
@@ -64,7 +70,7 @@ fn supervise(child: exec.Child, limit: Duration) -> Failure? {
   match ending {
     :exited(0) => none
     :exited(code) => {
-      tasks.uncanceled(max_wait_for_end, () => read_to_end(output, edit last_line))
+      tasks.uncanceled(max_wait_for_output, () => read_to_end(output, edit last_line))
       Failure.exited(code, last_line.finish())
     }
     :killed(signal) => Failure.killed(signal)

@@ -81,7 +81,8 @@ fn watch(
 
   board = withdraw_old_notices(notices_folder, say)
   _ = io.Folder.open_to_read(scans)
-  var watching = Watcher(scans, timing, Software.start(command), board, check)
+  software = Software.start(command, is_beside_checks: check is not none)
+  var watching = Watcher(scans, timing, software, board, check)
   watching.run(say).exit_code
 }
 

@@ -17,8 +17,11 @@ const max_passes = 50
 // How often to try a descriptor that may be changing.
 const max_attempts = 20
 
-// Inspects every descendant, apart from the children in `strangers` and all that's below them.
-pub fn find_writers(strangers: Set<Pid>) -> Writers {
+// Inspects this program's `children` and all that's below them, apart from those in `strangers`.
+pub fn find_writers(
+  strangers: Set<Pid>,
+  children: fn() -> List<Pid> fails io.Error = own_children,
+) -> Writers {
   var writers = Writers {}, seen = copy strangers
 
   // A helper whose parent ends becomes this program's child, perhaps after that list was read.
@@ -26,7 +29,7 @@ pub fn find_writers(strangers: Set<Pid>) -> Writers {
     // Otherwise each pass would inspect all the orphans that ended during the last, and take
     // longer, while they used up the machine's process IDs.
     reap_orphans()
-    var waiting = own_children() catch e {
+    var waiting = children() catch e {
       writers.gaps.push("the helpers can't be listed ({e})")
       return writers
     }

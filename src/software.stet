@@ -1,6 +1,7 @@
 // Starts the scanning software, and keeps all that it starts among this program's descendants.
 import error
 import exec
+import io
 import unix { Process }
 import ./processes { Pid }
 
@@ -11,9 +12,10 @@ pub type Software {
   pub readonly ending: Ending? = none,
   // The children that this process already had, as it does after a script's `exec > >(tee log)`.
   pub readonly strangers: Set<Pid>,
+  is_beside_checks: Bool,
 }
 
-pub fn Software.start(command: Command) -> Software {
+pub fn Software.start(command: Command, is_beside_checks: Bool = false) -> Software {
   // Without this, a helper whose parent ends would pass to init, and out of sight.
   if Exec.adopt_orphans() is :failed(reason) {
     fail error.other("helpers can't be followed on this system: {reason}")
@@ -30,7 +32,7 @@ pub fn Software.start(command: Command) -> Software {
 
   // It's detached so that it outlives a crash of this program. Killing it would cut a page short.
   match exec.start_detached(command, options) {
-    :started(child) => Software { child, strangers }
+    :started(child) => Software { child, strangers, is_beside_checks }
     :not_runnable => fail error.other("the scanning program can't be run")
     :failed(reason) => fail error.other("the scanning program didn't start: {reason}")
   }
@@ -56,8 +58,29 @@ pub fn Software.poll(edit self) -> Ending? {
 // this process's children, so it's enough that none of those is left.
 pub fn Software.is_over(self) -> Bool {
   if @ending is none { return false }
-  children = processes.own_children() catch _ { return false }  // The inspection reports this.
+  children = @children() catch _ { return false }  // The inspection reports this.
   children.all(pid => @strangers.has(pid))
+}
+
+// This process's children, apart from the checks. Those start at any time, but they're the only
+// ones besides the program that it started itself.
+pub fn Software.children(self) -> List<Pid> {
+  children = processes.own_children()
+  if not @is_beside_checks { return children }
+
+  // In this order, an orphan that ends meanwhile is in one list or the other.
+  running = match Exec.adopted() {
+    :ok(pids) => pids
+    :failed(reason) => fail io.error("/proc", reason)
+  }
+
+  ended = match Exec.unreaped() {
+    :ok(pids) => pids
+    :failed(reason) => fail io.error("/proc", reason)
+  }
+
+  software = Set.of(running + ended + [Exec.pid(@child)])
+  children.filter(pid => software.has(pid))
 }
 
 pub fn Software.ask_to_stop(self) {

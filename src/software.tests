@@ -48,3 +48,17 @@ test "the work isn't over while the helpers can't be listed" {
   Fs.denied = ["/proc/{own_pid}/task"]
   expect software.poll() is not none and not software.is_over()
 }
+
+test "a check isn't part of the software, but an orphan is, even one that has just ended" {
+  prepare()
+  var software = Software.start("scan", is_beside_checks: true)
+  add_process(20, "check")
+  add_process(21, "stamp")
+  Exec.orphans = [exec.Orphan { pid: 21, is_running: each(true, false) }]
+  expect software.children() == [21]
+  _ = tasks.sleep(6s)
+  expect software.poll() is not none and not software.is_over()
+  Exec.orphans = []
+  io.save("/proc/{own_pid}/task/{own_pid}/children", "20 ")
+  expect software.is_over()
+}

@@ -142,7 +142,7 @@ fn Watcher.inspect(edit self) -> (Round, List<Text>) {
     last Clock.monotonic returned now and span.ended == now and Clock.monotonic.calls.size == 2
   }
 
-  claim before processes.find_writers(_) { Clock.monotonic.calls.size == 1 }
+  claim before processes.find_writers { Clock.monotonic.calls.size == 1 }
   claim before Watcher.place_watches { Clock.monotonic.calls.size == 1 }
 
   // A bundle is only left for later if it has a draft, and the round has what's needed then.
@@ -158,7 +158,7 @@ fn Watcher.inspect(edit self) -> (Round, List<Text>) {
   began = Clock.monotonic()
 
   // The processes come first. Whatever a writer did before it let go then shows in the files.
-  writers = processes.find_writers(@software.strangers)
+  writers = processes.find_writers(@software.strangers, () => @software.children())
   var to_check = @tracker.needing_last_check(began)
 
   // Only that check opens the pages, so without it a lease on one would seem to have ended.
