@@ -32,8 +32,9 @@ spec fn has_no_long_list(reading: Reading) -> Bool {
   }
 }
 
-// Reads every bundle. For those in `to_check`, it asks Linux whether each part is open for writing.
-pub fn survey(scans: io.Folder, to_check: Set<FileId>) -> Survey {
+// Reads every bundle, or `only` some. For those in `to_check`, it asks Linux whether each part is
+// open for writing.
+pub fn survey(scans: io.Folder, to_check: Set<FileId>, only: Set<FileId>? = none) -> Survey {
   // Others decide how large the files are, so no more of one is read than a list may have.
   claim never uses Fs.read except [io.File.read_all]
   claim before io.File.read_all(_, max_bytes) { max_bytes <= 1_048_576 }
@@ -45,7 +46,7 @@ pub fn survey(scans: io.Folder, to_check: Set<FileId>) -> Survey {
   found = read_bundles(
     scans,
     bundle_names(scans),
-    _ => true,
+    id => if only is some(wanted) { wanted.has(id) } else { true },
     (id, folder) => {
       conclude(folder, read_draft(folder, to_check.has(id)), id, edit drafts)
     },
@@ -105,6 +106,7 @@ fn read_bundles(
   }
 
   var readings = Map<FileId, Reading>(), names = copy first_names
+  names.retain((id, _) => is_wanted(id))
   _ = read_the_rest(scans, names, edit readings, read)
 
   // Reading many bundles takes a while. One that was renamed meanwhile would seem to have gone, and

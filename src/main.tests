@@ -530,3 +530,27 @@ test "a signal kills the checks, and starts no more" {
   expect io.list_names("out/waiting").is_empty()
     and not printed().any(line => line.contains("failed"))
 }
+
+test "a pass has only its own bundle inspected" {
+  prepare_check(Script { steps: [:sleep(20s)] }, ["--every", "1h"])
+  add_empty_bundles()
+  beside_main(() => {
+    _ = tasks.sleep(1h + 10s)
+    lines = printed().size
+    io.save("scans/other-0/pages.txt", "a\n")  // An inspection would give it another reason.
+    expect ready_after(11s) == ["one"] and printed()[lines..] == ["ready one"]
+  })
+}
+
+test "a passed bundle's own reader only delays it until it answers, or is found to keep its lease" {
+  prepare_check(Script { steps: [:sleep(20s)] }, ["--every", "1h"])
+  answers_in = each(5ms, 800ms, 1h)
+  with Leases = Holders.new(), FileInfo = LeasedFileInfo {} {
+    beside_main(() => {
+      _ = tasks.sleep(1h + 10s)
+      take_lease("scans/one/a", answers_in)
+      expect ready_after(11_100ms).size == if answers_in < 1s { 1 } else { 0 }
+      expect printed().last()?.contains("busy") == (answers_in > 1s) and checks_started() == 1
+    })
+  }
+}

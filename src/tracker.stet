@@ -158,10 +158,16 @@ pub fn Tracker.note_move(edit self, id: FileId) -> Bool {
   true
 }
 
-pub fn Tracker.has_stale_name(self) -> Bool { @bundles.any((_, each) => each.has_moved) }
+// Whether some bundle's notice is only waiting for the next inspection.
+pub fn Tracker.needs_inspection(self) -> Bool {
+  @bundles.any((_, each) => each.has_moved or each.bundle.awaits_confirmation())
+}
 
-pub fn Tracker.has_unconfirmed_pass(self) -> Bool {
-  @bundles.any((_, each) => each.bundle.awaits_confirmation())
+// A bundle that has moved is left out, since it takes a look at all the others to settle its name.
+pub fn Tracker.unconfirmed_passes(self) -> Set<FileId> {
+  Set.of(@bundles.filter_map((id, each) => {
+    if each.bundle.awaits_confirmation() and not each.has_moved { id } else { none }
+  }))
 }
 
 pub fn Tracker.is_settled(self, id: FileId) -> Bool {

@@ -114,9 +114,9 @@ fn Watcher.has_more_to_do(self) -> Bool {
     )
 }
 
-// Updates the state of every bundle that has no leased file. It also returns the problems that
-// aren't about any one bundle.
-fn Watcher.inspect(edit self) -> (Round, List<Text>) {
+// Updates the state of every bundle that has no leased file, or `only` of some of those. It also
+// returns the problems that aren't about any one bundle.
+fn Watcher.inspect(edit self, only: Set<FileId>? = none) -> (Round, List<Text>) {
   // The states are updated once, from this round's own findings.
   claim Tracker.update.calls.size == 1
   claim before Tracker.update(_, findings, held, _) {
@@ -128,14 +128,14 @@ fn Watcher.inspect(edit self) -> (Round, List<Text>) {
 
   // Linux is asked about the writers of every bundle that this round could announce.
   claim before Tracker.update(tracker, _, _, span) {
-    every folders.survey(_, checked) returned _ {
+    every folders.survey(_, checked, _) returned _ {
       every id, each in tracker.bundles {
         checked.has(id) or not each.bundle.needs_last_check(span.began)
       }
     }
   }
 
-  claim before folders.survey(_, _) { processes.find_writers returned _ }
+  claim before folders.survey { processes.find_writers returned _ }
 
   // The span covers the whole inspection, so none of its time is taken for quiet.
   claim before Tracker.update(_, _, _, span) {
@@ -145,11 +145,12 @@ fn Watcher.inspect(edit self) -> (Round, List<Text>) {
   claim before processes.find_writers { Clock.monotonic.calls.size == 1 }
   claim before Watcher.place_watches { Clock.monotonic.calls.size == 1 }
 
-  // A bundle is only left for later if it has a draft, and the round has what's needed then.
+  // A bundle that's asked for is only left for later if it has a draft, and the round has what's
+  // needed then.
   claim every Tracker.update(_, _, held, span, skipped) returned _ {
-    identical(result.0.writers, held)
-      and result.0.span == span
-      and every id in skipped { result.0.survey.drafts.has(id) }
+    identical(result.0.writers, held) and result.0.span == span and every id in skipped {
+      result.0.survey.drafts.has(id) or only is some(wanted) and not wanted.has(id)
+    }
   }
 
   claim before Tracker.disturb(_, id) { has_cause_to_restart(id) }
@@ -163,13 +164,29 @@ fn Watcher.inspect(edit self) -> (Round, List<Text>) {
 
   // Only that check opens the pages, so without it a lease on one would seem to have ended.
   to_check.extend(@kept.filter_map((id, draft) => if draft.checks_writers { id } else { none }))
-  survey = folders.survey(io.Folder.open_to_read(@scans), to_check) catch e {
+  survey = folders.survey(io.Folder.open_to_read(@scans), to_check, only) catch e {
     problems.push("can't read the scans: {e}")
     Survey { found: @tracker.all_unreadable("{e}") }
   }
 
-  span = @take_in(survey.found, writers, began, skipped: Set.of(survey.drafts.keys()))
+  var skipped = Set.of(survey.drafts.keys())
+  if only is some(wanted) {
+    skipped.add_all(Set.of(@tracker.bundles.keys()).difference(wanted))
+  }
+
+  span = @take_in(survey.found, writers, began, skipped)
   (Round { span, writers, survey }, problems)
+}
+
+// Inspects just the bundles that have passed. A full inspection would have to wait for other
+// bundles' leases, and one after every check would hold up the withdrawals. Any that are leased
+// themselves stay unconfirmed, as do those that another inspection has `drafts` of.
+fn Watcher.confirm_passes(edit self, drafts: Map<FileId, Draft>, say: fn(Line)) {
+  var passed = @tracker.unconfirmed_passes()
+  passed.retain(id => not drafts.has(id))
+  if passed.is_empty() { return }
+  (_, problems) = @inspect(only: passed)
+  if not tasks.is_canceled() { @publish(problems, say) }
 }
 
 // Finishes the inspection. All the leases share one wait, and each bundle's notice is brought up to
@@ -196,6 +213,7 @@ fn Watcher.wait_for_leases(
     _ = tasks.sleep(min((now - began) / 16, deadline - now))
     if @listen(1ms, batches_in_a_full_queue) { @publish([], say) }
     _ = @hear_verdicts(say)
+    @confirm_passes(round.survey.drafts, say)
     if @retry_leases(edit round, is_last_try: Clock.monotonic() >= deadline) is some(problems) {
       if not tasks.is_canceled() { @publish(problems, say) }
     }
@@ -305,11 +323,16 @@ fn Watcher.place_watches(
 
 // Waits until the next inspection is due. Neither a withdrawal nor a verdict waits for that.
 fn Watcher.pause(edit self, deadline: MonotonicTime, say: fn(Line)) {
-  while not @tracker.has_stale_name() and not tasks.is_canceled() {
-    // The run may only have been waiting for its checks.
-    if @hear_verdicts(say) and not @has_more_to_do() and @software.is_over() { return }
+  while not tasks.is_canceled() {
+    if @hear_verdicts(say) {
+      @confirm_passes(Map(), say)
+
+      // The run may only have been waiting for its checks.
+      if not @has_more_to_do() and @software.is_over() { return }
+    }
+
     time = deadline - Clock.monotonic()
-    if time <= 0s or @tracker.has_stale_name() or @tracker.has_unconfirmed_pass() { return }
+    if time <= 0s or @tracker.needs_inspection() { return }
     if Checks.has_verdicts() { continue }
     if tasks.cancel_on_wake(lineup.verdict_given, () => @listen(time)) { @publish([], say) }
 

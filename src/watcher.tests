@@ -233,7 +233,7 @@ fn play(history: History) {
 }
 
 // The watcher's events go to the log.
-fn watch_during(scene: concurrent fn() fails io.Error) {
+fn watch_during(scene: concurrent fn() fails io.Error, check_script: Script? = none) {
   add_thread(own_pid, own_pid)
   Exec.register("scan", Script { steps: [:sleep(1h)] })
   io.make_folders("scans")
@@ -242,7 +242,9 @@ fn watch_during(scene: concurrent fn() fails io.Error) {
   Process.live_pids = [helper]
 
   timing = Timing { quiet, interval, keeps_watching: false }
-  var watcher = Watcher("scans", timing, software, Notices.open("out"))
+  if check_script is some(script) { Exec.register("check", script) }
+  check = check_script.map(_ => Check { command: exec.any_program("check"), limit: 1m })
+  var watcher = Watcher("scans", timing, software, Notices.open("out"), check)
   _ = tasks.cancel_when(
     () => watcher.run(line => if line is :event(event) { Log.line(system.unquoted_line(event)) }),
     () => scene() catch e { panic("the scene failed: {e}") },
@@ -405,6 +407,39 @@ test "leases cost other bundles two seconds at most, and only one that's kept de
   sim.set_max_delay(0ms)
   with FileInfo = LeasedFileInfo {}, Disk = LeasedDisk {}, Fs = LeasedFs {} {
     watch_during(() => among_readers(crowd, () => change_and_mend(change, 1ms * wait)))
+  }
+}
+
+// Every inspection finds a new lease, and so waits for as long as it may.
+fn among_new_readers(scene: fn() fails io.Error) {
+  tasks.cancel_when(scene, () => {
+    for number in 0..20 {
+      {
+        io.make_folders("scans/read-{number}", durable: false)
+        io.save("scans/read-{number}/pages.txt", "a\n", durable: false)
+        take_lease("scans/read-{number}/pages.txt", 1h)
+      } catch e {
+        panic("{e}")
+      }
+
+      if tasks.sleep(500ms) is not :woke { break }
+    }
+  })
+}
+
+test "a pass doesn't add a third wait for leases" (wait: Milliseconds) {
+  sim.set_max_delay(0ms)
+  with FileInfo = LeasedFileInfo {}, Disk = LeasedDisk {}, Fs = LeasedFs {} {
+    watch_during(
+      () => among_new_readers(() => {
+        _ = tasks.sleep(1ms * wait)
+        add_finished("free")
+        added_at = Clock.monotonic()
+        while not is_ready("free") { _ = tasks.sleep(10ms) }
+        expect quiet <= Clock.monotonic() - added_at <= quiet + max_cost_of_leases
+      }),
+      Script {},
+    )
   }
 }
 
