@@ -59,7 +59,20 @@ type Folder {
   hold: Hold? = none,
 }
 
-type Office { scans: io.Folder, folders: Map<Name, Folder> = Map(), made: Int = 0 }
+// What every check in a run does.
+table Checker    | takes: Duration | code: Int {
+  passes_at_once | 0s              | 0
+  passes_slowly  | 1500ms          | 0
+  fails_at_once  | 0s              | 1
+  fails_slowly   | 1500ms          | 1
+}
+
+type Office {
+  scans: io.Folder,
+  checker: Checker? = none,
+  folders: Map<Name, Folder> = Map(),
+  made: Int = 0,
+}
 
 fn page_of(name: Name) -> Text { "{name.name}/maps/a" }
 
@@ -198,6 +211,24 @@ fn Office.check(self, name: Name) {
     expect ready is none and (is_found or calm < latest_announcement and waiting == settling)
   } else if calm < quiet {
     expect ready is none and waiting == settling
+  } else if @checker is some(checker) {
+    is_pending =
+      waiting == settling and calm < latest_announcement or waiting == "it is being checked\n"
+    has_verdict = if checker.code == 0 {
+      ready == pages
+    } else {
+      waiting == "the check failed: it exited with code 1\n"
+    }
+
+    if calm < quiet + checker.takes {
+      expect ready is none and is_pending
+    } else if calm >= latest_announcement + checker.takes + lag {
+      expect has_verdict and (ready is none) != (waiting is none)
+    } else {
+      expect has_verdict or is_pending
+    }
+
+    if checker.code != 0 { expect ready is none }
   } else if calm >= latest_announcement {
     expect ready == pages and waiting is none
   } else {
@@ -210,7 +241,7 @@ fn Office.pause(self, pause: Pause) {
     :no_time => {}
     :moment => @wait(70ms)
     :part_of_quiet => @wait(1100ms)
-    :all_of_quiet => @wait(3s)
+    :all_of_quiet => @wait(3s + (@checker.map(checker => checker.takes + lag) else 0s))
     :into_inspection => {
       listings = Fs.list_with_stat.calls.size
       while Fs.list_with_stat.calls.size == listings { _ = tasks.sleep(2ms) }
@@ -220,8 +251,8 @@ fn Office.pause(self, pause: Pause) {
 }
 
 // It begins with two bundles that are ready, and ends with time for any others to settle.
-fn play(history: History) {
-  var office = Office { scans: io.Folder.open_to_edit("scans") }
+fn play(history: History, checker: Checker? = none) {
+  var office = Office { scans: io.Folder.open_to_edit("scans"), checker }
   for name in [Name.left, :middle] { office.act(name, :write) }
   office.pause(:all_of_quiet)
   for (name, action, pause) in history {
@@ -259,6 +290,13 @@ test "the notices follow the rules through any history" (history: History) {
 test "and when the steps fall in the middle of inspections" (history: History) {
   sim.set_max_delay(2ms)
   watch_during(() => play(history))
+}
+
+test "and with checks that are under way" (history: History, checker: Checker, is_slow: Bool) {
+  set_time_limit(120s)
+  sim.set_max_delay(if is_slow { 2ms } else { 0ms })
+  script = Script { steps: [:sleep(checker.takes)], code: checker.code }
+  watch_during(() => play(history, checker), script)
 }
 
 test "a bundle that's renamed twice in one inspection keeps its quiet time" {
