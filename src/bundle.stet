@@ -11,7 +11,11 @@ pub data Span { began: MonotonicTime, ended: MonotonicTime }
 pub type Status = delayed(List<Delay>) | settling | checking | failed(Failure) | ready(Contents)
 
 // Whether the quiet period has run out.
-pub fn Status.is_settled(self) -> Bool { self is :checking | :failed(_) | :ready(_) }
+pub fn Status.is_settled(self) -> Bool {
+  claim result == (self is not :delayed(_) | :settling)
+
+  self is :checking | :failed(_) | :ready(_)
+}
 
 // One inspection, as the proofs remember it.
 pub data Seen { ended: MonotonicTime, reading: Reading, was_clear: Bool }
@@ -108,7 +112,11 @@ pub fn Bundle.new(quiet: QuietPeriod, needs_pass: Bool = false) -> Bundle {
 }
 
 // Whether its check is due or running.
-pub fn Bundle.awaits_verdict(self) -> Bool { @status is :checking and @verdict is none }
+pub fn Bundle.awaits_verdict(self) -> Bool {
+  claim result == (@needs_pass and @status.is_settled() and @verdict is none)
+
+  @status is :checking and @verdict is none
+}
 
 // Whether it has passed, and has yet to be found still settled.
 pub fn Bundle.awaits_confirmation(self) -> Bool { @status is :checking and @verdict is not none }

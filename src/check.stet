@@ -20,6 +20,18 @@ pub data Check { command: Command, limit: Duration }
 
 // Returns none if the task is canceled, which kills the check.
 pub fn Check.run(self, folder: io.Folder) -> Verdict? {
+  claim exec.start.calls.size <= 1
+  claim if result is some(given) and given.failure is none {
+    last exec.wait_for_end returned :exited(0)
+  }
+
+  // The verdict's times enclose the whole run.
+  claim before exec.start { Clock.monotonic.calls.size == 1 }
+  claim before exec.wait_for_end { Clock.monotonic.calls.size == 1 }
+  claim if result is some(given) {
+    Clock.monotonic.calls.map(call => call.result) == [given.began, given.ended]
+  }
+
   began = Clock.monotonic()
   failure = match start(@command, folder) catch e { exec.StartResult.failed(e) } {
     :started(child) => supervise(child, @limit)

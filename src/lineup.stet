@@ -31,6 +31,13 @@ pub fn Lineup.new() -> Lineup { Lineup {} }
 
 // Takes all the requests that stand. Any other job is dropped, which kills its check.
 pub fn Lineup.update(edit self, requests: List<Request>) {
+  claim every request in requests { @jobs.has(request.id) }
+  claim every id, job in @jobs {
+    any request in requests {
+      request.id == id and request.quiet_since == job.request.quiet_since
+    }
+  }
+
   standing = Map.of(requests, request => (request.id, request.quiet_since))
   @jobs.retain((id, job) => standing.get(id) == job.request.quiet_since)
   for request in requests.sorted_by(each => each.quiet_since) {

@@ -46,6 +46,7 @@ claim never uses files except [
 
 // The states are made once, so nothing but an inspection, a touch or a verdict can change them.
 claim never uses tracker.Tracker.new except [Watcher.new]
+claim never uses tracker.Tracker.judge except [Watcher.hear_verdicts]
 
 type Interval = Duration where it > 0s, "has to be longer than 0s"
 type ShellLine = Text where not it.is_blank(), "can't be blank"

@@ -79,6 +79,19 @@ spec fn has_lain_finished(bundle: Bundle, quiet: Duration) -> Bool {
   }
 }
 
+// It passed a check that began after its latest quiet period had run out. And every inspection
+// found it the same, from a quiet period before that check until after it.
+spec fn is_as_checked(bundle: Bundle, quiet: Duration) -> Bool {
+  bundle.verdict is some(pass)
+    and pass.failure is none
+    and pass.began - bundle.quiet_since >= quiet
+    and pass.ended <= bundle.inspected_at
+    and bundle.baseline is some(contents)
+    and every seen in bundle.history {
+      if pass.began - seen.ended < quiet { confirms(seen, contents) }
+    }
+}
+
 pub fn Notices.publish(edit self, tracked: Tracker) -> Changes {
   claim never uses files except [Shelf.save, Shelf.remove]
 
@@ -94,6 +107,15 @@ pub fn Notices.publish(edit self, tracked: Tracker) -> Changes {
     every _, each in tracked.bundles {
       if shelf.kind is :ready and each.goes_by(name) {
         has_lain_finished(each.bundle, tracked.quiet)
+      }
+    }
+  }
+
+  // Nor, if there's a check, to anything but what it passed.
+  claim before Shelf.save(shelf, name, _) {
+    every _, each in tracked.bundles {
+      if tracked.needs_pass and shelf.kind is :ready and each.goes_by(name) {
+        is_as_checked(each.bundle, tracked.quiet)
       }
     }
   }

@@ -343,6 +343,10 @@ fn Watcher.pause(edit self, deadline: MonotonicTime, say: fn(Line)) {
 
 // Takes in the verdicts that have been given, and returns whether there were any.
 fn Watcher.hear_verdicts(edit self, say: fn(Line)) -> Bool {
+  claim before Tracker.judge(_, id, verdict) {
+    last Checks.take_verdicts returned given and given.has((id, verdict))
+  }
+
   verdicts = Checks.take_verdicts()
   if verdicts.is_empty() { return false }
 
@@ -423,6 +427,20 @@ fn Watcher.publish(edit self, other_problems: List<Text>, say: fn(Line)) {
 }
 
 fn check_requests(tracker: Tracker) -> List<Request> {
+  // Nothing is checked before it has settled, or again while it has a verdict, and none is left
+  // out.
+  claim every request in result {
+    tracker.bundles.get(request.id) is some(each)
+      and each.bundle.awaits_verdict()
+      and request.quiet_since == each.bundle.quiet_since
+  }
+
+  claim every id, each in tracker.bundles {
+    if each.bundle.awaits_verdict() {
+      any request in result { request.id == id }
+    }
+  }
+
   tracker.bundles.filter_map((id, each) => if each.bundle.awaits_verdict() {
     Request { id, name: each.name, quiet_since: each.bundle.quiet_since }
   } else {
