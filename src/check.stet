@@ -72,7 +72,7 @@ fn supervise(child: exec.Child, limit: Duration) -> Failure? {
 
   is_overdue = not Exec.has_ended(child)
   if is_overdue { _ = Exec.signal(child, :kill, true) }
-  ending = tasks.uncanceled(max_wait_for_kill, () => {
+  ending = tasks.uncanceled(if is_overdue { max_wait_for_kill } else { forever }, () => {
     // Otherwise leftovers are logged, which stops every task while standard error is full.
     _ = exec.wait_and_kill_leftovers(child)
     exec.wait_for_end(child)

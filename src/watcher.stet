@@ -416,6 +416,11 @@ spec fn heeds(now: Tracked, earlier: Tracked, was_touched: Bool, was_moved: Bool
 // Brings the notices and the queue of checks into line with the states.
 fn Watcher.publish(edit self, other_problems: List<Text>, say: fn(Line)) {
   claim before Notices.publish(_, tracked) { identical(tracked, old @tracker) }
+  claim any Checks.update(requests) returned _ {
+    last check_requests(tracked) returned due
+      and identical(tracked, old @tracker)
+      and identical(due, requests)
+  }
 
   var changes = @notices.publish(@tracker)
   changes.problems.extend(other_problems)
