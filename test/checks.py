@@ -42,7 +42,7 @@ def seconds_until(condition):
 
 def test_each_way_to_fail():
     cases = {
-        "kill -SEGV $$": "it was killed by signal 11",
+        "ulimit -c 0; kill -SEGV $$": "it was killed by signal 11",
         "exit 137": "it exited with code 137",
         "echo stuck; kill -STOP $$": "it took longer than 2s",
         "exec > /dev/null 2>&1; sleep 0.3; exit 4": "it exited with code 4",
