@@ -4,8 +4,8 @@ Runs a scanning program, follows it and all its helpers, and announces each bund
 they have finished writing it. It needs Linux, with /proc.
 
 A bundle is a folder in the scans folder, with a file pages.txt that names one page on each line.
-It's ready when every listed page is there, nothing in it is open for writing, and it has stayed
-that way, unchanged, for a quiet period.
+It has settled when every listed page is there, nothing in it is open for writing, and it has stayed
+that way, unchanged, for a quiet period. It's then ready, unless `--check` gives it a test to pass.
 
 That pages.txt may have at most 1,048,576 bytes, counting blank lines and all else that's ignored.
 A larger one isn't used, and its bundle waits until it's short enough. Other files have no limit,
@@ -41,15 +41,46 @@ Clerks and their programs look in the notices folder, and skip names that begin 
 | `--quiet` | 10s | The quiet period. Make it longer than any pause between two helpers |
 | `--every` | 500ms | The pause between inspections. One of 100,000 pages takes about a second, so move old bundles away. A helper with 200 threads and 200 descriptors adds over half a second |
 | `--keep-watching` | | Go on until stopped, even after the software has ended |
+| `--check` | | A shell command that a settled bundle has to pass. See below |
+| `--check-limit` | 60s | How long a check may run before it's killed, and has failed |
 
-Without `--keep-watching`, it exits once the software has ended and nothing is left to settle, and
-the notices stay. The exit code is 0 if every bundle is ready, 1 if one isn't or there was trouble
-with the folders, 2 if it couldn't start, and 3 if the scanning program failed.
+Without `--keep-watching`, it exits once the software has ended and nothing is left to settle or
+to check, and the notices stay. The exit code is 0 if every bundle is ready, 1 if one isn't or there
+was trouble with the folders, 2 if it couldn't start, and 3 if the scanning program failed.
 
-SIGTERM, SIGINT, SIGHUP or SIGQUIT withdraws all the notices, sends SIGTERM to the scanning program,
-and then ends this one by that signal. After any other fatal signal, a crash or a power failure,
-notices stay until the next start, so have a service manager restart it. Every start withdraws the
-old notices, and each bundle then has to settle again.
+SIGTERM, SIGINT, SIGHUP or SIGQUIT withdraws all the notices, kills the checks, sends SIGTERM to the
+scanning program, and then ends this one by that signal. After any other fatal signal, a crash or a
+power failure, notices stay until the next start, so have a service manager restart it. Every start
+withdraws the old notices, and each bundle then has to settle, and be checked, again.
+
+## Checking each bundle
+A helper that's killed halfway through a page, or that pauses for longer than the quiet period,
+leaves a bundle that looks finished. A check can tell by the contents. This one looks for an
+approval mark on each listed page:
+
+    out/finished-scan --scans scans --notices notices --check '
+      tr -d "\r" < pages.txt | while IFS= read -r page || [ -n "$page" ]; do
+        [ -z "$page" ] || grep -q approved "./$page" ||
+          { echo "$page has no approval mark"; exit 1; }
+      done' scanning-program
+
+Once a bundle has settled, `/bin/sh -c COMMAND` runs in its folder, with empty input. Four checks
+run at once, and the bundle that has waited longest goes next. Meanwhile its reason is `it is being
+checked`. Exit code 0 is a pass, and the bundle is announced if it's still settled. Otherwise its
+reason is `the check failed: ` and the first of these that applies:
+- `it couldn't be started`, and the cause is logged
+- `it took longer than 60s`
+- `it was killed by signal 9`
+- the last nonblank line of its output and errors, trimmed and cut to 200 characters
+- `it exited with code 3`
+
+A verdict stands, even through a rename, until the bundle's quiet period restarts. That also kills a
+check that's under way, as does removing the bundle or moving it away. To have a bundle checked
+again, touch one of its pages. Whatever a check has left running is killed when it ends.
+
+**A check may only read its bundle.** One that writes there, even a temporary file or a core dump,
+has changed the bundle like any other writer. It's killed, and runs again after another quiet
+period. If it always writes, the bundle is never announced, and the run doesn't end by itself.
 
 ## What's proved
 These hold for whatever the inspections and the watches report, and for any number of bundles.
@@ -60,12 +91,25 @@ These hold for whatever the inspections and the watches report, and for any numb
   on the bundle doesn't count yet, and leaves its state alone.
 - Every inspection within the last quiet period found the same, with the same contents. So a change
   or an incomplete inspection ends a bundle's readiness.
-- It does count as ready once inspections have found it that way for a quiet period, unless it was
-  reported as touched meanwhile. One that moves before it can be watched counts as touched.
+- It has settled once inspections have found it that way for a quiet period, unless it was reported
+  as touched meanwhile. One that moves before it can be watched counts as touched. Without a check,
+  it then counts as ready.
 - That period is the one that the watcher was given, and runs from the end of one inspection to the
   beginning of another.
 - One that fails an inspection has at least one reason, and that inspection really found each of
   them. Whether it lists every fault is only tested.
+
+**Checks**
+- If the watcher was given a check, a ready notice is only saved for a bundle with a pass that began
+  after its latest quiet period had run out. Every inspection from a quiet period before that check
+  found the same contents, up to one that began after the check had ended.
+- A touch, a change or an incomplete inspection discards the verdict. Nothing else replaces it while
+  the bundle is there, and a pass makes it ready at the first inspection that begins afterward and
+  finds it unchanged.
+- A run of the check only gives a pass if it exited with code 0, and the verdict's times enclose it.
+- A check is asked for on just those bundles that have settled and have no verdict.
+- Of a check's output, what's kept between two reads is at most two lines of 200 characters, and
+  three bytes.
 
 **Long lists**
 - An inspection that finds a pages.txt of more than 1,048,576 bytes is never complete for that
@@ -76,8 +120,8 @@ These hold for whatever the inspections and the watches report, and for any numb
 - Each inspection carries on the state of the same folder, whatever it's called now. Only a folder
   that the last inspection didn't find starts afresh, and none gets another's quiet time.
 - A reported touch ends that bundle's readiness and its quiet time, and changes no other bundle.
-- A reported move leaves a bundle's quiet time alone. If it's ready, it goes by no name, and so is
-  due no notice, until the next inspection.
+- A reported move leaves a bundle's quiet time alone. If it has settled, it goes by no name, and so
+  is due no notice, until the next inspection.
 
 **What clerks see**
 - A file is only saved in ready/ under the name of a bundle that's ready, and in waiting/ under the
@@ -88,7 +132,8 @@ These hold for whatever the inspections and the watches report, and for any numb
   save that fails doesn't stop a withdrawal. A name that two bundles seem to share is only
   announced if both are ready. A bundle that goes by no name is left out of all this.
 - Clearing the notices leaves none, unless a removal failed.
-- No other code in the program writes a file, apart from making the notices' folders and lock.
+- No other code in the program writes a file, apart from making the notices' folders and lock. The
+  scanning program and the checks aren't covered.
 
 The proofs about notices go as far as the calls that save and remove files. They take it that a call
 which succeeds has done its job, and that nobody else changes the notices folder.
@@ -100,15 +145,20 @@ That inspections are taken in the order of their times is checked on every call.
   from writers, reading the bundles and their lists, knowing a folder after a rename, and telling
   which bundle was touched or moved. So the rule that readers don't delay a bundle is only tested.
 - How long leases can hold up a notice, and that every wait for one ends before the next inspection.
+- Running the checks: that `--check` reaches the watcher, that each runs in the right folder and its
+  verdict goes to that bundle, their order, the four places, the time limit, killing them, telling
+  them from helpers, and choosing the last line. So the rule that a check which hangs, crashes or
+  floods delays no other notice is only tested.
 - That the queued events are read before an announcement, and that lost ones count as touches.
-- That the notices are brought up to date after each inspection and each touch or move of a ready
-  bundle, and cleared at the start and on a signal.
+- That the notices are brought up to date after each inspection, each verdict and each touch or
+  move of a settled bundle, and cleared at the start and on a signal.
 - The notices' wording and file paths, the printed lines and the exit codes.
 
 The tests in src/ use a fake disk and a fake /proc. src/watcher.tests plays drawn histories of
 writes, holds, reads, renames, swaps and removals past the whole watcher, and compares its notices
-with the rules. It also times them among drawn crowds of readers with leases. The scripts in test/
-need Python 3, and use real daemons, threads, mappings, leases, renames and several helpers at once.
+with the rules, with and without checks. It also times them among drawn crowds of readers with
+leases. The scripts in test/ need Python 3, and use real daemons, threads, mappings, leases,
+renames, checks and several helpers at once.
 
 The notices are always a little behind. Linux doesn't report here that a page was opened, so a
 helper can reopen one after an inspection has looked at it. Any other change, or a rename, can come
