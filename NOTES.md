@@ -1,9 +1,7 @@
 # Notes
 
 ## Open questions
-- Should a process that has left its check's process group, as by `setsid` or `timeout`, outlive
-  the check? The ticket only speaks of the group. For now it's killed with the rest. Otherwise it
-  would be taken for one of the scanning program's helpers, and keep the run from ending.
+None.
 
 ## Rules that must always hold
 1. A bundle is never announced while a listed page is missing.
@@ -82,6 +80,8 @@
 - A check isn't a helper, so one that can't be inspected delays no bundle, and one that holds a page
   open for writing counts as "another program". But a process that can't be killed with its check,
   as under sudo, counts as a helper from then on.
+- A process that has left its check's process group, as by `setsid` or `timeout`, is killed with the
+  rest.
 - In a check's output, only a line feed ends a line, Unicode's spaces are trimmed too, and a byte
   that isn't UTF-8 counts as one character.
 - A check gets this program's environment, and can't read from the terminal.
