@@ -1,7 +1,12 @@
 # Notes
 
 ## Open questions
-None.
+- Should `--ignore` apply to a listed page, or to pages.txt? The ticket makes no exception, but a
+  bundle could then be announced with a page missing or half written, against rules 1 and 2. So for
+  now those are never ignored, and nor are the folders that lead to a listed page.
+- Should an ignored file withdraw the notice of a bundle that can't be watched? Without events, a
+  folder's new time may as well be the trace of a helper's temporary file, which rules 3 and 4
+  count as a change. So for now, making, renaming or removing an ignored name there is one too.
 
 ## Rules that must always hold
 1. A bundle is never announced while a listed page is missing.
@@ -23,6 +28,9 @@ None.
     period had run out, and nothing has restarted that period since.
 11. A check that hangs, crashes or prints without end never delays a withdrawal, and delays another
     bundle's notice only by taking one of the four places.
+12. A viewer's ignored files never delay a bundle or withdraw its notice, unless Linux drops events.
+    Rules 1 to 4 come first, as the open questions say.
+13. Without `--ignore`, nothing in a bundle is ignored, and a folder's new time is a change.
 
 ## Other rules
 - An incomplete inspection withdraws a notice that's already out.
@@ -37,9 +45,14 @@ None.
   end of the work, so unless it fails a check, the bundle is announced and then withdrawn.
 - Only folders directly in the scans folder are bundles. Links, and names that begin with a dot,
   are ignored there.
-- A bundle's parts are everything below its folder, listed or not. A viewer that saves a thumbnail
-  or a lock file there has changed the bundle, and so has a `chmod` of a page, a new hard link to
-  it, or a backup that resets its times.
+- A bundle's parts are everything below its folder, listed or not, that isn't ignored. A viewer that
+  saves a thumbnail or a lock file under any other name has changed the bundle, and so has a `chmod`
+  of a page, a new hard link to it, or a backup that resets its times.
+- A hard link to a part is still that part, even under an ignored name. Making or removing the link
+  is a change, and a writer that uses it delays the bundle.
+- If an ignored folder has a listed page below it, all else in that folder is still ignored.
+- With `--ignore`, only the watches tell of a temporary file that came and went, so one that another
+  machine makes on a network disk is missed. Setting the time of a bundle's own folder is no change.
 - A listed page has to be a regular file in the bundle, or in one of its subfolders. It may be
   empty, so listing a marker file that the last helper makes will hold the bundle until then.
 - In pages.txt, blank lines, carriage returns, a byte-order mark and a leading `./` are ignored.
@@ -55,7 +68,8 @@ None.
   After that the lease counts as kept, and so does one that's always taken again between two tries.
 - A lease on the list is found by every inspection. One on a page is found once the quiet period is
   over, and Linux is then asked about that bundle's writers for as long as it's kept.
-- A writer of a file that has been deleted or moved out of the bundle doesn't delay it.
+- A writer of a file that has been deleted, moved out of the bundle or given an ignored name doesn't
+  delay it.
 - A helper that can't be inspected, such as one that runs as another user, delays every bundle. A
   folder that can't be read only delays its own.
 - A bundle loses its notice and its state once an inspection finds it removed or moved away.
