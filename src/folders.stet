@@ -3,6 +3,7 @@ import file_details
 import io
 import system
 import tasks
+import ./ignored { Ignored, Pattern }
 import ./inspection { Contents, FileId, Found, Part, Reading, page_list }
 
 const byte_order_mark = "\u{feff}"
@@ -12,13 +13,17 @@ const max_list_bytes = 1_048_576
 // How often to look for a bundle that keeps being renamed, before calling it incomplete.
 const max_attempts = 20
 
+const blank_time = system.FileTime.from_seconds(0)
+
 // What has been read of a bundle so far.
 pub type Draft {
   pub readonly checks_writers: Bool,
+  ignored: Ignored,
   pages: List<Text> = [],
   is_list_too_large: Bool = false,
   parts: Map<Text, Part> = Map(),
-  leased: Set<Text> = Set(),  // the files that couldn't be opened yet
+  leased: Set<Text> = Set(),     // the files that couldn't be opened yet
+  passed_over: List<Text> = [],  // the ignored paths, which a leased list may yet name
 }
 
 // The bundles go by the identities of their folders. One with a leased file is found incomplete,
@@ -34,7 +39,12 @@ spec fn has_no_long_list(reading: Reading) -> Bool {
 
 // Reads every bundle, or `only` some. For those in `to_check`, it asks Linux whether each part is
 // open for writing.
-pub fn survey(scans: io.Folder, to_check: Set<FileId>, only: Set<FileId>? = none) -> Survey {
+pub fn survey(
+  scans: io.Folder,
+  to_check: Set<FileId>,
+  only: Set<FileId>? = none,
+  patterns: [Pattern] = [],
+) -> Survey {
   // Others decide how large the files are, so no more of one is read than a list may have.
   claim never uses Fs.read except [io.File.read_all]
   claim before io.File.read_all(_, max_bytes) { max_bytes <= 1_048_576 }
@@ -48,7 +58,7 @@ pub fn survey(scans: io.Folder, to_check: Set<FileId>, only: Set<FileId>? = none
     bundle_names(scans),
     id => if only is some(wanted) { wanted.has(id) } else { true },
     (id, folder) => {
-      conclude(folder, read_draft(folder, to_check.has(id)), id, edit drafts)
+      conclude(folder, read_draft(folder, to_check.has(id), patterns), id, edit drafts)
     },
   )
 
@@ -189,24 +199,38 @@ fn read_bundle(
 
 fn own_stat(folder: io.Folder) -> io.Stat { folder.stat() else fail folder.error("", :missing) }
 
-// The times are read after what they describe, so a change partway through still shows in them.
-fn read_draft(folder: io.Folder, checks_writers: Bool) -> Draft {
-  var draft = Draft { checks_writers }, unlisted: List<Text> = [""]
+fn read_draft(folder: io.Folder, checks_writers: Bool, patterns: [Pattern]) -> Draft {
+  var draft = Draft { checks_writers, ignored: Ignored(patterns, []) }
   draft.read_list(folder)
-  if draft.is_list_too_large { return draft }
-  while unlisted.pop() is some(subfolder) {
-    for name in folder.list_names(subfolder) {
-      path = if subfolder.is_empty() { name } else { "{subfolder}/{name}" }
-      if draft.read_part(folder, path) == :folder { unlisted.push(path) }
-    }
-  }
-
+  if not draft.is_list_too_large { draft.read_trees(folder, folder.list_names()) }
   draft
+}
+
+// Reads these paths and all that's below them. What's ignored isn't looked at, since it may be
+// unreadable or leased.
+fn Draft.read_trees(edit self, folder: io.Folder, paths: [Text]) {
+  var unlisted = List<Text>()
+  for path in paths { @visit(folder, path, edit unlisted) }
+  while unlisted.pop() is some(subfolder) {
+    for name in folder.list_names(subfolder) { @visit(folder, "{subfolder}/{name}", edit unlisted) }
+  }
+}
+
+fn Draft.visit(edit self, folder: io.Folder, path: Str, edit unlisted: List<Text>) {
+  if @ignored.has(path) {
+    @passed_over.push(path)
+  } else if @read_part(folder, path) == :folder {
+    unlisted.push(path)
+  }
 }
 
 fn Draft.retry(edit self, folder: io.Folder) {
   for path in replace(edit @leased, Set()) {
-    if path == page_list { @read_list(folder) }
+    if path == page_list {
+      @read_list(folder)
+      if not @pages.is_empty() { @read_trees(folder, replace(edit @passed_over, [])) }
+    }
+
     @parts.swap_remove(path)
     _ = @read_part(folder, path)
   }
@@ -230,8 +254,10 @@ fn conclude(
     return :incomplete("{folder.error(path, :busy)}")
   }
 
+  // The time is read after what it describes, so a change partway through still shows in it.
+  modified = if draft.ignored.patterns.is_empty() { own_stat(folder).modified } else { blank_time }
   Draft { parts, pages, .. } = take draft
-  :complete(Contents { parts, pages, modified: own_stat(folder).modified })
+  :complete(Contents { parts, pages, modified })
 }
 
 // Opening a leased file asks its holder to give the lease up, and would then block every task for
@@ -248,6 +274,7 @@ fn Draft.read_list(edit self, folder: io.Folder) {
   {
     file = @unless_leased(page_list, () => folder.open(page_list)) else return
     @pages = parse_page_list(file.read_all(max_list_bytes))
+    @ignored = Ignored(@ignored.patterns, @pages)
   } catch e {
     match e.reason {
       :missing => {}
@@ -264,7 +291,7 @@ fn Draft.read_part(edit self, folder: io.Folder, path: Str) -> system.FileKind? 
   has_writer =
     @checks_writers and @unless_leased(path, () => folder.is_open_for_writing(path) == true) == true
   found = try file_details.metadata_in(folder, path)
-  @parts[path] = Part {
+  part = Part {
     id: FileId { device: found.device, inode: found.inode },
     kind: found.kind,
     size: found.size,
@@ -272,6 +299,12 @@ fn Draft.read_part(edit self, folder: io.Folder, path: Str) -> system.FileKind? 
     changed: found.changed,
     links: found.links,
     has_writer,
+  }
+
+  @parts[path] = if part.kind is :folder and not @ignored.patterns.is_empty() {
+    Part { ..part, size: 0, modified: blank_time, changed: blank_time, links: 1 }
+  } else {
+    part
   }
 
   found.kind

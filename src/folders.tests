@@ -1,8 +1,8 @@
 import sim
 import system { FakeDisk }
 import tasks
-import ./inspection { Writers, delays }
-import ./leases { Holders, LeasedDisk, Leases, take_lease }
+import ./inspection { Delay, Writers, delays }
+import ./leases { Holders, LeasedDisk, LeasedFileInfo, Leases, take_lease }
 
 fn disk_with_a_bundle() -> FakeDisk {
   var disk = FakeDisk.new()
@@ -196,5 +196,61 @@ test "a bundle that's renamed again and again is still read, unless that never s
     } else {
       expect found == Found { name: "name-0", reading: before.values()[0].reading }
     }
+  }
+}
+
+// This also asks Linux about the writers.
+fn survey_ignoring(pattern: Str) -> Survey {
+  scans = io.Folder.open_to_read("scans")
+  survey(scans, Set.of(bundle_names(scans).keys()), patterns: [Pattern(pattern)])
+}
+
+fn reading_without(pattern: Str) -> Reading { survey_ignoring(pattern).found.values()[0].reading }
+
+test "a bundle looks the same whatever is ignored in it, even if that's open or can't be read" {
+  before = reading_without("*.tmp")
+  expect delays(before, Writers {}).is_empty()
+  _ = tasks.sleep(1s)
+  folder = each("scans/one", "scans/one/maps")
+  place = io.Folder.open_to_edit(system.any_path(folder))
+  _lock = place.open_to_write("lock.tmp")
+  place.make_folders("small.tmp/large")
+  place.save("small.tmp/large/a.png", "ink")
+  place.make_folders("private.tmp")
+  Fs.denied = ["{folder}/private.tmp"]
+  expect reading_without("*.tmp") == before
+
+  place.rename("small.tmp", "small")
+  expect reading_without("*.tmp") != before
+}
+
+test "a listed page counts, whatever the patterns say" {
+  pattern = each("*", "b", "maps")
+  expect delays(reading_without(pattern), Writers {}).is_empty()
+  page = io.open_to_write("scans/one/maps/b")
+  expect delays(reading_without(pattern), Writers {}) == [Delay.open("maps/b", :unidentified)]
+  page.close()
+  io.remove("scans/one/maps/b")
+  expect delays(reading_without(pattern), Writers {}) == [Delay.missing("maps/b")]
+}
+
+test "and so it does if the list was leased when the folder was read" {
+  io.save("scans/one/maps/Thumbs.db", "")
+  before = survey_ignoring("*").found
+  with Leases = Holders.new(), Disk = LeasedDisk {} {
+    take_lease("scans/one/pages.txt", 100ms)
+    waiting = survey_ignoring("*")
+    expect waiting.drafts.size == 1
+    _ = tasks.sleep(1s)
+    expect resume(io.Folder.open_to_read("scans"), waiting).found == before
+  }
+}
+
+test "a lease on an ignored file isn't waited for" {
+  before = reading_without("Thumbs.db")
+  io.save("scans/one/Thumbs.db", "")
+  with Leases = Holders.new(), FileInfo = LeasedFileInfo {} {
+    take_lease("scans/one/Thumbs.db", 1h)
+    expect reading_without("Thumbs.db") == before
   }
 }

@@ -9,8 +9,8 @@ pub data FileId { device: Int, inode: Int }
 
 pub fn FileId.of(stat: Stat) -> FileId { FileId { device: stat.device, inode: stat.inode } }
 
-// Anything below a bundle's folder, whether or not it's a listed page. It has no time of last
-// access, since reading a bundle mustn't count as changing it.
+// Anything below a bundle's folder that isn't ignored, whether or not it's a listed page. It has no
+// time of last access, since reading a bundle mustn't count as changing it.
 pub data Part {
   id: FileId,
   kind: FileKind,
@@ -21,7 +21,8 @@ pub data Part {
   has_writer: Bool = false,  // Linux was asked, and said that some program has it open for writing.
 }
 
-// Two of these are equal if nothing happened to the bundle in between.
+// Two of these are equal if nothing happened to the bundle in between. With --ignore, the times,
+// sizes and links of its folders are blank, since an ignored name changes them as any other does.
 pub data Contents {
   parts: Map<Text, Part>,  // by their paths in the bundle
   pages: List<Text>,       // the paths in the page list
