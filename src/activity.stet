@@ -9,8 +9,10 @@
 // If events are lost, any watched bundle may have been touched. If a folder can't be watched at
 // all, the program carries on with the inspections alone, or it might never announce that bundle.
 import io
+import system
 import tasks
 import unix { Watch }
+import ./ignored { Ignored, Pattern }
 import ./inspection { Contents, FileId }
 
 // The bundles that were touched, and those with a watch on something that was moved or removed.
@@ -18,23 +20,29 @@ pub data Heard { touched: Set<FileId> = Set(), moved: Set<FileId> = Set() }
 
 pub type Activity {
   scans: Path,
+  patterns: List<Pattern>,
   watcher: unix.Watcher? = none,
-  owners: Map<Int, Set<FileId>> = Map(),  // the bundles that each watch is for
-  watched: Set<FileId> = Set(),           // the bundles that have all their watches
+  // The bundles that each watch is for, with its path in each.
+  owners: Map<Int, Map<FileId, Text>> = Map(),
+  ignored: Map<FileId, Ignored> = Map(),
+  watched: Set<FileId> = Set(),  // the bundles that have all their watches
   has_warned: Bool = false,
   warning: Text? = none,
 }
 
-pub fn Activity.new(scans: Path) -> Activity { Activity { scans } }
+pub fn Activity.new(scans: Path, patterns: [Pattern] = []) -> Activity {
+  Activity { scans, patterns }
+}
 
 // Returns the warning that a bundle couldn't be watched. There's only one in a run.
 pub fn Activity.take_warning(edit self) -> Text? { @warning.take() }
 
 // Stops watching all the other bundles, and ignores what has yet to be read about them.
 pub fn Activity.keep_only(edit self, bundles: Set<FileId>) {
+  @ignored.retain((id, _) => bundles.has(id))
   watcher = @watcher else return
   for watch, edit owners in @owners {
-    owners.retain(id => bundles.has(id))
+    owners.retain((id, _) => bundles.has(id))
 
     // This only fails if the watch has already ended with its file or folder.
     if owners.is_empty() { _ = Watch.remove(watcher, watch) }
@@ -48,18 +56,17 @@ pub fn Activity.keep_only(edit self, bundles: Set<FileId>) {
 // no longer where the inspection found it.
 pub fn Activity.watch(edit self, id: FileId, name: Str, contents: Contents) -> Bool {
   if @watched.has(id) { return true }
+  @ignored[id] = Ignored(@patterns, contents.pages)
   {
-    if not @add_watch(name, id, owner: id) { return false }
+    if not @add_watch(name, "", id, owner: id) { return false }
     for path, part in contents.parts {
-      if part.kind is :folder and not @add_watch("{name}/{path}", part.id, owner: id) {
-        return false
-      }
+      if part.kind is :folder and not @add_watch(name, path, part.id, owner: id) { return false }
     }
 
     // These come last, since one that can't be read can't be watched.
     for path, part in contents.parts {
       is_linked = part.kind is :file and part.links > 1
-      if is_linked and not @add_watch("{name}/{path}", part.id, owner: id) { return false }
+      if is_linked and not @add_watch(name, path, part.id, owner: id) { return false }
     }
 
     @watched.add(id)
@@ -75,8 +82,8 @@ pub fn Activity.watch(edit self, id: FileId, name: Str, contents: Contents) -> B
 }
 
 // A watch can only be added by name, so this checks before and after that it's the right one's.
-fn Activity.add_watch(edit self, below: Str, target: FileId, owner: FileId) -> Bool {
-  path = @scans.inside(below) else fail io.error(@scans, :invalid)
+fn Activity.add_watch(edit self, name: Str, part: Str, target: FileId, owner: FileId) -> Bool {
+  path = @path_of(name, part)
   if @watcher is none { @watcher = open_watcher(path) }
   watcher = @watcher else panic("it has just been opened")
 
@@ -87,12 +94,18 @@ fn Activity.add_watch(edit self, below: Str, target: FileId, owner: FileId) -> B
   }
 
   if leads_to(path, target) catch _ { false } {
-    @owners.get_or_insert(watch, Set()).add(owner)
+    @owners.get_or_insert(watch, Map()).put(owner, part)
     return true
   }
 
   if not @owners.has(watch) { _ = Watch.remove(watcher, watch) }
   false
+}
+
+// An empty `part` is the bundle's own folder.
+fn Activity.path_of(self, name: Str, part: Str) -> Path {
+  @scans.inside(if part.is_empty() { "{name}" } else { "{name}/{part}" })
+    else fail io.error(@scans, :invalid)
 }
 
 fn open_watcher(path: Path) -> unix.Watcher {
@@ -114,7 +127,7 @@ pub fn Activity.wait(edit self, time: Duration, max_batches: Int = 1) -> Heard {
     changes = @next_batch(if batch == 0 { time } else { 1ms })
     if changes.is_empty() { break }
     if changes.any(change => change.kind is :events_lost) {
-      for _, owners in @owners { heard.touched.add_all(owners) }
+      for _, owners in @owners { heard.touched.extend(owners.keys()) }
       @start_over()
       break
     }
@@ -142,7 +155,12 @@ fn Activity.next_batch(self, time: Duration) -> List<unix.Change> {
 // Drops all the watches at once, for the next inspection to place again. Removing each would queue
 // an event, and with enough of them, events would be lost in every round.
 fn Activity.start_over(edit self) {
-  self = Activity { scans: @scans, has_warned: @has_warned, warning: @warning }
+  self = Activity {
+    scans: @scans,
+    patterns: copy @patterns,
+    has_warned: @has_warned,
+    warning: @warning,
+  }
 }
 
 fn Activity.attribute(self, changes: [unix.Change], edit heard: Heard) {
@@ -150,10 +168,19 @@ fn Activity.attribute(self, changes: [unix.Change], edit heard: Heard) {
     owners = @owners.get(change.id) else continue
     match change.kind {
       // Despite this event's name, the watch goes on after a move.
-      :watch_ended => heard.moved.add_all(owners)
+      :watch_ended => heard.moved.extend(owners.keys())
       // A bundle's own folder isn't one of its parts, and a subfolder is reported by its name too.
       :metadata_changed if change.is_folder and change.name.is_empty() => {}
-      else => heard.touched.add_all(owners)
+      else => for id, folder in owners {
+        if not @ignores(id, folder, change.name) { heard.touched.add(id) }
+      }
     }
   }
+}
+
+// An event with no name is about the watched part itself.
+fn Activity.ignores(self, id: FileId, folder: Str, raw_name: [u8]) -> Bool {
+  if @patterns.is_empty() or raw_name.is_empty() { return false }
+  name = system.decode_file_name(raw_name)
+  @ignored[id].has(if folder.is_empty() { name } else { "{folder}/{name}" })
 }

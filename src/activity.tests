@@ -14,8 +14,12 @@ fn new_bundle(name: Str) -> Sighting {
   inspect(name)
 }
 
-fn inspect(name: Str) -> Sighting {
-  for id, found in folders.survey(io.Folder.open_to_read("scans"), Set()).found {
+fn inspect(name: Str, patterns: [Pattern] = []) -> Sighting {
+  for id, found in folders.survey(
+    io.Folder.open_to_read("scans"),
+    Set(),
+    patterns: patterns,
+  ).found {
     if found.name == name and found.reading is :complete(contents) {
       return Sighting { id, name, contents }
     }
@@ -99,6 +103,80 @@ test "the watches hear of a change to the parts exactly when an inspection finds
       == (later.contents.parts != earlier.contents.parts)
     earlier = later
   }
+}
+
+table Ignoring | pattern: Str {
+  the_spares   | "spare"
+  a_page       | "a"
+  its_folder   | "maps"
+  everything   | "*"
+}
+
+test "whatever is ignored, they hear of a change to the rest, and of no other" (
+  deeds: Deeds,
+  ignoring: Ignoring,
+) {
+  _ = new_bundle("one")
+  io.save("scans/one/pages.txt", "maps/a\n")
+  patterns = [Pattern(ignoring.pattern)]
+  var held = List<io.File>()
+  for (deed, place) in deeds {
+    var activity = Activity("scans", patterns)
+    earlier = inspect("one", patterns)
+    expect activity.follow(earlier)
+    _ = tasks.sleep(1s)
+    is_done = {
+      attempt(deed, place, edit held)
+      true
+    } catch _ {
+      false
+    }
+
+    is_changed = inspect("one", patterns).contents != earlier.contents
+
+    // Only the watches tell of a subfolder's own mode and times.
+    is_folder_changed = is_done
+      and deed is :chmod | :set_times
+      and io.stat_no_follow(path_of(place)) is some(stat)
+      and earlier.contents.parts.any(
+        (_, part) => part.id == FileId.of(stat) and part.kind is :folder
+      )
+    expect activity.wait(1s).touched.has(earlier.id) == (is_changed or is_folder_changed)
+  }
+}
+
+test "a name that came and went is heard of, unless it's ignored" {
+  _ = new_bundle("one")
+  patterns = [Pattern("*.tmp")]
+  var activity = Activity("scans", patterns)
+  expect activity.follow(inspect("one", patterns))
+  (first, second) = (each("a.tmp", "draft"), each("maps/b.tmp", "maps/draft"))
+  folder = io.Folder.open_to_edit("scans/one")
+  folder.open_to_write(first).close()
+  folder.rename(first, second)
+  folder.remove(second)
+  expect activity.wait(1s).touched.is_empty() == (first == "a.tmp" and second == "maps/b.tmp")
+}
+
+test "a page's other name is no cover for its writer, even if every name is ignored" {
+  _ = new_bundle("one")
+  io.save("scans/one/pages.txt", "maps/a\n")
+  file_details.make_hard_link("scans/one/maps/a", "scans/one/alias")
+  var activity = Activity("scans", [Pattern("*")])
+  one = inspect("one", [Pattern("*")])
+  expect activity.follow(one)
+  io.open_to_write("scans/one/alias").close()
+  expect activity.wait(1s).touched.keys() == [one.id]
+}
+
+test "the patterns still apply after events were lost" {
+  _ = new_bundle("one")
+  var activity = Activity("scans", [Pattern("a")])
+  one = inspect("one", [Pattern("a")])
+  expect activity.follow(one)
+  Watch.read.answer_next(:failed(:other))
+  expect activity.wait(1s).touched.keys() == [one.id]
+  expect activity.follow(one) and activity.hear_touch("one").is_empty()
 }
 
 type Alias = outside | in_left | in_right
