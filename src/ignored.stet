@@ -5,6 +5,9 @@ import ./inspection { page_list }
 // Matches a whole name. Only `*` is special.
 pub type Pattern { wildcard: Text }
 
+// No name is empty or has a slash, so such a pattern would be a mistake.
+pub fn is_pattern(text: Str) -> Bool { not text.is_empty() and not text.has('/') }
+
 pub fn Pattern.new(text: Str) -> Pattern {
   Pattern { wildcard: text.replace("\\", "\\\\").replace("?", "\\?") }
 }

@@ -6,6 +6,7 @@ import io
 import sockets
 import ./bundle { QuietPeriod }
 import ./check { Check }
+import ./ignored { Pattern }
 import ./journal { Line }
 import ./notices { Notices }
 import ./software { Software }
@@ -15,21 +16,25 @@ import ./watcher { Timing, Watcher }
 // Runs a scanning program, and announces each bundle once that program and its helpers have
 // finished writing it.
 data Options {
-  scans: cli.File,           // has a folder for each bundle, with its pages listed in pages.txt
-  notices: cli.File,         // where to keep ready/ and waiting/
-  quiet: QuietPeriod = 10s,  // longer than any pause between two helpers
-  every: Interval = 500ms,   // the pause between inspections
-  keep_watching: Bool,       // go on after the program and its helpers have ended
-  check: ShellLine?,         // a shell command that has to succeed in a bundle's folder
-  check_limit: Interval?,    // how long one check may take (60s by default)
+  scans: cli.File,            // has a folder for each bundle, with its pages listed in pages.txt
+  notices: cli.File,          // where to keep ready/ and waiting/
+  quiet: QuietPeriod = 10s,   // longer than any pause between two helpers
+  every: Interval = 500ms,    // the pause between inspections
+  keep_watching: Bool,        // go on after the program and its helpers have ended
+  check: ShellLine?,          // a shell command that has to succeed in a bundle's folder
+  check_limit: Interval?,     // how long one check may take (60s by default)
+  ignore: List<cli.AnyText>,  // a name in a bundle that doesn't count, with * for any characters
   program: cli.Setting,
   arguments: cli.Rest,
-} where check is not none or check_limit is none, "--check-limit needs --check"
+}
+  where check is not none or check_limit is none, "--check-limit needs --check",
+    ignore.all(given => ignored.is_pattern(given.text())), "--ignore can't be empty, or have a /"
 
 Options is cli.Cli {
   scans as "--scans FOLDER"
   notices as "--notices FOLDER"
   check as "--check COMMAND"
+  ignore as "--ignore PATTERN"
   program as "PROGRAM"
   arguments as "ARGUMENT"
 }
@@ -68,6 +73,7 @@ fn watch(
   notices_folder: Path,
   command: Command,
   check: Check?,
+  patterns: [Pattern],
   timing: Timing,
   say: fn(Line),
 ) -> u8 {
@@ -83,7 +89,7 @@ fn watch(
   board = withdraw_old_notices(notices_folder, say)
   _ = io.Folder.open_to_read(scans)
   software = Software.start(command, is_beside_checks: check is not none)
-  var watching = Watcher(scans, timing, software, board, check)
+  var watching = Watcher(scans, timing, software, board, check, patterns)
   watching.run(say).exit_code
 }
 
@@ -95,6 +101,7 @@ fn main() -> u8 {
     limit: options.check_limit else default_check_limit,
   })
 
+  patterns = options.ignore.map(given => Pattern(given.text()))
   timing = Timing {
     quiet: options.quiet,
     interval: options.every,
@@ -103,7 +110,15 @@ fn main() -> u8 {
 
   (exit_code, received) = sockets.until_signal([:int, :term, :hup, :quit], 10s, () => {
     journal.with_printer(say => {
-      watch(options.scans.path(), options.notices.path(), command, check, timing, say) catch e {
+      watch(
+        options.scans.path(),
+        options.notices.path(),
+        command,
+        check,
+        patterns,
+        timing,
+        say,
+      ) catch e {
         io.report(2, "finished-scan: {e}")
       }
     })

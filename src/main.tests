@@ -554,3 +554,60 @@ test "a passed bundle's own reader only delays it until it answers, or is found 
     })
   }
 }
+
+// The bundle "one" is finished.
+fn prepare_ignoring(patterns: [Text]) {
+  sim.set_max_delay(0ms)
+  prepare()
+  io.save("scans/one/b", "ink")
+  Env.arguments = ["--scans", "scans", "--notices", "out"]
+  for pattern in patterns { Env.arguments.extend(["--ignore", pattern]) }
+  Env.arguments.push("scan")
+}
+
+test "a pattern can't be empty or have a slash" {
+  prepare_ignoring(["Thumbs.db", each("", "/", "plans/Thumbs.db", "thumbnails/")])
+  expect main() == 2 and Exec.calls.is_empty() and Log.lines[0].contains("--ignore")
+}
+
+test "but it may be a space, or begin with a dash" {
+  name = each(" ", "-lock", "--quiet")
+  prepare_ignoring([name])
+  beside_main(() => {
+    expect ready_after(11s) == ["one"]
+    touch("one/{name}")
+    expect ready_after(1m) == ["one"] and printed() == [settling, "ready one"]
+  })
+}
+
+test "a pattern that matches a listed page or the list hides nothing that's done to it" {
+  prepare_ignoring(["*"])
+  file = each("b", "pages.txt")
+  beside_main(() => {
+    expect ready_after(11_100ms) == ["one"]
+    touch("one/{file}")
+    expect ready_after(10ms).is_empty() and ready_after(9s).is_empty()
+    expect ready_after(2s) == ["one"]
+
+    add_process(10, "stamp")
+    open_file(10, 3, "scans/one/{file}", "02")
+    expect ready_after(1m).is_empty() and io.read_text("out/waiting/one").contains("stamp")
+    close_file(10, 3)
+    io.remove("scans/one/{file}")
+    expect ready_after(1m).is_empty()
+  })
+}
+
+test "an ignored file neither kills a check nor discards its verdict" {
+  code = each(0, 1)
+  prepare_check(Script { steps: [:sleep(20s)], code }, ["--ignore", "*.tmp"])
+  beside_main(() => {
+    for number in 0..20 {
+      _ = tasks.sleep(3s)
+      touch("one/{number}.tmp")
+    }
+
+    expect ready_after(1m).size == 1 - code and printed().size == 3
+    expect checks_started() == 1 and Exec.signals.is_empty()
+  })
+}

@@ -5,6 +5,7 @@ import ./activity { Activity }
 import ./bundle { QuietPeriod, Span }
 import ./check { Check }
 import ./folders { Draft, Survey }
+import ./ignored { Pattern }
 import ./inspection { FileId, Found, Writers, delays }
 import ./journal { Line }
 import ./lineup { Checks, Lineup, Request }
@@ -36,6 +37,7 @@ pub type Watcher {
   scans: Path,
   timing: Timing,
   check: Check?,
+  patterns: List<Pattern>,
   software: Software,
   notices: Notices,
   tracker: Tracker,
@@ -53,6 +55,7 @@ pub fn Watcher.new(
   take software: Software,
   take notices: Notices,
   check: Check? = none,
+  patterns: [Pattern] = [],
 ) -> Watcher {
   claim result.timing == timing and result.tracker.needs_pass == (check is not none)
 
@@ -60,10 +63,11 @@ pub fn Watcher.new(
     scans,
     timing,
     check,
+    patterns,
     software,
     notices,
     tracker: Tracker(timing.quiet, needs_pass: check is not none),
-    activity: Activity(scans),
+    activity: Activity(scans, patterns),
   }
 }
 
@@ -164,7 +168,7 @@ fn Watcher.inspect(edit self, only: Set<FileId>? = none) -> (Round, List<Text>) 
 
   // Only that check opens the pages, so without it a lease on one would seem to have ended.
   to_check.extend(@kept.filter_map((id, draft) => if draft.checks_writers { id } else { none }))
-  survey = folders.survey(io.Folder.open_to_read(@scans), to_check, only) catch e {
+  survey = folders.survey(io.Folder.open_to_read(@scans), to_check, only, @patterns) catch e {
     problems.push("can't read the scans: {e}")
     Survey { found: @tracker.all_unreadable("{e}") }
   }
