@@ -8,8 +8,10 @@
 //
 // If events are lost, any watched bundle may have been touched. If a folder can't be watched at
 // all, the program carries on with the inspections alone, or it might never announce that bundle.
+// With --ignore those leave out the folders' times, so this module then compares them itself.
+import file_details
 import io
-import system
+import system { FileTime }
 import tasks
 import unix { Watch }
 import ./ignored { Ignored, Pattern }
@@ -26,6 +28,9 @@ pub type Activity {
   owners: Map<Int, Map<FileId, Text>> = Map(),
   ignored: Map<FileId, Ignored> = Map(),
   watched: Set<FileId> = Set(),  // the bundles that have all their watches
+  // For the bundles that lack a folder's watch, and those of them whose times have changed.
+  folder_times: Map<FileId, List<FileTime?>> = Map(),
+  stirred: Set<FileId> = Set(),
   has_warned: Bool = false,
   warning: Text? = none,
 }
@@ -40,6 +45,7 @@ pub fn Activity.take_warning(edit self) -> Text? { @warning.take() }
 // Stops watching all the other bundles, and ignores what has yet to be read about them.
 pub fn Activity.keep_only(edit self, bundles: Set<FileId>) {
   @ignored.retain((id, _) => bundles.has(id))
+  @folder_times.retain((id, _) => bundles.has(id))
   watcher = @watcher else return
   for watch, edit owners in @owners {
     owners.retain((id, _) => bundles.has(id))
@@ -57,11 +63,14 @@ pub fn Activity.keep_only(edit self, bundles: Set<FileId>) {
 pub fn Activity.watch(edit self, id: FileId, name: Str, contents: Contents) -> Bool {
   if @watched.has(id) { return true }
   @ignored[id] = Ignored(@patterns, contents.pages)
+  var has_every_folder = false
   {
     if not @add_watch(name, "", id, owner: id) { return false }
     for path, part in contents.parts {
       if part.kind is :folder and not @add_watch(name, path, part.id, owner: id) { return false }
     }
+
+    has_every_folder = true
 
     // These come last, since one that can't be read can't be watched.
     for path, part in contents.parts {
@@ -78,7 +87,38 @@ pub fn Activity.watch(edit self, id: FileId, name: Str, contents: Contents) -> B
     }
   }
 
+  if not @patterns.is_empty() {
+    @compare_times(id, name, contents, is_last_time: has_every_folder)
+  }
+
   true
+}
+
+// Nothing says which name changed a folder's time, so an ignored one counts here too.
+fn Activity.compare_times(
+  edit self,
+  id: FileId,
+  name: Str,
+  contents: Contents,
+  is_last_time: Bool,
+) {
+  earlier = @folder_times.swap_remove(id)
+  if earlier is none and is_last_time { return }
+
+  var times: List<FileTime?> = [@time_of(name, "")]
+  for path, part in contents.parts {
+    if part.kind is :folder { times.push(@time_of(name, path)) }
+  }
+
+  if earlier is some(known) and known != times { @stirred.add(id) }
+  if not is_last_time { @folder_times[id] = times }
+}
+
+// Returns none if it can't be read, which then counts as a change. A rename of the bundle's own
+// folder isn't one, but sets its `changed`.
+fn Activity.time_of(self, name: Str, folder: Str) -> FileTime? {
+  found = try (file_details.metadata(@path_of(name, folder), false) catch _ { none })
+  if folder.is_empty() { found.modified } else { found.changed }
 }
 
 // A watch can only be added by name, so this checks before and after that it's the right one's.
@@ -122,7 +162,7 @@ fn leads_to(path: Path, target: FileId) -> Bool {
 // Waits for at most `time`, and returns as soon as there's anything to tell. Linux hands over its
 // events a batch at a time, and any beyond `max_batches` are left for the next call.
 pub fn Activity.wait(edit self, time: Duration, max_batches: Int = 1) -> Heard {
-  var heard = Heard {}
+  var heard = Heard { touched: replace(edit @stirred, Set()) }
   for batch in 0..max_batches {
     changes = @next_batch(if batch == 0 { time } else { 1ms })
     if changes.is_empty() { break }
@@ -158,6 +198,7 @@ fn Activity.start_over(edit self) {
   self = Activity {
     scans: @scans,
     patterns: copy @patterns,
+    folder_times: copy @folder_times,
     has_warned: @has_warned,
     warning: @warning,
   }

@@ -275,3 +275,15 @@ test "the watches start again after their events couldn't be read" {
   expect activity.wait(1s) == Heard { touched: Set.of([one.id]) }
   expect activity.follow(one) and activity.hear_touch("one") == [one.id]
 }
+
+test "an ignored name is no touch if only a linked file lacks its watch" {
+  _ = new_bundle("one")
+  file_details.make_hard_link("scans/one/maps/a", "elsewhere")
+  var activity = Activity("scans", [Pattern("*.tmp")])
+  Fs.max_watches = 2
+  one = inspect("one", [Pattern("*.tmp")])
+  expect activity.follow(one) and activity.take_warning() is not none
+  _ = tasks.sleep(1s)
+  io.open_to_write("scans/one/lock.tmp").close()
+  expect activity.follow(one) and activity.wait(1s).touched.is_empty()
+}

@@ -611,3 +611,28 @@ test "an ignored file neither kills a check nor discards its verdict" {
     expect checks_started() == 1 and Exec.signals.is_empty()
   })
 }
+
+test "with --ignore, a bundle that can't be watched still goes by its folders' times" {
+  prepare_ignoring(["Thumbs.db"])
+  io.make_folders("scans/one/maps")
+  io.save("scans/one/Thumbs.db", "")
+  Fs.max_watches = each(0, 1)
+  draft: Path = each("scans/one/draft", "scans/one/maps/draft")
+  finds_room = each(true, false)
+  beside_main(() => {
+    expect ready_after(11s) == ["one"]
+    io.open_to_write("scans/one/Thumbs.db").add("ink")
+    io.rename("scans/one", "scans/two")
+    expect ready_after(1s) == ["two"]
+    io.rename("scans/two", "scans/one")
+    expect ready_after(1100ms) == ["one"]
+
+    io.save(draft, "", durable: false)
+    io.remove(draft, durable: false)
+    if finds_room { Fs.max_watches = none }
+    expect ready_after(1s).is_empty() and ready_after(8s).is_empty() and ready_after(3s) == ["one"]
+
+    io.remove("scans/one/Thumbs.db")
+    expect ready_after(1s).size == if finds_room { 1 } else { 0 }
+  })
+}
