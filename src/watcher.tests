@@ -49,6 +49,10 @@ type Action =
 type Pause = no_time | moment | into_inspection | part_of_quiet | all_of_quiet
 type History = List<(Name, Action, Pause)> where it.size <= 16
 
+// What a viewer does in every bundle, after a step of the history. The rules take no note of it.
+type Viewing = save_thumbnails | hold_lock_file | rename_lock_file | clean_up
+type Viewings = List<Viewing> where 1 <= it.size <= 4
+
 type Hold { holder: Holder, file: io.File }
 
 // What the rules need to know of one bundle, which lists the page maps/a.
@@ -72,6 +76,7 @@ type Office {
   checker: Checker? = none,
   folders: Map<Name, Folder> = Map(),
   made: Int = 0,
+  lock_files: List<io.File> = [],
 }
 
 fn page_of(name: Name) -> Text { "{name.name}/maps/a" }
@@ -175,6 +180,26 @@ fn Office.move(edit self, from: Name, to: Name) {
   for name in [from, to] { @show_descriptor(name) }
 }
 
+fn Office.view(edit self, viewing: Viewing) {
+  for name in @folders.keys() {
+    (lock, thumbnails) = ("{name.name}/.~lock.a#", "{name.name}/maps/.thumbnails")
+    match viewing {
+      :save_thumbnails => {
+        @scans.make_folders(thumbnails, durable: false)
+        @scans.save("{thumbnails}/a", "ink", durable: false)
+      }
+      :hold_lock_file => @lock_files.push(@scans.open_to_write(lock, durable: false))
+      :rename_lock_file => if @scans.exists(lock) {
+        @scans.rename(lock, "{name.name}/maps/.~lock.b#", durable: false)
+      }
+      :clean_up => {
+        @scans.remove_tree(thumbnails, durable: false)
+        @scans.remove(lock, durable: false)
+      }
+    }
+  }
+}
+
 // Lets time pass, and checks the notices all through it, once they've had time to catch up.
 fn Office.wait(self, time: Duration) {
   deadline = Clock.monotonic() + time
@@ -251,12 +276,13 @@ fn Office.pause(self, pause: Pause) {
 }
 
 // It begins with two bundles that are ready, and ends with time for any others to settle.
-fn play(history: History, checker: Checker? = none) {
+fn play(history: History, checker: Checker? = none, viewings: [Viewing] = []) {
   var office = Office { scans: io.Folder.open_to_edit("scans"), checker }
   for name in [Name.left, :middle] { office.act(name, :write) }
   office.pause(:all_of_quiet)
-  for (name, action, pause) in history {
+  for step, (name, action, pause) in history {
     office.act(name, action)
+    if not viewings.is_empty() { office.view(viewings[step % viewings.size]) }
     office.pause(pause)
   }
 
@@ -264,7 +290,11 @@ fn play(history: History, checker: Checker? = none) {
 }
 
 // The watcher's events go to the log.
-fn watch_during(scene: concurrent fn() fails io.Error, check_script: Script? = none) {
+fn watch_during(
+  scene: concurrent fn() fails io.Error,
+  check_script: Script? = none,
+  patterns: [Pattern] = [],
+) {
   add_thread(own_pid, own_pid)
   Exec.register("scan", Script { steps: [:sleep(1h)] })
   io.make_folders("scans")
@@ -275,7 +305,7 @@ fn watch_during(scene: concurrent fn() fails io.Error, check_script: Script? = n
   timing = Timing { quiet, interval, keeps_watching: false }
   if check_script is some(script) { Exec.register("check", script) }
   check = check_script.map(_ => Check { command: exec.any_program("check"), limit: 1m })
-  var watcher = Watcher("scans", timing, software, Notices.open("out"), check)
+  var watcher = Watcher("scans", timing, software, Notices.open("out"), check, patterns)
   _ = tasks.cancel_when(
     () => watcher.run(line => if line is :event(event) { Log.line(system.unquoted_line(event)) }),
     () => scene() catch e { panic("the scene failed: {e}") },
@@ -297,6 +327,20 @@ test "and with checks that are under way" (history: History, checker: Checker, i
   sim.set_max_delay(if is_slow { 2ms } else { 0ms })
   script = Script { steps: [:sleep(checker.takes)], code: checker.code }
   watch_during(() => play(history, checker), script)
+}
+
+test "and with a viewer whose files are ignored" (
+  history: History,
+  viewings: Viewings,
+  checker: Checker?,
+  covers_the_page: Bool,
+) {
+  set_time_limit(120s)
+  sim.set_max_delay(0ms)
+  var patterns: List<Pattern> = [Pattern(".~lock.*#"), Pattern("*thumbnails")]
+  if covers_the_page { patterns.push(Pattern("maps")) }
+  script = checker.map(it => Script { steps: [:sleep(it.takes)], code: it.code })
+  watch_during(() => play(history, checker, viewings), script, patterns)
 }
 
 test "a bundle that's renamed twice in one inspection keeps its quiet time" {
