@@ -24,6 +24,9 @@ pub type Ignored {
 }
 
 pub fn Ignored.new(patterns: [Pattern], pages: [Text]) -> Ignored {
+  claim result.patterns.size == patterns.size
+  claim every page in pages { not result.has(page) }
+
   covered = pages.filter_map(page => if covers(patterns, page) { "{page}/" } else { none })
   Ignored { patterns, spared: covered.sorted() }
 }
