@@ -17,6 +17,9 @@ import unix { Watch }
 import ./ignored { Ignored, Pattern }
 import ./inspection { Contents, FileId }
 
+// A batch that Linux has filled has more events than this, even if every name is long.
+const large_batch = 200
+
 // The bundles that were touched, and those with a watch on something that was moved or removed.
 pub data Heard { touched: Set<FileId> = Set(), moved: Set<FileId> = Set() }
 
@@ -31,6 +34,7 @@ pub type Activity {
   // For the bundles that lack a folder's watch, and those of them whose times have changed.
   folder_times: Map<FileId, List<FileTime?>> = Map(),
   stirred: Set<FileId> = Set(),
+  is_behind: Bool = false,  // The latest batch was a large one.
   has_warned: Bool = false,
   warning: Text? = none,
 }
@@ -165,6 +169,7 @@ pub fn Activity.wait(edit self, time: Duration, max_batches: Int = 1) -> Heard {
   var heard = Heard { touched: replace(edit @stirred, Set()) }
   for batch in 0..max_batches {
     changes = @next_batch(if batch == 0 { time } else { 1ms })
+    @is_behind = changes.size > large_batch
     if changes.is_empty() { break }
     if changes.any(change => change.kind is :events_lost) {
       for _, owners in @owners { heard.touched.extend(owners.keys()) }
@@ -177,6 +182,9 @@ pub fn Activity.wait(edit self, time: Duration, max_batches: Int = 1) -> Heard {
 
   heard
 }
+
+// Whether to read on at once. Lost events would turn a viewer's ignored ones into touches.
+pub fn Activity.must_catch_up(self) -> Bool { @is_behind and not @patterns.is_empty() }
 
 // Unlike a deadline, the sleep can't end before the events that are already queued have been read.
 fn Activity.next_batch(self, time: Duration) -> List<unix.Change> {

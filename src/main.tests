@@ -636,3 +636,17 @@ test "with --ignore, a bundle that can't be watched still goes by its folders' t
     expect ready_after(1s).size == if finds_room { 1 } else { 0 }
   })
 }
+
+test "a busy viewer's events are read as fast as they come, so Linux needn't drop any" {
+  prepare_ignoring(["*.tmp"])
+  with Watch = Batches { size: 250 } {
+    beside_main(() => {
+      expect ready_after(11_100ms) == ["one"]
+      files = ["a", "b"].map(name => io.open_to_write("scans/one/{name}.tmp", durable: false))
+      for turn in 0..2000 { files[turn % 2].write_at(0, "x") }
+      expect ready_after(15ms) == ["one"]
+      touch("one/a")
+      expect ready_after(15ms).is_empty()
+    })
+  }
+}

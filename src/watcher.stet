@@ -339,6 +339,7 @@ fn Watcher.pause(edit self, deadline: MonotonicTime, say: fn(Line)) {
     if time <= 0s or @tracker.needs_inspection() { return }
     if Checks.has_verdicts() { continue }
     if tasks.cancel_on_wake(lineup.verdict_given, () => @listen(time)) { @publish([], say) }
+    if @activity.must_catch_up() { continue }
 
     // Events gather meanwhile, so that a busy helper doesn't wake this program for every write.
     _ = tasks.sleep(min(10ms, deadline - Clock.monotonic()))
