@@ -6,6 +6,7 @@ they have finished writing it. It needs Linux, with /proc.
 A bundle is a folder in the scans folder, with a file pages.txt that names one page on each line.
 It has settled when every listed page is there, nothing in it is open for writing, and it has stayed
 that way, unchanged, for a quiet period. It's then ready, unless `--check` gives it a test to pass.
+Files that `--ignore` names don't count.
 
 That pages.txt may have at most 1,048,576 bytes, counting blank lines and all else that's ignored.
 A larger one isn't used, and its bundle waits until it's short enough. Other files have no limit,
@@ -43,6 +44,7 @@ Clerks and their programs look in the notices folder, and skip names that begin 
 | `--keep-watching` | | Go on until stopped, even after the software has ended |
 | `--check` | | A shell command that a settled bundle has to pass. See below |
 | `--check-limit` | 60s | How long a check may run before it's killed, and has failed |
+| `--ignore` | | A pattern for names in a bundle that don't count. It may be repeated. See below |
 
 Without `--keep-watching`, it exits once the software has ended and nothing is left to settle or
 to check, and the notices stay. The exit code is 0 if every bundle is ready, 1 if one isn't or there
@@ -52,6 +54,25 @@ SIGTERM, SIGINT, SIGHUP or SIGQUIT withdraws all the notices, kills the checks, 
 scanning program, and then ends this one by that signal. After any other fatal signal, a crash or a
 power failure, notices stay until the next start, so have a service manager restart it. Every start
 withdraws the old notices, and each bundle then has to settle, and be checked, again.
+
+## Ignoring the files that viewers leave
+A viewer that saves a lock file or thumbnails beside the pages has changed the bundle, and its
+notice is withdrawn. To prevent that, name those files:
+
+    out/finished-scan --scans scans --notices notices \
+      --ignore Thumbs.db --ignore '.~lock.*#' scanning-program
+
+A file, link or folder at any depth in a bundle is ignored if its whole name matches a pattern, and
+so is everything below such a folder. `*` stands for any run of characters, even an empty one or a
+leading dot. Every other character stands for itself, and case matters. A pattern can't be empty or
+have a `/`, and the name of a bundle's own folder isn't matched.
+
+Anybody may create, change, remove or hold open what's ignored, and it needn't be readable. But a
+rename from an ignored name to an ordinary one, or the other way, is a change.
+
+**pages.txt, the pages that it lists and the folders that lead to them are never ignored,** whatever
+the patterns say. An ignored name that comes or goes also still counts in a bundle that can't be
+watched, which is logged. And if Linux drops events, every bundle starts its quiet period again.
 
 ## Checking each bundle
 A helper that's killed halfway through a page, or that pauses for longer than the quiet period,
@@ -78,9 +99,10 @@ A verdict stands, even through a rename, until the bundle's quiet period restart
 check that's under way, as does removing the bundle or moving it away. To have a bundle checked
 again, touch one of its pages. Whatever a check has left running is killed when it ends.
 
-**A check may only read its bundle.** One that writes there, even a temporary file or a core dump,
-has changed the bundle like any other writer. It's killed, and runs again after another quiet
-period. If it always writes, the bundle is never announced, and the run doesn't end by itself.
+**A check may only write to its bundle under an ignored name.** One that writes anything else there,
+even a temporary file or a core dump, has changed the bundle like any other writer. It's killed, and
+runs again after another quiet period. If it always does so, the bundle is never announced, and the
+run doesn't end by itself.
 
 ## What's proved
 These hold for whatever the inspections and the watches report, and for any number of bundles.
@@ -110,6 +132,10 @@ These hold for whatever the inspections and the watches report, and for any numb
 - A check is asked for on just those bundles that have settled and have no verdict.
 - Of a check's output, what's kept between two reads is at most two lines of 200 characters, and
   three bytes.
+
+**Ignored names**
+- The test for whether a path is ignored never says so of pages.txt, of a page in the list that it
+  was given, or of anything if there are no patterns. Giving it the right list is only tested.
 
 **Long lists**
 - An inspection that finds a pages.txt of more than 1,048,576 bytes is never complete for that
@@ -144,6 +170,9 @@ That inspections are taken in the order of their times is checked on every call.
 - What the inspections and watches report: finding the helpers and their writers, telling readers
   from writers, reading the bundles and their lists, knowing a folder after a rename, and telling
   which bundle was touched or moved. So the rule that readers don't delay a bundle is only tested.
+- Matching the patterns, sparing a listed page's folders, and leaving what's ignored out of the
+  inspections and the events. So the rules that a viewer's ignored files disturb no bundle, and that
+  nothing has changed without `--ignore`, are only tested.
 - How long leases can hold up a notice, and that every wait for one ends before the next inspection.
 - Running the checks: that `--check` reaches the watcher, that each runs in the right folder and its
   verdict goes to that bundle, their order, the four places, the time limit, killing them, telling
@@ -156,9 +185,9 @@ That inspections are taken in the order of their times is checked on every call.
 
 The tests in src/ use a fake disk and a fake /proc. src/watcher.tests plays drawn histories of
 writes, holds, reads, renames, swaps and removals past the whole watcher, and compares its notices
-with the rules, with and without checks. It also times them among drawn crowds of readers with
-leases. The scripts in test/ need Python 3, and use real daemons, threads, mappings, leases,
-renames, checks and several helpers at once.
+with the rules, with and without checks and viewers. It also times them among drawn crowds of
+readers with leases. The scripts in test/ need Python 3, and use real daemons, threads, mappings,
+leases, renames, checks, viewers and several helpers at once.
 
 The notices are always a little behind. Linux doesn't report here that a page was opened, so a
 helper can reopen one after an inspection has looked at it. Any other change, or a rename, can come
