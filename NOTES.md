@@ -11,7 +11,7 @@
 ## Rules that must always hold
 1. A bundle is never announced while a listed page is missing.
 2. A bundle is never announced while a known writer holds any part of it open, whatever that part
-   has been renamed to.
+   has been renamed to. What's ignored isn't a part, even if it once was.
 3. A bundle is only announced after a whole quiet period. A change, a writer or an incomplete
    inspection starts that period again.
 4. A change to an announced bundle withdraws its notice.
