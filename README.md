@@ -105,37 +105,38 @@ runs again after another quiet period. If it always does so, the bundle is never
 run doesn't end by itself.
 
 ## What's proved
-These hold for whatever the inspections and the watches report, and for any number of bundles.
+The program learns about a bundle in two ways. It inspects it again and again, and in between, Linux
+reports when it's touched or moved. The proofs cover what the program makes of that, for any number
+of bundles. That it finds every writer and every change is only tested, and NOTES.md says which it
+can miss. If Linux drops events, that counts as a touch of every watched bundle.
 
 **When a bundle is ready**
 - It counts as ready only if its latest inspection was complete, and found a list with at least one
-  page, every listed page, and no writer on any part of it. An inspection that's waiting for a lease
-  on the bundle doesn't count yet, and leaves its state alone.
+  page, every listed page, and no writer on any part of it. While an inspection waits for a reader
+  to give up its lease (a kind of lock) on one of the bundle's files, the one before still counts.
 - Every inspection within the last quiet period found the same, with the same contents. So a change
   or an incomplete inspection ends a bundle's readiness.
-- It has settled once inspections have found it that way for a quiet period, unless it was reported
-  as touched meanwhile. One that moves before it can be watched counts as touched. Without a check,
-  it then counts as ready.
-- That period is the one that the watcher was given, and runs from the end of one inspection to the
-  beginning of another.
-- One that fails an inspection has at least one reason, and that inspection really found each of
-  them. Whether it lists every fault is only tested.
+- It has settled once inspections have found it that way for a quiet period, unless it was touched
+  meanwhile, or moved before it could be watched. Without a check, it then counts as ready.
+- The quiet period runs from the end of one inspection to the beginning of another.
+- A bundle that fails an inspection has at least one reason, and that inspection really found each
+  of them. Whether it lists every fault is only tested.
 
 **Checks**
-- If the watcher was given a check, a ready notice is only saved for a bundle with a pass that began
-  after its latest quiet period had run out. Every inspection from a quiet period before that check
-  found the same contents, up to one that began after the check had ended.
+- With a check, a bundle is only announced if it passed one that began after its latest quiet period
+  had run out. Every inspection found the same contents, from a quiet period before that check until
+  after it had ended.
 - A touch, a change or an incomplete inspection discards the verdict. Nothing else replaces it while
   the bundle is there, and a pass makes it ready at the first inspection that begins afterward and
   finds it unchanged.
-- A run of the check only gives a pass if it exited with code 0, and the verdict's times enclose it.
-- A check is asked for on just those bundles that have settled and have no verdict.
-- Of a check's output, what's kept between two reads is at most two lines of 200 characters, and
-  three bytes.
+- A check only passes if it exited with code 0.
+- The bundles that are queued for a check are just those that have settled and have no verdict.
+- The line that's kept from a check's output has at most 200 characters. That a flood of output
+  doesn't fill the memory is only tested.
 
 **Ignored names**
-- The test for whether a path is ignored never says so of pages.txt, of a page in the list that it
-  was given, or of anything if there are no patterns. Giving it the right list is only tested.
+- No pattern can make pages.txt or a listed page count as ignored, and without patterns nothing
+  does. That the right bundle's list is used for this is only tested.
 
 **Long lists**
 - An inspection that finds a pages.txt of more than 1,048,576 bytes is never complete for that
@@ -146,17 +147,17 @@ These hold for whatever the inspections and the watches report, and for any numb
 - Each inspection carries on the state of the same folder, whatever it's called now. Only a folder
   that the last inspection didn't find starts afresh, and none gets another's quiet time.
 - A reported touch ends that bundle's readiness and its quiet time, and changes no other bundle.
-- A reported move leaves a bundle's quiet time alone. If it has settled, it goes by no name, and so
-  is due no notice, until the next inspection.
+- A reported move leaves a bundle's quiet time alone. If it has settled, it's due no notice of
+  either kind until the next inspection has found its new name.
 
 **What clerks see**
 - A file is only saved in ready/ under the name of a bundle that's ready, and in waiting/ under the
-  name of one that isn't. Its text is made from that bundle's state. Bringing the notices up to date
-  never removes one that's still due. All of this holds even if the disk fails.
+  name of one that isn't. Bringing the notices up to date never removes one that's still due. Both
+  hold even if the disk fails.
 - After they've been brought up to date, every ready bundle has its file in ready/, every other one
   has its file in waiting/, and there are no other notices, unless a save or a removal failed. A
   save that fails doesn't stop a withdrawal. A name that two bundles seem to share is only
-  announced if both are ready. A bundle that goes by no name is left out of all this.
+  announced if both are ready. A settled bundle that has just moved has neither file.
 - Clearing the notices leaves none, unless a removal failed.
 - No other code in the program writes a file, apart from making the notices' folders and lock. The
   scanning program and the checks aren't covered.
@@ -167,6 +168,7 @@ which succeeds has done its job, and that nobody else changes the notices folder
 That inspections are taken in the order of their times is checked on every call.
 
 ## What's only tested
+- That `--quiet`, `--check` and the other options are passed on as they were given.
 - What the inspections and watches report: finding the helpers and their writers, telling readers
   from writers, reading the bundles and their lists, knowing a folder after a rename, and telling
   which bundle was touched or moved. So the rule that readers don't delay a bundle is only tested.
@@ -174,14 +176,15 @@ That inspections are taken in the order of their times is checked on every call.
   inspections and the events. So the rules that a viewer's ignored files disturb no bundle, and that
   nothing has changed without `--ignore`, are only tested.
 - How long leases can hold up a notice, and that every wait for one ends before the next inspection.
-- Running the checks: that `--check` reaches the watcher, that each runs in the right folder and its
-  verdict goes to that bundle, their order, the four places, the time limit, killing them, telling
-  them from helpers, and choosing the last line. So the rule that a check which hangs, crashes or
-  floods delays no other notice is only tested.
+- Running the checks: that each runs in the right folder and its verdict goes to that bundle, their
+  order, the four places, the time limit, killing them, telling them from helpers, and choosing the
+  last line. So the rule that a check which hangs, crashes or floods delays no other notice is only
+  tested.
 - That the queued events are read before an announcement, and that lost ones count as touches.
 - That the notices are brought up to date after each inspection, each verdict and each touch or
   move of a settled bundle, and cleared at the start and on a signal.
-- The notices' wording and file paths, the printed lines and the exit codes.
+- What the notices say, including a ready one's list of pages, and their file paths.
+- The printed lines and the exit codes.
 
 The tests in src/ use a fake disk and a fake /proc. src/watcher.tests plays drawn histories of
 writes, holds, reads, renames, swaps and removals past the whole watcher, and compares its notices
