@@ -1,12 +1,7 @@
 # Notes
 
 ## Open questions
-- Should `--ignore` apply to a listed page, or to pages.txt? The ticket makes no exception, but a
-  bundle could then be announced with a page missing or half written, against rules 1 and 2. So for
-  now those are never ignored, and nor are the folders that lead to a listed page.
-- Should an ignored file withdraw the notice of a bundle that can't be watched? Without events, a
-  folder's new time may as well be the trace of a helper's temporary file, which rules 3 and 4
-  count as a change. So for now, making, renaming or removing an ignored name there is one too.
+None.
 
 ## Rules that must always hold
 1. A bundle is never announced while a listed page is missing.
@@ -29,8 +24,11 @@
 11. A check that hangs, crashes or prints without end never delays a withdrawal, and delays another
     bundle's notice only by taking one of the four places.
 12. A viewer's ignored files never delay a bundle or withdraw its notice, unless Linux drops events.
-    Rules 1 to 4 come first, as the open questions say.
+    Rules 1 to 4 come first, in the two ways that rules 14 and 15 give.
 13. Without `--ignore`, nothing in a bundle is ignored, and a folder's new time is a change.
+14. `--ignore` never applies to pages.txt, a listed page or a folder that leads to one.
+15. In a bundle that can't be watched, making, renaming or removing an ignored name is a change,
+    since a folder's new time may as well be the trace of a helper's temporary file.
 
 ## Other rules
 - An incomplete inspection withdraws a notice that's already out.
