@@ -13,14 +13,14 @@ FAILED = "waiting permit: the check failed: "
 ENDED = "the scanning program exited with code 0"
 
 
-def expect(check, scanner, code, lines, files=APPROVED, options=(), error=""):
+def expect(check, scanner, code, lines, files=APPROVED, options=(), error="", arguments=()):
     top = tempfile.mkdtemp(dir=".")
     for name, text in files.items():
         Path(top, "scans", name).parent.mkdir(parents=True, exist_ok=True)
         Path(top, "scans", name).write_text(text)
     command = [os.environ["PROGRAM"], "--scans", "scans", "--notices", "notices"]
     command += ["--quiet", "200ms", "--every", "50ms", "--check", check, *options]
-    command += ["sh", "-c", scanner]
+    command += ["sh", "-c", scanner, *arguments]
     run = subprocess.run(command, cwd=top, input="", capture_output=True, text=True, timeout=60)
     assert (run.returncode, run.stdout.splitlines()) == (code, lines), run
     assert error in run.stderr if error else run.stderr == "", run
@@ -95,6 +95,29 @@ def test_an_unfinished_bundle_is_not_checked():
 
 def test_a_blank_command_is_refused():
     expect(" ", "echo started", 2, [], error="--check")
+
+
+def test_a_second_check_is_refused():
+    expect(
+        "grep -q approved a",
+        "echo started",
+        2,
+        [],
+        files={**APPROVED, "permit/a": "ink\n"},
+        options=["--check", "test -s a"],
+        error="--check",
+    )
+
+
+def test_the_scanning_program_may_have_a_check_of_its_own():
+    expect(
+        "grep -q approved a",
+        'sleep 2; echo "$1 $2"',
+        1,
+        [SETTLING, CHECKING, FAILED + "it exited with code 1", "--check colour", ENDED],
+        files={**APPROVED, "permit/a": "ink\n"},
+        arguments=["scanner", "--check", "colour"],
+    )
 
 
 tests = [test for name, test in globals().items() if name.startswith("test_")]
