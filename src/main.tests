@@ -464,6 +464,36 @@ test "a run waits for the check, but not for --every, and its exit code has the 
   ]
 }
 
+type Given = check | joined_check | limit | pattern | quiet
+type CommandLine = List<Given> where it.size <= 5
+
+test "whatever the options, a bundle isn't announced until every check given has run" (
+  line: CommandLine,
+) {
+  prepare_check(Script {}, scan: Script {})
+  Env.arguments = ["--scans", "scans", "--notices", "out"]
+  var checks = List<Text>()
+  for number, given in line {
+    if given is :check | :joined_check { checks.push("look-{number}") }
+    match given {
+      :check => Env.arguments.extend(["--check", "look-{number}"])
+      :joined_check => Env.arguments.push("--check=look-{number}")
+      :limit => Env.arguments.extend(["--check-limit", "5s"])
+      :pattern => Env.arguments.extend(["--ignore", "--check"])
+      :quiet => Env.arguments.extend(["--quiet", "1s"])
+    }
+  }
+
+  Env.arguments.extend(["scan", "--check", "colour"])
+  exit_code = main()
+  if checks.size > 1 or checks.is_empty() and line.has(:limit) {
+    expect exit_code == 2 and Exec.calls.is_empty() and Log.lines[0].contains("--check")
+  } else {
+    expect exit_code == 0 and Exec.calls[0] == ["scan", "--check", "colour"]
+    expect Exec.calls[1..].map(words => copy words[2]) == checks
+  }
+}
+
 test "a verdict stands through a rename, and goes with a touch" {
   code = each(0, 1)
   prepare_check(Script { code })
