@@ -42,7 +42,7 @@ Clerks and their programs look in the notices folder, and skip names that begin 
 | `--quiet` | 10s | The quiet period. Make it longer than any pause between two helpers |
 | `--every` | 500ms | The pause between inspections. One of 100,000 pages takes about a second, so move old bundles away. A helper with 200 threads and 200 descriptors adds over half a second |
 | `--keep-watching` | | Go on until stopped, even after the software has ended |
-| `--check` | | A shell command that a settled bundle has to pass. See below |
+| `--check` | | A shell command that a settled bundle has to pass. It can only be given once. See below |
 | `--check-limit` | 60s | How long a check may run before it's killed, and has failed |
 | `--ignore` | | A pattern for names in a bundle that don't count. It may be repeated. See below |
 

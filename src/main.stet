@@ -21,13 +21,13 @@ data Options {
   quiet: QuietPeriod = 10s,   // longer than any pause between two helpers
   every: Interval = 500ms,    // the pause between inspections
   keep_watching: Bool,        // go on after the program and its helpers have ended
-  check: ShellLine?,          // a shell command that has to succeed in a bundle's folder
+  check: AtMostOneCheck,      // a shell command that has to succeed in a bundle's folder
   check_limit: Interval?,     // how long one check may take (60s by default)
   ignore: List<cli.AnyText>,  // a name in a bundle that doesn't count, with * for any characters
   program: cli.Setting,
   arguments: cli.Rest,
 }
-  where check is not none or check_limit is none, "--check-limit needs --check",
+  where not check.is_empty() or check_limit is none, "--check-limit needs --check",
     ignore.all(given => ignored.is_pattern(given.text())), "--ignore can't be empty, or have a /"
 
 Options is cli.Cli {
@@ -55,6 +55,9 @@ claim never uses tracker.Tracker.judge except [Watcher.hear_verdicts]
 
 type Interval = Duration where it > 0s, "has to be longer than 0s"
 type ShellLine = Text where not it.is_blank(), "can't be blank"
+
+// Of an option that isn't a list, the last use would silently replace the others.
+type AtMostOneCheck = List<ShellLine> where it.size <= 1, "can only be given once"
 
 const default_check_limit = 60s
 
@@ -93,10 +96,24 @@ fn watch(
   watching.run(say).exit_code
 }
 
+// The generated help says of every list that it can be repeated.
+fn print_help(lines: [LogLine]) -> u8 {
+  for line in lines {
+    text = line.unquoted()
+    is_check = text.trim_start().starts_with("--check ")
+    Console.print(if is_check { text.replace("can be repeated", "only once") } else { "{text}" })
+  }
+
+  0
+}
+
 fn main() -> u8 {
-  options = cli.read<Options>("finished-scan") catch e { return cli.report(e) }
+  options = cli.read<Options>("finished-scan", prints_help: false) catch e {
+    return if e.reason is :help { print_help(e.help) } else { cli.report(e) }
+  }
+
   command = exec.any_program(options.program.setting(), options.arguments.texts())
-  check = options.check.map(line => Check {
+  check = options.check.first().map(line => Check {
     command: exec.any_program("/bin/sh", ["-c", line]),
     limit: options.check_limit else default_check_limit,
   })

@@ -48,3 +48,4 @@ expect_text log '--check-limit'
 
 expect_exit 0 --help
 expect_text log usage
+expect_text log "a bundle's folder (only once)"
