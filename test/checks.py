@@ -8,13 +8,11 @@ import sys
 import time
 from pathlib import Path
 
-from harness import QUIET, Run, events, is_ready, make_bundle, reasons, run_tests, wait_for
+from harness import NOT_AS_ROOT, QUIET, Run, events, is_ready, make_bundle, reasons, run_tests
+from harness import wait_for
 
 # Each bundle brings its own check, and one that has none passes.
 CHECK = ["--check", "test ! -e script || . ./script"]
-
-# Root can inspect anything, so the program gives up root's powers.
-NOT_AS_ROOT = ["setpriv", "--bounding-set=-all", "--inh-caps=-all"] if os.geteuid() == 0 else []
 
 # Leaves one process in the check's group and one outside it, and notes all three IDs.
 LEAVE_TWO = """

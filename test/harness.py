@@ -10,6 +10,9 @@ from pathlib import Path
 
 QUIET = 0.4
 
+# Root can read and inspect anything, so with this prefix the program gives up root's powers.
+NOT_AS_ROOT = ["setpriv", "--bounding-set=-all", "--inh-caps=-all"] if os.geteuid() == 0 else []
+
 # Runs each piece of Python that arrives, and says so by making a file. A child that it forks waits
 # in `linger` for the test to let it go.
 SCANNER = """

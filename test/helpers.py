@@ -7,8 +7,8 @@ import signal
 import time
 from pathlib import Path
 
-from harness import QUIET, Run, events, expect_held, is_ready, make_bundle, release, run_tests
-from harness import wait_for
+from harness import NOT_AS_ROOT, QUIET, Run, events, expect_held, is_ready, make_bundle, reasons
+from harness import release, run_tests, wait_for
 
 BY_A_HELPER = '"a" is open for writing by python'
 
@@ -81,6 +81,21 @@ def test_outside_programs_only_delay_a_bundle_by_writing():
         assert not events("ready")
         writer.close()
         wait_for(is_ready)
+
+
+def test_a_page_that_cannot_be_read_waits_with_or_without_its_writer():
+    denied = 'the inspection was incomplete: "scans/one/a": access is denied'
+    with open("scans/one/a", "a") as writer:
+        os.chmod("scans/one/a", 0o200)
+        with Run(prefix=NOT_AS_ROOT):
+            wait_for(lambda: is_ready() or denied in reasons())
+            assert not is_ready()
+            expect_held(denied)
+            writer.close()
+            expect_held(denied)
+            assert len(events("waiting")) == 1
+            os.chmod("scans/one/a", 0o644)
+            wait_for(is_ready)
 
 
 def test_a_brief_writer_that_leaves_no_trace_withdraws_the_notice():
@@ -179,10 +194,7 @@ def test_descriptors_of_every_other_kind_are_no_gap():
 
 
 def test_a_helper_that_hides_its_descriptors_holds_every_bundle():
-    prefix = []
-    if os.geteuid() == 0:  # Root can inspect anything, so the program gives up root's powers.
-        prefix = [shutil.which("setpriv"), "--bounding-set=-all", "--inh-caps=-all"]
-    with Run(prefix=prefix) as run:
+    with Run(prefix=NOT_AS_ROOT) as run:
         wait_for(is_ready)
         run.do("libc.prctl(4, 0)")  # PR_SET_DUMPABLE
         expect_held("can't be inspected: access is denied")

@@ -8,12 +8,9 @@ import threading
 import time
 from pathlib import Path
 
-from harness import QUIET, Run, events, expect_held, is_ready, run_tests, wait_for
+from harness import NOT_AS_ROOT, QUIET, Run, events, expect_held, is_ready, run_tests, wait_for
 
 IGNORE = ["--ignore", "Thumbs.db", "--ignore", "*.tmp"]
-
-# Root can read anything, so the program gives up root's powers.
-NOT_AS_ROOT = ["setpriv", "--bounding-set=-all", "--inh-caps=-all"] if os.geteuid() == 0 else []
 
 
 def expect_undisturbed(name="one"):
