@@ -2,6 +2,7 @@
 // test/ use real processes.
 import clock { FakeRandom }
 import exec { FakeExec, FakeStreams, Script, Scripts }
+import file_details
 import sim
 import sockets { FakeSignals }
 import system { Disks, FakeDisk, FakeEnv, FakeLog, FakeStdout }
@@ -79,6 +80,43 @@ test "a writer that isn't a helper is noticed before the notice would go out" {
     page.close()
     expect ready_after(9s).is_empty() and ready_after(2s) == ["one"]
   })
+}
+
+type Mode = Int where 0 <= it <= 0o777
+type Owner = this_user | this_user_as_root | another_user
+
+test "this user's own file is never announced while it's written, or while that can't be told" (
+  mode: Mode,
+  owner: Owner,
+  is_written: Bool,
+) {
+  prepare(Script {})
+  io.save("scans/one/b", "ink")
+  io.make_folders("scans/one/maps")
+  name = each("b", "pages.txt", "maps/unlisted")
+  path = system.any_path("scans/one/{name}")
+  file = io.open_to_write(path)
+  _writer = if is_written {
+    some(file)
+  } else {
+    file.close()
+    none
+  }
+
+  file_details.chmod(path, mode)
+  if owner is :another_user { file_details.chown(path, 7, none) }
+  Fs.ignores_modes = owner is :this_user_as_root
+  is_unreadable = owner is :this_user and mode & 0o400 == 0
+  exit_code = tasks.limit_waits(1m, () => main())
+  if is_unreadable {
+    reason = "the inspection was incomplete: \"scans/one/{name}\": access is denied"
+    expect exit_code == 1
+      and printed().filter(line => line.contains("one")) == ["waiting one: {reason}"]
+  } else if not is_written {
+    expect exit_code == 0 and printed().last() == "ready one"
+  } else if owner is not :another_user {
+    expect exit_code == 1 and not printed().has("ready one")
+  }
 }
 
 test "a writer that comes and goes between two inspections restarts the quiet period" {
