@@ -59,6 +59,8 @@ None.
   writable mapping. Any other program is one too if Linux can tell, which it can for this user's
   files on a local disk. That's asked once the quiet period is over, by taking a lease for an
   instant, during which a nonblocking `open` for writing fails.
+- A part that's this user's own file, and whose mode doesn't let this user read it, makes every
+  inspection of its bundle incomplete, and the reason names it. Another user's needn't be readable.
 - A read-only mapping that was made through a writable descriptor is a writer only where Linux says
   so, and so not for another user's file or on a network disk.
 - A reader has 900 ms to answer Linux's request for its write lease, since it takes two inspections

@@ -3,6 +3,7 @@ import file_details
 import io
 import system
 import tasks
+import unix { Process }
 import ./ignored { Ignored, Pattern }
 import ./inspection { Contents, FileId, Found, Part, Reading, page_list }
 
@@ -12,6 +13,8 @@ const max_list_bytes = 1_048_576
 
 // How often to look for a bundle that keeps being renamed, before calling it incomplete.
 const max_attempts = 20
+
+const owner_may_read = 0o400
 
 const blank_time = system.FileTime.from_seconds(0)
 
@@ -291,6 +294,15 @@ fn Draft.read_part(edit self, folder: io.Folder, path: Str) -> system.FileKind? 
   has_writer =
     @checks_writers and @unless_leased(path, () => folder.is_open_for_writing(path) == true) == true
   found = try file_details.metadata_in(folder, path)
+
+  // Nor can it tell for a file that this user can't read. That is a gap, so opening it fails the
+  // inspection. The mode alone doesn't say, since root may read it anyway.
+  if found.kind is :file and found.mode & owner_may_read == 0 and found.user == Process.user() {
+    _ = @unless_leased(path, () => folder.open(path)) catch io.Error { reason: :missing, .. } {
+      return none
+    }
+  }
+
   part = Part {
     id: FileId { device: found.device, inode: found.inode },
     kind: found.kind,
