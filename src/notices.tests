@@ -69,6 +69,77 @@ test "a folder that's in use, or is somebody else's, is refused" {
   expect Notices.open("letters") fails error.Error { .. }
 }
 
+type Run = first | second
+type Removal = contents | folder | lock_file | ready_folder
+type Step = start(Run) | publish(Run, is_ready: Bool) | finish(Run) | stop(Run) | remove(Removal)
+type Steps = List<Step> where it.size <= 12
+
+fn notices_left() -> List<Text> {
+  Fs.files.keys().filter(path => path.starts_with("out/ready/") or path.starts_with("out/waiting/"))
+}
+
+fn remove(removal: Removal) {
+  match removal {
+    :contents => if io.exists("out") {
+      for name in io.list_names("out") { io.remove_tree("out/{name}") }
+    }
+    :folder => io.remove_tree("out")
+    :lock_file => io.remove("out/finished-scan.lock")
+    :ready_folder => io.remove_tree("out/ready")
+  }
+}
+
+// Each run names the bundle after itself, which tells whose a notice is.
+fn state_in(run: Run, is_ready: Bool) -> Tracker {
+  var tracked = Tracker(10s)
+  for seconds in [0, if is_ready { 10 } else { 1 }] { tracked.look_at(seconds, run.name) }
+  tracked
+}
+
+test "whatever is removed, runs keep out of each other's way, and the next can start" (
+  steps: Steps,
+) {
+  var runs = Map<Run, Notices>()
+  runs[:first] = Notices.open("out")
+  for step in steps + [Step.finish(:second), :finish(:first)] {
+    earlier = notices_left()
+    match step {
+      :remove(removal) => if not runs.is_empty() { remove(removal) }
+      :start(run) => if not runs.has(run) {
+        var started = Notices.open("out") catch _ {
+          expect not runs.is_empty() and notices_left() == earlier
+          continue
+        }
+
+        expect not runs.any((other, _) => earlier.any(path => path.ends_with(other.name)))
+        expect started.clear().problems.is_empty() and notices_left().is_empty()
+        runs[run] = started
+      }
+      :publish(run, _) | :finish(run) | :stop(run) => {
+        is_alone = runs.size == 1
+        edit notices = runs.get(run) else continue
+        changes = if step is :stop(_) {
+          notices.clear()
+        } else {
+          notices.publish(state_in(run, step is not :publish(_, false)))
+        }
+
+        if changes.problems.is_empty() {
+          expect io.exists("out/finished-scan.lock")
+          if step is :stop(_) { expect notices_left().is_empty() }
+        } else {
+          expect not is_alone and notices_left() == earlier
+        }
+
+        if step is not :publish(_, _) { _ = runs.swap_remove(run) }
+      }
+    }
+  }
+
+  var next = Notices.open("out")
+  expect next.clear().problems.is_empty() and notices_left().is_empty()
+}
+
 test "whichever change to the disk fails, the next call puts it right" {
   var notices = Notices.open("out"), tracked = settled()
   Fs.failing_changes = [each(0..12)]
