@@ -82,6 +82,10 @@ None.
   again.
 - The notices folder has to be new, empty or from an earlier run. It can't overlap the scans folder,
   and only one run uses it at a time.
+- If the file finished-scan.lock is removed from that folder, or the whole folder is, a run puts it
+  back after its next inspection, and before it changes a notice. Any file in ready/ or waiting/
+  that it didn't save is then withdrawn, as at a start. If another run has taken the empty folder
+  meanwhile, the first logs that, and leaves the folder alone until that run has ended.
 - A notice that can't be saved or removed is logged, and tried again after each inspection. One
   that somebody deletes isn't put back until the bundle's state changes.
 - The scanning program shares this program's input and output, and runs on if this one crashes.

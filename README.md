@@ -155,10 +155,13 @@ can miss. If Linux drops events, that counts as a touch of every watched bundle.
   name of one that isn't. Bringing the notices up to date never removes one that's still due. Both
   hold even if the disk fails.
 - After they've been brought up to date, every ready bundle has its file in ready/, every other one
-  has its file in waiting/, and there are no other notices, unless a save or a removal failed. A
-  save that fails doesn't stop a withdrawal. A name that two bundles seem to share is only
-  announced if both are ready. A settled bundle that has just moved has neither file.
-- Clearing the notices leaves none, unless a removal failed.
+  has its file in waiting/, and there are no other notices, unless a save, a removal or taking the
+  folder's lock again failed. A save that fails doesn't stop a withdrawal. A name that two bundles
+  seem to share is only announced if both are ready. A settled bundle that has just moved has
+  neither file.
+- Clearing the notices leaves none, unless a removal or taking the lock again failed.
+- A run that finds that another has taken the folder saves and removes nothing there. Noticing that
+  the lock file has gone, and putting it back, is only tested.
 - No other code in the program writes a file, apart from making the notices' folders and lock. The
   scanning program and the checks aren't covered.
 

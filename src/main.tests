@@ -408,6 +408,21 @@ test "an earlier run's notices go even if the scans have gone" {
   expect main() == 2 and io.list_names("out/ready").is_empty()
 }
 
+test "the next start accepts a folder that was emptied as the last notices were saved" {
+  prepare(Script {})
+  io.save("scans/one/b", "ink")
+  for number in 0..20 { add_bundle("other-{number}") }
+  (exit_code, _) = tasks.all(
+    () => main(),
+    () => {
+      while not Fs.files.has("out/ready/other-3") { _ = tasks.sleep(1ms) }
+      io.remove("out/finished-scan.lock", durable: false)
+    },
+  )
+
+  expect exit_code == 0 and main() == 0
+}
+
 type Obstacle = scans_denied | scans_are_a_file | no_proc | no_program
 
 test "and whatever else keeps the software from starting" {

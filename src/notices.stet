@@ -1,6 +1,7 @@
 // Keeps the notices folder in step with the bundles. It has ready/NAME for each bundle that is
 // ready, and waiting/NAME with the reasons for each of the others.
 import error
+import file_details
 import io
 import printf { replace_control_chars }
 import ./bundle { Bundle, Status, confirms }
@@ -14,7 +15,7 @@ const lock_name = "finished-scan.lock"
 // What a call did to the folder, and what it couldn't do. The next call tries those again.
 pub data Changes { events: List<Text> = [], problems: List<Text> = [] }
 
-pub type Notices { ready: Shelf, waiting: Shelf, _lock: io.Lock }
+pub type Notices { ready: Shelf, waiting: Shelf, lock: io.Lock }
   claim @ready.kind is :ready and @waiting.kind is :waiting and @ready.top == @waiting.top
   claim every method { @ready.top == old @ready.top }
 
@@ -29,12 +30,38 @@ pub fn Notices.open(folder: Path) -> Notices {
     fail error.other("{folder.display()} has other files in it, so it can't hold the notices")
   }
 
-  lock = io.lock("{folder}/{lock_name}", 0s) catch io.Error { reason: :busy, .. } {
-    fail error.other("another finished-scan is using {folder.display()}")
-  }
-
+  lock = try_lock(folder) else fail error.other(in_use(folder))
   ready = Shelf.open(folder, :ready)
-  Notices { ready, waiting: Shelf.open(folder, :waiting), _lock: lock }
+  Notices { ready, waiting: Shelf.open(folder, :waiting), lock }
+}
+
+// Returns none if another run has the lock.
+pub fn try_lock(folder: Path) -> io.Lock? {
+  // Taking a lock only logs if it has to wait.
+  claim never uses Log except [io.lock]
+  claim before io.lock(_, wait, _) { wait == 0s }
+
+  io.lock("{folder}/{lock_name}", 0s) catch io.Error { reason: :busy, .. } { none }
+}
+
+fn in_use(folder: Path) -> LogLine { "another finished-scan is using {folder.display()}" }
+
+// Takes the lock again if its file has been removed. Returns false if another run got there first.
+fn Notices.hold(edit self) -> Bool {
+  claim never uses files except [files.read, io.make_folders, io.lock]
+
+  held = file_details.metadata_of(@lock.file)
+  named = file_details.metadata("{@ready.top}/{lock_name}", true)
+  if named is some(file) and file.is_same_file(held) { return true }
+
+  io.make_folders(@ready.top)
+  lock = try_lock(@ready.top) else return false
+
+  // Another run may have come and gone.
+  @ready.take_stock()
+  @waiting.take_stock()
+  @lock = lock
+  true
 }
 
 // Every bundle of this name is ready. Two can only share one if they were renamed as they were
@@ -93,7 +120,7 @@ spec fn is_as_checked(bundle: Bundle, quiet: Duration) -> Bool {
 }
 
 pub fn Notices.publish(edit self, tracked: Tracker) -> Changes {
-  claim never uses files except [Shelf.save, Shelf.remove]
+  claim never uses files except [Notices.hold, Shelf.save, Shelf.remove]
 
   // Even if the disk fails, no wrong notice is saved, and no right one is removed.
   claim before Shelf.save(shelf, name, text) {
@@ -120,13 +147,17 @@ pub fn Notices.publish(edit self, tracked: Tracker) -> Changes {
     }
   }
 
-  claim result.problems.is_empty() == (Shelf.save never failed and Shelf.remove never failed)
+  // Another run's notices are left alone.
+  claim if Notices.hold returned false { Shelf.save never called and Shelf.remove never called }
+
+  claim result.problems.is_empty()
+    == (Notices.hold returned true and Shelf.save never failed and Shelf.remove never failed)
   claim if result.problems.is_empty() {
     is_up_to_date(@ready, tracked) and is_up_to_date(@waiting, tracked)
   }
 
   // A notice that can't be saved, as on a full disk, doesn't keep another from being withdrawn.
-  claim if Shelf.remove never failed {
+  claim if Shelf.remove never failed and not (Notices.hold returned false) {
     every name, _ in @ready.posted { is_announced(tracked, name) }
   }
 
@@ -136,9 +167,10 @@ pub fn Notices.publish(edit self, tracked: Tracker) -> Changes {
 
 // Withdraws everything, for when nobody is watching the bundles.
 pub fn Notices.clear(edit self) -> Changes {
-  claim never uses files except [Shelf.save, Shelf.remove]
+  claim never uses files except [Notices.hold, Shelf.save, Shelf.remove]
   claim Shelf.save never called
-  claim result.problems.is_empty() == (Shelf.remove never failed)
+  claim if Notices.hold returned false { Shelf.remove never called }
+  claim result.problems.is_empty() == (Notices.hold returned true and Shelf.remove never failed)
   claim if result.problems.is_empty() {
     every name: Text {
       not @ready.posted.has(name) and not @waiting.posted.has(name)
@@ -201,12 +233,19 @@ spec fn has_exactly(shelf: Shelf, wanted: Map<Text, Text>) -> Bool {
 
 // Withdrawals come first, since a wrong notice does more harm than a late one.
 fn Notices.show(edit self, ready: Map<Text, Text>, waiting: Map<Text, Text>) -> Changes {
-  claim result.problems.is_empty() == (Shelf.save never failed and Shelf.remove never failed)
+  claim result.problems.is_empty()
+    == (Notices.hold returned true and Shelf.save never failed and Shelf.remove never failed)
   claim if result.problems.is_empty() {
     has_exactly(@ready, ready) and has_exactly(@waiting, waiting)
   }
 
   var events = List<Text>(), problems = List<Text>()
+  is_taken = (not @hold()) catch e {
+    problems.push("can't lock the notices: {e}")
+    false
+  }
+
+  if is_taken { return Changes { problems: [in_use(@ready.top).unquoted()] } }
   for name in remove_all_but(edit @ready, ready, edit problems) { events.push("withdrawn {name}") }
   for name in post(edit @ready, ready, edit problems) { events.push("ready {name}") }
   _ = remove_all_but(edit @waiting, waiting, edit problems)

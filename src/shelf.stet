@@ -30,6 +30,22 @@ pub fn Shelf.open(top: Path, kind: Kind) -> Shelf {
   Shelf { top, kind, posted }
 }
 
+// Adds the files that are there to the record, as unknown unless they're as they were saved.
+pub fn Shelf.take_stock(edit self) {
+  claim never uses files except [files.read, io.make_folders]
+  claim @top == old @top and @kind == old @kind
+
+  io.make_folders(folder_of(@top, @kind), durable: false)
+  for name in io.list_names(folder_of(@top, @kind)) {
+    if @posted.get(name) is some(some(text)) {
+      saved = system.raw_name_bytes(text)
+      if (io.read(@path_of(name), max_bytes: saved.size) == saved) catch _ { false } { continue }
+    }
+
+    @posted[name] = none
+  }
+}
+
 fn folder_of(top: Path, kind: Kind) -> Path {
   match kind {
     :ready => "{top}/ready"

@@ -74,7 +74,7 @@ pub fn Watcher.new(
 // Watches until nothing more can happen, or until the task is canceled. `say` gets each line.
 pub fn Watcher.run(edit self, say: fn(Line)) -> Outcome {
   // A print blocks while nobody reads it, and no notice could be withdrawn meanwhile.
-  claim never uses Log except [say]
+  claim never uses Log except [say, notices.try_lock]
   claim never uses Stdout except [say]
 
   with Checks = Lineup.new() {
@@ -97,7 +97,12 @@ fn Watcher.watch(edit self, say: fn(Line)) -> Outcome {
     if @activity.take_warning() is some(warning) { say(:problem(warning)) }
     if tasks.is_canceled() { break }
 
-    if is_over and not @has_more_to_do() { return @outcome() }
+    if is_over and not @has_more_to_do() {
+      // The lock file may have been removed while the last notices were being saved.
+      @publish(@problems.keys(), say)
+      return @outcome()
+    }
+
     @pause(next_inspection, say)
   }
 
