@@ -469,6 +469,69 @@ test "each signal that asks it to stop leaves no notice, whenever it comes, and 
   expect Exec.signals == [:term] and Signals.exit_signal == signal
 }
 
+// Takes some lines at once, and then no more until a time.
+type SlowReader { lines_at_once: Int, resumes_at: MonotonicTime }
+
+SlowReader is Stdout {
+  forward write, flush
+
+  fn write_unbuffered(self, data: [u8], more_ms: Int) -> Stdout.write_unbuffered {
+    if Stdout.write_unbuffered.calls.size >= @lines_at_once {
+      _ = tasks.sleep(@resumes_at - Clock.monotonic())
+    }
+
+    Stdout.write_unbuffered(data, more_ms)
+  }
+}
+
+type LineCount = Int where 0 <= it <= 3
+type Centiseconds = Int where 0 <= it <= 400
+type Interruption = page_removed | page_replaced | signal
+
+test "for as long as it's running, it heeds changes and signals, however slow its reader" (
+  lines_at_once: LineCount,
+  interrupted_at: Centiseconds,
+  interruption: Interruption,
+) {
+  sim.set_max_delay(0ms)
+  prepare(Script {})
+  io.save("scans/one/b", "ink")
+  Env.arguments = ["--scans", "scans", "--notices", "out", "--quiet", "1s", "scan"]
+  (time, resumes_at) = (10ms * interrupted_at + 5ms, Clock.monotonic() + 8s)
+  if interruption is :signal { Signals.after(time, :term) }
+  with Stdout = SlowReader { lines_at_once, resumes_at } {
+    (exit_code, was_running) =
+      tasks.race(() => main(), () => interrupt(time, interruption) catch e { panic("{e}") })
+
+    if lines_at_once < 3 { expect was_running }
+    if Stdout.write_unbuffered.calls.size > lines_at_once { expect Clock.monotonic() >= resumes_at }
+    if was_running and interruption is :signal {
+      expect Signals.exit_signal == :term
+      expect io.list_names("out/ready").is_empty() and io.list_names("out/waiting").is_empty()
+    } else {
+      is_whole = io.exists("scans/one/b")
+      expect exit_code == (if is_whole { 0 } else { 1 }) and io.exists("out/ready/one") == is_whole
+    }
+  }
+}
+
+// Returns false if it's canceled before it has done anything.
+fn interrupt(time: Duration, interruption: Interruption) -> Bool {
+  if tasks.sleep(time) is not :woke { return false }
+  match interruption {
+    :page_removed => io.remove("scans/one/b", durable: false)
+    :page_replaced => io.save("scans/one/b", "stamped", durable: false)
+    :signal => {}  // The fake only sends one on time if it's scheduled before main starts.
+  }
+
+  _ = tasks.sleep(100ms)
+  expect not Fs.files.has("out/ready/one")
+  _ = tasks.sleep(3s)
+  expect Fs.files.has("out/ready/one") == (interruption is :page_replaced)
+  _ = tasks.sleep(forever)
+  true
+}
+
 test "the software isn't started if the folders won't do" {
   prepare()
   (scans, out) =
