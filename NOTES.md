@@ -18,7 +18,8 @@ None.
    two seconds later.
 8. A bundle whose list is over the limit is never announced, and never keeps another from being
    announced or withdrawn.
-9. SIGQUIT, like SIGTERM, SIGINT and SIGHUP, leaves no notice behind, and no check running.
+9. SIGQUIT, like SIGTERM, SIGINT and SIGHUP, leaves no notice behind, and no check running, whether
+   or not the output is read.
 10. With `--check`, a bundle is announced only if a check passed that began after its latest quiet
     period had run out, and nothing has restarted that period since.
 11. A check that hangs, crashes or prints without end never delays a withdrawal, and delays another
@@ -90,7 +91,7 @@ None.
   that somebody deletes isn't put back until the bundle's state changes.
 - The scanning program shares this program's input and output, and runs on if this one crashes.
 - Output that nobody reads never holds up a notice. Beyond 100,000 waiting lines, the rest are
-  counted and skipped.
+  counted and skipped. After a signal, its reader has ten seconds before the program ends anyway.
 - Checks start in the order in which they fell due. Among those that fell due in one inspection, the
   bundle that has been quiet for longest goes first.
 - A bundle that passes is inspected once more before it's announced. That doesn't wait for

@@ -47,8 +47,9 @@ Clerks and their programs look in the notices folder, and skip names that begin 
 | `--ignore` | | A pattern for names in a bundle that don't count. It may be repeated. See below |
 
 Without `--keep-watching`, it exits once the software has ended and nothing is left to settle or
-to check, and the notices stay. The exit code is 0 if every bundle is ready, 1 if one isn't or there
-was trouble with the folders, 2 if it couldn't start, and 3 if the scanning program failed.
+to check, and the notices stay. If its output hasn't been read by then, it goes on watching until it
+has. The exit code is 0 if every bundle is ready at the end, 1 if one isn't or there was trouble
+with the folders, 2 if it couldn't start, and 3 if the scanning program failed.
 
 SIGTERM, SIGINT, SIGHUP or SIGQUIT withdraws all the notices, kills the checks, sends SIGTERM to the
 scanning program, and then ends this one by that signal. After any other fatal signal, a crash or a

@@ -4,7 +4,6 @@ import exec
 import io
 import net
 import printf
-import queue
 import system
 import tasks
 
@@ -14,34 +13,74 @@ const max_waiting_lines = 100_000
 // An event goes to standard output, and a problem to standard error.
 pub type Line = event(Text) | problem(Text)
 
-// Runs `work`, and prints each line that it passes to its argument.
-pub fn with_printer(work: fn(fn(Line)) -> u8, capacity: Size = max_waiting_lines) -> u8 {
-  queue.Queue<Line>.new(capacity).with_handle(lines => {
-    (exit_code, _) = tasks.all(
-      () => {
-        var dropped = 0
-        code = work(line => {
-          if dropped > 0 and queue.try_put(lines, dropped_line(dropped)) { dropped = 0 }
-          if not queue.try_put(lines, line) { dropped += 1 }
-        })
+const line_added = tasks.Notify.new()
+pub const all_printed = tasks.Notify.new()
 
-        if dropped > 0 { _ = queue.put(lines, dropped_line(dropped)) }
-        queue.close(lines)
-        code
-      },
-      // After a signal, it still prints which notices were withdrawn.
-      () => tasks.uncanceled(forever, () => {
-        var printer = Printer {}
-        while queue.pop(lines) is :ok(line) { printer.print(line) }
-      }),
-    )
-
-    exit_code
-  })
+// The lines that have yet to be printed, including the one that's under way.
+pub type Journal {
+  capacity: Size,
+  lines: Deque<Line> = Deque(),
+  dropped: Int = 0,
+  is_closed: Bool = false,
 }
 
-fn dropped_line(count: Int) -> Line {
-  :event("skipped {count.with_noun("line", "lines")} of output")
+pub shared port Backlog = Journal { add, first, remove_first, is_empty, close, is_open }
+
+pub fn Journal.new(capacity: Size = max_waiting_lines) -> Journal { Journal { capacity } }
+
+fn Journal.add(edit self, line: Line) {
+  if @lines.size < @capacity { @own_up() }
+  if @lines.size < @capacity { @lines.push_back(line) } else { @dropped += 1 }
+  line_added.wake_all()
+}
+
+fn Journal.first(self) -> Line? { @lines.first() }
+
+fn Journal.remove_first(edit self) {
+  _ = @lines.pop_front()
+  if @lines.is_empty() { @own_up() }
+  if @lines.is_empty() { all_printed.wake_all() }
+}
+
+// Adds a line that says how many were left out, if any were.
+fn Journal.own_up(edit self) {
+  if @dropped == 0 { return }
+  @lines.push_back(:event("skipped {@dropped.with_noun("line", "lines")} of output"))
+  @dropped = 0
+}
+
+pub fn Journal.is_empty(self) -> Bool { @lines.is_empty() }
+
+fn Journal.close(edit self) {
+  @is_closed = true
+  line_added.wake_all()
+}
+
+fn Journal.is_open(self) -> Bool { not @is_closed }
+
+// Runs `work`, and prints each line that it passes to its argument. This only returns once they've
+// all been printed, however long that takes.
+pub fn with_printer(work: fn(fn(Line)) -> u8) -> u8 {
+  (exit_code, _) = tasks.all(
+    () => {
+      code = work(line => Backlog.add(line))
+      Backlog.close()
+      code
+    },
+    // After a signal, it still prints which notices were withdrawn.
+    () => tasks.uncanceled(forever, print_until_closed),
+  )
+
+  exit_code
+}
+
+fn print_until_closed() {
+  var printer = Printer {}
+  loop {
+    _ = line_added.wait_until(forever, () => not (Backlog.is_empty() and Backlog.is_open()))
+    printer.print(Backlog.first() else return)
+    Backlog.remove_first()
+  }
 }
 
 type Printer { errors: net.ConnId? = none, has_warned: Bool = false }

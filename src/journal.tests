@@ -1,6 +1,6 @@
 import system { FakeLog, FakeStdout }
 
-with Console, Stdout = FakeStdout.new(), Log = FakeLog.new()
+with Console, Stdout = FakeStdout.new(), Log = FakeLog.new(), Backlog = Journal.new()
 
 test "a bundle's name can't pass for another line" {
   expect with_printer(say => {
@@ -11,8 +11,8 @@ test "a bundle's name can't pass for another line" {
   expect Stdout.out == "waiting a\u{fffd}ready b\n".bytes
 }
 
-test "lines that don't fit are counted" {
-  _ = with_printer(capacity: 2, work: say => {
+test "lines that don't fit are counted" with Backlog = Journal(capacity: 2) {
+  _ = with_printer(say => {
     for number in 1..=5 { say(:event("{number}")) }
     0
   })

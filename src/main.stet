@@ -7,7 +7,7 @@ import sockets
 import ./bundle { QuietPeriod }
 import ./check { Check }
 import ./ignored { Pattern }
-import ./journal { Line }
+import ./journal { Backlog, Journal, Line }
 import ./notices { Notices }
 import ./software { Software }
 import ./tracker
@@ -60,6 +60,7 @@ type ShellLine = Text where not it.is_blank(), "can't be blank"
 type AtMostOneCheck = List<ShellLine> where it.size <= 1, "can only be given once"
 
 const default_check_limit = 60s
+const not_started: u8 = 2  // the exit code
 
 fn withdraw_old_notices(folder: Path, say: fn(Line)) -> Notices {
   var board = Notices.open(folder)
@@ -126,21 +127,33 @@ fn main() -> u8 {
   }
 
   (exit_code, received) = sockets.until_signal([:int, :term, :hup, :quit], 10s, () => {
-    journal.with_printer(say => {
-      watch(
-        options.scans.path(),
-        options.notices.path(),
-        command,
-        check,
-        patterns,
-        timing,
-        say,
-      ) catch e {
-        io.report(2, "finished-scan: {e}")
-      }
-    })
+    with Backlog = Journal.new() {
+      journal.with_printer(say => {
+        watch(
+          options.scans.path(),
+          options.notices.path(),
+          command,
+          check,
+          patterns,
+          timing,
+          say,
+        ) catch e {
+          io.report(not_started, "finished-scan: {e}")
+        }
+      })
+    }
   })
 
-  if received is some(signal) { Signals.exit_with_signal(signal) }
+  if received is some(signal) {
+    // It may have come just after the watching had ended. If not, any failure has been logged.
+    if exit_code != not_started {
+      {
+        _board = withdraw_old_notices(options.notices.path(), _ => {})
+      } catch _ {}
+    }
+
+    Signals.exit_with_signal(signal)
+  }
+
   exit_code
 }

@@ -7,7 +7,7 @@ import ./check { Check }
 import ./folders { Draft, Survey }
 import ./ignored { Pattern }
 import ./inspection { FileId, Found, Writers, delays }
-import ./journal { Line }
+import ./journal { Backlog, Line }
 import ./lineup { Checks, Lineup, Request }
 import ./notices { Changes, Notices }
 import ./processes
@@ -21,6 +21,9 @@ const batches_in_a_full_queue = 100
 // How long readers have to give up their leases. The next inspection waits for them, and it takes
 // two to announce a bundle, so twice this has to be under the two seconds that leases may cost.
 const max_wait_for_leases = 900ms
+
+// If the last lines take longer than this to print, the run ends with another inspection.
+const max_wait_for_output = 20ms
 
 pub data Timing { quiet: QuietPeriod, interval: Duration, keeps_watching: Bool }
 
@@ -97,13 +100,18 @@ fn Watcher.watch(edit self, say: fn(Line)) -> Outcome {
     if @activity.take_warning() is some(warning) { say(:problem(warning)) }
     if tasks.is_canceled() { break }
 
-    if is_over and not @has_more_to_do() {
+    is_done = is_over and not @has_more_to_do()
+    if is_done {
       // The lock file may have been removed while the last notices were being saved.
       @publish(@problems.keys(), say)
-      return @outcome()
+
+      // The program can't end until its output has been read, so nor can the watching.
+      if journal.all_printed.wait_until(max_wait_for_output, () => Backlog.is_empty()) {
+        return @outcome()
+      }
     }
 
-    @pause(next_inspection, say)
+    @pause(next_inspection, awaits_output: is_done, say)
   }
 
   // Helpers may go on working, and nobody would be left to withdraw a notice.
@@ -330,8 +338,9 @@ fn Watcher.place_watches(
   unheard
 }
 
-// Waits until the next inspection is due. Neither a withdrawal nor a verdict waits for that.
-fn Watcher.pause(edit self, deadline: MonotonicTime, say: fn(Line)) {
+// Waits until the next inspection is due. Neither a withdrawal nor a verdict waits for that, and
+// nor does the end of the run.
+fn Watcher.pause(edit self, deadline: MonotonicTime, awaits_output: Bool, say: fn(Line)) {
   while not tasks.is_canceled() {
     if @hear_verdicts(say) {
       @confirm_passes(Map(), say)
@@ -342,8 +351,14 @@ fn Watcher.pause(edit self, deadline: MonotonicTime, say: fn(Line)) {
 
     time = deadline - Clock.monotonic()
     if time <= 0s or @tracker.needs_inspection() { return }
+    if awaits_output and Backlog.is_empty() { return }
     if Checks.has_verdicts() { continue }
-    if tasks.cancel_on_wake(lineup.verdict_given, () => @listen(time)) { @publish([], say) }
+    was_any_settled = tasks.cancel_on_wake(
+      lineup.verdict_given,
+      () => tasks.cancel_on_wake(journal.all_printed, () => @listen(time)),
+    )
+
+    if was_any_settled { @publish([], say) }
     if @activity.must_catch_up() { continue }
 
     // Events gather meanwhile, so that a busy helper doesn't wake this program for every write.

@@ -17,7 +17,8 @@ with Fs, Disk, Disks, FileInfo, FileControl = FakeDisk.new(),
   Net = FakeStreams.new(),
   Random = FakeRandom.new(),
   Log = FakeLog.new(),
-  Leases = Holders.new()
+  Leases = Holders.new(),
+  Backlog = journal.Journal.new()
 
 const quiet = 2s
 const interval = 200ms
