@@ -1,0 +1,96 @@
+#!/usr/bin/env python3
+"""Helpers and checks write as fast as they can, and the other bundles aren't held up."""
+import os
+import subprocess
+import time
+from pathlib import Path
+
+from harness import QUIET, Run, events, is_ready, make_bundle, run_tests, wait_for
+
+ROOM = int(Path("/proc/sys/fs/inotify/max_queued_events").read_text())
+SCRATCH = "dd if=/dev/zero of=s.tmp bs=64 count=200000 || exit"
+ENDED = "the scanning program exited with code 0"
+
+
+def run_to_end(every, check, scanner):
+    command = [os.environ["PROGRAM"], "--scans", "scans", "--notices", "notices"]
+    command += ["--quiet", "200ms", "--every", every, "--ignore", "*.tmp", "--check", check]
+    with open("log", "w") as log:
+        run = subprocess.run(
+            [*command, "sh", "-c", scanner], input=b"", stdout=log, stderr=log, timeout=60
+        )
+    assert run.returncode == 0
+    return Path("log").read_text().splitlines()
+
+
+def until_ready(name, notices="notices"):
+    return f"for i in $(seq 70); do [ -e {notices}/ready/{name} ] && break; sleep 0.1; done"
+
+
+def settling(name):
+    return f"waiting {name}: it has to stay quiet for 200ms"
+
+
+def checking(name):
+    return f"waiting {name}: it is being checked"
+
+
+def test_four_checks_keep_their_verdicts_and_a_fifth_bundle_its_notice():
+    os.rename("scans/one", "scans/0")
+    for name in "1234":
+        make_bundle(name)
+        os.renames(f"scans/{name}", f"spare/{name}")
+    lines = run_to_end(
+        "150ms",
+        f"n=${{PWD##*/}}; [ $n = 0 ] && exit; {SCRATCH}; "
+        + until_ready("$((n - 1))", "../../notices"),
+        f"{until_ready(0)}; mv spare/* scans/; {until_ready(4)}; sleep 0.5",
+    )
+    assert lines == [
+        *[settling(0), checking(0), "ready 0"],
+        *map(settling, "1234"),
+        *map(checking, "1234"),
+        *[f"ready {name}" for name in "1234"],
+        ENDED,
+    ]
+
+
+def test_a_file_that_comes_and_goes_after_the_flood_is_still_a_change():
+    Path("spare").write_text("x")
+    lines = run_to_end(
+        "50ms",
+        f"{SCRATCH}; if mkdir ../../once; then mv ../../spare x; mv x ../../spare; sleep 1; fi",
+        f"{until_ready('one')}; sleep 0.5",
+    )
+    assert lines == [*[settling("one"), checking("one")] * 2, "ready one", ENDED]
+
+
+def test_four_helpers_leave_a_finished_bundle_alone():
+    for name in "wxyz":
+        make_bundle(name)
+    with Run() as run:
+        wait_for(lambda: len(events("ready")) == 5)
+        for _ in range(3):
+            write = "dd if=/dev/zero of=scans/$n/a bs=64 count=50000 status=none"
+            run.do(f"os.system('for n in w x y z; do {write} & done; wait')")
+            time.sleep(QUIET / 2)
+        wait_for(lambda: all(map(is_ready, "wxyz")))
+        assert is_ready() and not events("withdrawn one")
+
+
+def test_even_if_the_program_gets_no_turn_and_a_brief_writer_comes_last():
+    for name in ["w", "x", "y", "z", "two"]:
+        make_bundle(name)
+    with Run() as run:
+        wait_for(lambda: len(events("ready")) == 6)
+        with run.stopped():
+            run.do(
+                "pages = [os.open(f'scans/{n}/{p}', os.O_WRONLY) for n in 'wxyz' for p in 'ab']\n"
+                f"for turn in range(8 * {ROOM}): os.pwrite(pages[turn % 8], b'x', 0)\n"
+                "os.close(os.open('scans/two/a', os.O_RDWR))"
+            )
+        wait_for(lambda: len(events("ready two")) == 2)
+        assert is_ready() and not events("withdrawn one")
+
+
+run_tests(globals())
