@@ -1,24 +1,46 @@
-// Linux hands over only as many events at a time as fit in a buffer, and drops those that its queue
-// has no room for. The fake has no such limits.
-import unix { Watch }
+// Linux merges an event with an equal one just before it, drops those that a watcher's queue has no
+// room for, and hands over only as many at a time as fit in a buffer. The fake has no such limits.
+import unix { Change, Watch, WatcherId }
 
-pub data Batches { size: Size, room: Size = 16_384, unread: List<unix.Change> = [] }
+pub data Batches { size: Size, room: Size = 16_384 }
 
 pub Batches is Watch {
   forward open, add, add_tree, remove, close
 
-  fn read(edit self, watcher: unix.Watcher) -> Watch.read {
-    if @unread.is_empty() {
+  fn read(self, watcher: unix.Watcher) -> Watch.read {
+    if not Queues.has(watcher.id()) {
       answer = Watch.read(watcher)
-      :ok(changes) = answer else return answer
-      @unread = changes
-      if @unread.size > @room {
-        @unread.truncate(@room)
-        @unread.push(unix.Change { id: -1, kind: :events_lost })
+      :ok(queued) = answer else return answer
+      var changes = copy queued
+      changes.dedup()
+      if changes.size > @room {
+        changes.truncate(@room)
+        changes.push(Change { id: -1, kind: :events_lost })
       }
+
+      Queues.fill(watcher.id(), changes)
     }
 
-    rest = @unread.split_off(min(@size, @unread.size))
-    :ok(replace(edit @unread, rest))
+    :ok(Queues.hand_over(watcher.id(), @size))
   }
+}
+
+pub type Unread { queues: List<(WatcherId, List<Change>)> = [] }
+
+pub shared port Queues = Unread { has, fill, hand_over }
+
+pub fn Unread.new() -> Unread { Unread {} }
+
+fn Unread.has(self, watcher: WatcherId) -> Bool { @queues.any(((id, _)) => id == watcher) }
+
+fn Unread.fill(edit self, watcher: WatcherId, changes: List<Change>) {
+  @queues.push((watcher, changes))
+}
+
+fn Unread.hand_over(edit self, watcher: WatcherId, size: Size) -> List<Change> {
+  at = @queues.find_where(((id, _)) => id == watcher) else panic("it has been filled")
+  var batch = @queues.swap_remove(at).1
+  rest = batch.split_off(min(size, batch.size))
+  if not rest.is_empty() { @queues.push((watcher, rest)) }
+  batch
 }

@@ -8,7 +8,7 @@ import sockets { FakeSignals }
 import system { Disks, FakeDisk, FakeEnv, FakeLog, FakeStdout }
 import tasks
 import unix { FakeProcess, FakeWatch, Watch }
-import ./batches { Batches }
+import ./batches { Batches, Queues, Unread }
 import ./fake_proc { add_process, add_thread, close_file, open_file, own_pid }
 import ./leases { Holders, LeasedFileInfo, Leases, take_lease }
 
@@ -18,6 +18,7 @@ with Env = FakeEnv {
 },
   Fs, Disk, Disks, FileInfo, FileControl = FakeDisk.new(),
   Watch = FakeWatch.new(),
+  Queues = Unread.new(),
   Process = FakeProcess.new(),
   Exec, Scripts = FakeExec.new(),
   Net = FakeStreams.new(),
