@@ -1,6 +1,6 @@
 import file_details
 import system { Disks, FakeDisk }
-import unix { FakeWatch, FileControl }
+import unix { FakeWatch, FileControl, Watch }
 import ./folders
 
 with Fs, Disk, Disks, FileInfo, FileControl = FakeDisk.new(), Watch = FakeWatch.new()
