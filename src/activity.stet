@@ -6,65 +6,75 @@
 // would miss one that comes just after a rename. A folder's watch only hears of what's done through
 // that folder, so a file with several names has a watch of its own too.
 //
-// If events are lost, any watched bundle may have been touched. If a folder can't be watched at
-// all, the program carries on with the inspections alone, or it might never announce that bundle.
+// No reader can keep up with several fast writers that share a queue of events. But Linux merges
+// one writer's events if nothing comes between them, and a queue that overflows only costs its own
+// bundles their quiet time. So the bundles are spread over several inboxes.
+//
+// If a folder can't be watched at all, the program carries on with the inspections alone, or it
+// might never announce that bundle.
 // With --ignore those leave out the folders' times, so this module then compares them itself.
 import file_details
 import io
 import system { FileTime }
 import tasks
 import ./ignored { Ignored, Pattern }
-import ./inbox { Heard, Inbox, Target }
+import ./inbox { Heard, Inbox, News, Target }
 import ./inspection { Contents, FileId }
 
-// A batch that Linux has filled has more events than this, even if every name is long.
-const large_batch = 200
+// By default Linux allows a user 128 in all, and other programs need some too.
+const inbox_count = 33
+
+// Where a bundle's watches are, and whether it has them all.
+type Followed { inbox: Size, is_whole: Bool = false }
 
 pub type Activity {
   scans: Path,
   patterns: List<Pattern>,
-  inbox: Inbox = Inbox.new(),
-  watched: Set<FileId> = Set(),  // the bundles that have all their watches
-  // For the bundles that lack a folder's watch, and those of them whose times have changed.
+  inboxes: List<Inbox>,
+  followed: Map<FileId, Followed> = Map(),
+  // For the bundles that lack a folder's watch.
   folder_times: Map<FileId, List<FileTime?>> = Map(),
-  stirred: Set<FileId> = Set(),
-  is_behind: Bool = false,  // The latest batch was a large one.
-  has_warned: Bool = false,
-  warning: Text? = none,
+  heard: Heard = Heard {},  // since the latest call of `wait`
+  has_warned_of_watches: Bool = false,
+  has_warned_of_loss: Bool = false,
+  warnings: Deque<Text> = Deque(),
 }
 
 pub fn Activity.new(scans: Path, patterns: [Pattern] = []) -> Activity {
-  Activity { scans, patterns }
+  Activity { scans, patterns, inboxes: List.filled_by(inbox_count, _ => Inbox.new()) }
 }
 
-// Returns the warning that a bundle couldn't be watched. There's only one in a run.
-pub fn Activity.take_warning(edit self) -> Text? { @warning.take() }
+// Returns a warning that a bundle couldn't be watched, or that events were lost. There's only one
+// of each in a run.
+pub fn Activity.take_warning(edit self) -> Text? { @warnings.pop_front() }
 
 // Stops watching all the other bundles, and ignores what has yet to be read about them.
 pub fn Activity.keep_only(edit self, bundles: Set<FileId>) {
   @folder_times.retain((id, _) => bundles.has(id))
-  @inbox.keep_only(id => bundles.has(id))
-  @watched.retain(id => bundles.has(id))
+  @followed.retain((id, _) => bundles.has(id))
+  for edit inbox in @inboxes { inbox.keep_only(id => bundles.has(id)) }
 }
 
 // Gives a bundle its watches, unless that's been done. Returns false if something that needs one is
 // no longer where the inspection found it.
 pub fn Activity.watch(edit self, id: FileId, name: Str, contents: Contents) -> Bool {
-  if @watched.has(id) { return true }
+  if @followed.get(id)?.is_whole == true { return true }
   var has_every_folder = false
   {
-    @inbox.admit(id, Ignored(@patterns, contents.pages), @path_of(name, ""))
-    if not @add_watches(id, name, folders_of(id, contents)) { return false }
+    inbox = @followed.get(id)?.inbox else @choose_inbox(@path_of(name, ""))
+    @followed[id] = Followed { inbox }
+    @inboxes[inbox].admit(id, Ignored(@patterns, contents.pages))
+    if not @add_watches(inbox, id, name, folders_of(id, contents)) { return false }
     has_every_folder = true
 
     // These come last, since one that can't be read can't be watched.
-    if not @add_watches(id, name, linked_files_of(contents)) { return false }
-    @watched.add(id)
+    if not @add_watches(inbox, id, name, linked_files_of(contents)) { return false }
+    @followed[id].is_whole = true
   } catch e {
     if e.reason is :missing | :not_folder { return false }
-    if not @has_warned and not tasks.is_canceled() {
-      @warning = "brief writers may go unnoticed, as a bundle can't be watched: {e}"
-      @has_warned = true
+    if not @has_warned_of_watches and not tasks.is_canceled() {
+      @warnings.push_back("brief writers may go unnoticed, as a bundle can't be watched: {e}")
+      @has_warned_of_watches = true
     }
   }
 
@@ -73,6 +83,18 @@ pub fn Activity.watch(edit self, id: FileId, name: Str, contents: Contents) -> B
   }
 
   true
+}
+
+// Returns the emptiest inbox that's open or can be opened.
+fn Activity.choose_inbox(edit self, bundle: Path) -> Size {
+  emptiest = @inboxes.find_min_by(inbox => inbox.bundles.size) else panic("there are some")
+  @inboxes[emptiest].open(bundle) catch e {
+    open = @inboxes.find_min_by(inbox => (not inbox.is_open(), inbox.bundles.size))
+    if open is some(at) and @inboxes[at].is_open() { return at }
+    fail e
+  }
+
+  emptiest
 }
 
 // Nothing says which name changed a folder's time, so an ignored one counts here too.
@@ -91,7 +113,7 @@ fn Activity.compare_times(
     if part.kind is :folder { times.push(@time_of(name, path)) }
   }
 
-  if earlier is some(known) and known != times { @stirred.add(id) }
+  if earlier is some(known) and known != times { @heard.touched.add(id) }
   if not is_last_time { @folder_times[id] = times }
 }
 
@@ -114,9 +136,9 @@ fn linked_files_of(contents: Contents) -> List<Target> {
   })
 }
 
-fn Activity.add_watches(edit self, id: FileId, name: Str, targets: [Target]) -> Bool {
+fn Activity.add_watches(edit self, inbox: Size, id: FileId, name: Str, targets: [Target]) -> Bool {
   for target in targets {
-    if not @inbox.add_watch(id, target, @path_of(name, target.path)) { return false }
+    if not @inboxes[inbox].add_watch(id, target, @path_of(name, target.path)) { return false }
   }
 
   true
@@ -129,22 +151,48 @@ fn Activity.path_of(self, name: Str, part: Str) -> Path {
 }
 
 // Waits for at most `time`, and returns as soon as there's anything to tell. Linux hands over its
-// events a batch at a time, and any beyond `max_batches` are left for the next call.
+// events a batch at a time, and any beyond `max_batches` more in each inbox are left for the next
+// call.
 pub fn Activity.wait(edit self, time: Duration, max_batches: Int = 1) -> Heard {
-  for batch in 0..max_batches {
-    events = @inbox.read(if batch == 0 { time } else { 1ms })
-    @is_behind = events > large_batch
-    if events == 0 { break }
-  }
-
-  var heard = @inbox.take_heard()
-  for id in heard.touched {
-    if not @inbox.bundles.has(id) { @watched.swap_remove(id) }
-  }
-
-  heard.touched.add_all(replace(edit @stirred, Set()))
-  heard
+  if @wait_for_events(time) { @read_on(max_batches) }
+  @collect()
+  replace(edit @heard, Heard {})
 }
 
-// Whether to read on at once. Lost events would turn a viewer's ignored ones into touches.
-pub fn Activity.must_catch_up(self) -> Bool { @is_behind and not @patterns.is_empty() }
+// Reads the first batch that comes to any inbox, and returns whether one did.
+fn Activity.wait_for_events(edit self, time: Duration) -> Bool {
+  if not @inboxes.any(inbox => inbox.is_open()) {
+    _ = tasks.sleep(time)
+    return false
+  }
+
+  tasks.each(edit @inboxes, (_, inbox) => if inbox.read(time) { tasks.cancel_siblings() })
+  @inboxes.any(inbox => inbox.has_news())
+}
+
+// Each inbox has a task, so that a busy one doesn't keep the others from being read.
+fn Activity.read_on(edit self, max_batches: Int) {
+  tasks.each(
+    edit @inboxes,
+    (_, inbox) => for _ in 0..max_batches {
+      if not inbox.read(1ms) { break }
+    },
+  )
+}
+
+// Takes what the inboxes have heard.
+fn Activity.collect(edit self) {
+  for edit inbox in @inboxes {
+    News { heard, were_events_lost } = inbox.take_news() else continue
+    @heard.touched.add_all(heard.touched)
+    @heard.moved.add_all(heard.moved)
+    for id in heard.touched {
+      if not inbox.bundles.has(id) { _ = @followed.swap_remove(id) }
+    }
+
+    if were_events_lost and not @has_warned_of_loss {
+      @warnings.push_back("Linux dropped events, so some bundles start their quiet period again")
+      @has_warned_of_loss = true
+    }
+  }
+}

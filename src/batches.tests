@@ -2,10 +2,15 @@
 // room for, and hands over only as many at a time as fit in a buffer. The fake has no such limits.
 import unix { Change, Watch, WatcherId }
 
-pub data Batches { size: Size, room: Size = 16_384 }
+// `watchers` is how many may be opened.
+pub data Batches { size: Size, room: Size = 16_384, watchers: Size = 128 }
 
 pub Batches is Watch {
-  forward open, add, add_tree, remove, close
+  forward add, add_tree, remove, close
+
+  fn open(self) -> Watch.open {
+    if Queues.count_open(@watchers) { Watch.open() } else { :failed(:other) }
+  }
 
   fn read(self, watcher: unix.Watcher) -> Watch.read {
     if not Queues.has(watcher.id()) {
@@ -16,6 +21,7 @@ pub Batches is Watch {
       if changes.size > @room {
         changes.truncate(@room)
         changes.push(Change { id: -1, kind: :events_lost })
+        Queues.count_closed()  // The program closes a watcher that has lost events.
       }
 
       Queues.fill(watcher.id(), changes)
@@ -25,11 +31,19 @@ pub Batches is Watch {
   }
 }
 
-pub type Unread { queues: List<(WatcherId, List<Change>)> = [] }
+pub type Unread { queues: List<(WatcherId, List<Change>)> = [], opened: Size = 0 }
 
-pub shared port Queues = Unread { has, fill, hand_over }
+pub shared port Queues = Unread { count_open, count_closed, has, fill, hand_over }
 
 pub fn Unread.new() -> Unread { Unread {} }
+
+fn Unread.count_open(edit self, limit: Size) -> Bool {
+  if @opened >= limit { return false }
+  @opened += 1
+  true
+}
+
+fn Unread.count_closed(edit self) { @opened -= 1 }
 
 fn Unread.has(self, watcher: WatcherId) -> Bool { @queues.any(((id, _)) => id == watcher) }
 

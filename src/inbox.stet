@@ -10,6 +10,9 @@ import ./inspection { FileId }
 // The bundles that were touched, and those with a watch on something that was moved or removed.
 pub data Heard { touched: Set<FileId> = Set(), moved: Set<FileId> = Set() }
 
+// What came of the events that an inbox has read.
+pub data News { heard: Heard = Heard {}, were_events_lost: Bool = false }
+
 // A folder or a linked file that needs a watch. An empty path is the bundle's own folder.
 pub data Target { path: Text, id: FileId }
 
@@ -18,26 +21,32 @@ pub type Inbox {
   pub readonly bundles: Map<FileId, Ignored> = Map(),
   // The bundles that each watch is for, with its path in each.
   owners: Map<Int, Map<FileId, Text>> = Map(),
-  heard: Heard = Heard {},
+  news: News? = none,
 }
 
 pub fn Inbox.new() -> Inbox { Inbox {} }
 
-// Takes a bundle in, so that its watches can be added. `path` is only for a failure's message.
-pub fn Inbox.admit(edit self, id: FileId, ignored: Ignored, path: Path) {
-  if @watcher is none {
-    @watcher = match Watch.open() {
-      :ok(watcher) => watcher
-      :failed(reason) => fail io.error(path, reason)
-    }
+pub fn Inbox.is_open(self) -> Bool { @watcher is not none }
+
+// `path` is only for a failure's message.
+pub fn Inbox.open(edit self, path: Path) {
+  if @is_open() { return }
+  @watcher = match Watch.open() {
+    :ok(watcher) => watcher
+    :failed(reason) => fail io.error(path, reason)
   }
+}
+
+// Takes a bundle in, so that its watches can be added.
+pub fn Inbox.admit(edit self, id: FileId, ignored: Ignored) {
+  require @is_open()
 
   @bundles[id] = ignored
 }
 
 // A watch can only be added by name, so this checks before and after that it's the right one's.
 pub fn Inbox.add_watch(edit self, owner: FileId, target: Target, path: Path) -> Bool {
-  watcher = @watcher else panic("it was opened when the bundle was admitted")
+  watcher = @watcher else panic("it was open when the bundle was admitted")
   if not leads_to(path, target.id) { return false }
   watch = match Watch.add(watcher, path) {
     :ok(added) => added
@@ -71,48 +80,50 @@ pub fn Inbox.keep_only(edit self, is_kept: fn(FileId) -> Bool) {
   @owners.retain((_, owners) => not owners.is_empty())
 }
 
-pub fn Inbox.take_heard(edit self) -> Heard { replace(edit @heard, Heard {}) }
+pub fn Inbox.has_news(self) -> Bool { @news is not none }
 
-// Waits for at most `time` to read a batch of events, and returns how many it had.
-pub fn Inbox.read(edit self, time: Duration) -> Size {
+pub fn Inbox.take_news(edit self) -> News? { @news.take() }
+
+// Waits for at most `time` to read a batch of events, and returns whether there was one.
+pub fn Inbox.read(edit self, time: Duration) -> Bool {
   changes = @next_batch(time)
+  if changes.is_empty() { return false }
+  var news = @news.take() else News {}
   if changes.any(change => change.kind is :events_lost) {
-    @heard.touched.extend(@bundles.keys())
+    news.heard.touched.extend(@bundles.keys())
+    news.were_events_lost = true
 
     // This drops all the watches at once, for the next inspection to place again. Removing each
     // would queue an event, and with enough of them, events would be lost in every round.
-    self = Inbox { heard: @take_heard() }
+    self = Inbox.new()
   } else {
-    @attribute(changes)
+    @attribute(changes, edit news.heard)
   }
 
-  changes.size
+  @news = news
+  true
 }
 
 // Unlike a deadline, the sleep can't end before the events that are already queued have been read.
 fn Inbox.next_batch(self, time: Duration) -> List<unix.Change> {
-  if @watcher is some(watcher) {
-    match tasks.cancel_when(() => Watch.read(watcher), () => { _ = tasks.sleep(time) }) {
-      :ok(changes) => return changes
-      :timed_out | :canceled => return []
-      :failed(_) | :malformed => return [unix.Change { id: -1, kind: :events_lost }]
-    }
+  watcher = @watcher else return []
+  match tasks.cancel_when(() => Watch.read(watcher), () => { _ = tasks.sleep(time) }) {
+    :ok(changes) => changes
+    :timed_out | :canceled => []
+    :failed(_) | :malformed => [unix.Change { id: -1, kind: :events_lost }]
   }
-
-  _ = tasks.sleep(time)
-  []
 }
 
-fn Inbox.attribute(edit self, changes: [unix.Change]) {
+fn Inbox.attribute(self, changes: [unix.Change], edit heard: Heard) {
   for change in changes {
     owners = @owners.get(change.id) else continue
     match change.kind {
       // Despite this event's name, the watch goes on after a move.
-      :watch_ended => @heard.moved.extend(owners.keys())
+      :watch_ended => heard.moved.extend(owners.keys())
       // A bundle's own folder isn't one of its parts, and a subfolder is reported by its name too.
       :metadata_changed if change.is_folder and change.name.is_empty() => {}
       else => for id, folder in owners {
-        if not is_ignored(@bundles[id], folder, change.name) { @heard.touched.add(id) }
+        if not is_ignored(@bundles[id], folder, change.name) { heard.touched.add(id) }
       }
     }
   }

@@ -260,7 +260,7 @@ test "nor is one whose page was removed just after a flurry of writes to another
   io.save("scans/one/b", "ink")
   add_bundle("other")
   add_empty_bundles()
-  with Watch = Batches { size: 2 } {
+  with Watch = Batches { size: 2, watchers: each(1, 128) } {
     beside_main(() => {
       wait_for_last_check()
       for page in ["a", "maps/b", "a", "maps/b"] { touch("other/{page}") }
@@ -275,13 +275,30 @@ test "nor if that flurry left no room to report the removal" {
   prepare()
   io.save("scans/one/b", "ink")
   add_bundle("other")
-  with Watch = Batches { size: 10, room: 2 } {
+  with Watch = Batches { size: 10, room: 2, watchers: 1 } {
     beside_main(() => {
       wait_for_last_check()
       for page in ["a", "maps/b", "a", "maps/b"] { touch("other/{page}") }
       io.remove("scans/one/a", durable: false)
       expect ready_after(5s).is_empty() and not printed().has("ready one")
       expect ready_after(6s) == ["other"]
+    })
+  }
+}
+
+test "lost events are logged at once, and only once in a run" {
+  sim.set_max_delay(0ms)
+  prepare()
+  add_bundle("busy")
+  Env.arguments = ["--scans", "scans", "--notices", "out", "--every", "1m", "scan"]
+  with Watch = Batches { size: 10, room: 2 } {
+    beside_main(() => {
+      for _ in 0..2 {
+        expect ready_after(130s) == ["busy"]
+        for page in ["a", "maps/b", "a", "maps/b"] { touch("busy/{page}") }
+        expect ready_after(20ms).is_empty()
+        expect Log.lines.size == 1 and Log.lines[0].contains("Linux dropped events")
+      }
     })
   }
 }

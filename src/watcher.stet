@@ -17,6 +17,7 @@ import ./tracker { Tracked, Tracker }
 // Linux queues 16,384 events by default, which are some 70 batches if every name is long. Reading
 // on until none is left would let a busy helper hold up the withdrawals.
 const batches_in_a_full_queue = 100
+const batches_of_short_names = 8
 
 // How long readers have to give up their leases. The next inspection waits for them, and it takes
 // two to announce a bundle, so twice this has to be under the two seconds that leases may cost.
@@ -97,7 +98,7 @@ fn Watcher.watch(edit self, say: fn(Line)) -> Outcome {
     if not tasks.is_canceled() { @publish(problems, say) }
     next_inspection = Clock.monotonic() + @timing.interval
     @wait_for_leases(round, next_inspection, say)
-    if @activity.take_warning() is some(warning) { say(:problem(warning)) }
+    @pass_on_warnings(say)
     if tasks.is_canceled() { break }
 
     is_done = is_over and not @has_more_to_do()
@@ -121,6 +122,10 @@ fn Watcher.watch(edit self, say: fn(Line)) -> Outcome {
   })
 
   :unfinished
+}
+
+fn Watcher.pass_on_warnings(edit self, say: fn(Line)) {
+  while @activity.take_warning() is some(warning) { say(:problem(warning)) }
 }
 
 // Whether the run would go on without the software.
@@ -355,14 +360,14 @@ fn Watcher.pause(edit self, deadline: MonotonicTime, awaits_output: Bool, say: f
     if Checks.has_verdicts() { continue }
     was_any_settled = tasks.cancel_on_wake(
       lineup.verdict_given,
-      () => tasks.cancel_on_wake(journal.all_printed, () => @listen(time)),
+      () => tasks.cancel_on_wake(journal.all_printed, () => @listen(time, batches_of_short_names)),
     )
 
     if was_any_settled { @publish([], say) }
-    if @activity.must_catch_up() { continue }
+    @pass_on_warnings(say)
 
-    // Events gather meanwhile, so that a busy helper doesn't wake this program for every write.
-    _ = tasks.sleep(min(10ms, deadline - Clock.monotonic()))
+    // Events gather meanwhile, so that a busy check doesn't wake this program for every write.
+    _ = tasks.sleep(min(1ms, deadline - Clock.monotonic()))
   }
 }
 
@@ -390,7 +395,7 @@ fn Watcher.hear_verdicts(edit self, say: fn(Line)) -> Bool {
 }
 
 // Passes on which bundles were touched or moved, and returns whether any of them had settled.
-fn Watcher.listen(edit self, time: Duration, max_batches: Int = 1) -> Bool {
+fn Watcher.listen(edit self, time: Duration, max_batches: Int) -> Bool {
   claim any Activity.wait returned told {
     every id, earlier in (old @tracker).bundles {
       @tracker.bundles.get(id) is some(now)

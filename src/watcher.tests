@@ -386,12 +386,24 @@ fn interrupt_announcement(burst: Burst, room: Size = 16_384) {
 
 test "nothing is announced against what Linux has reported" (burst: Burst, size: BatchSize) {
   sim.set_max_delay(0ms)
-  with Watch = Batches { size } { watch_during(() => interrupt_announcement(burst)) }
+  with Watch = Batches { size, watchers: each(1, 128) } {
+    watch_during(() => interrupt_announcement(burst))
+  }
 }
 
-test "nor anything at all, once it has dropped events" (burst: Burst, room: BatchSize) {
+test "nor anything that shares a queue, once it has dropped events" (
+  burst: Burst,
+  room: BatchSize,
+) {
   sim.set_max_delay(0ms)
-  with Watch = Batches { size: 3, room } { watch_during(() => interrupt_announcement(burst, room)) }
+  with Watch = Batches { size: 3, room, watchers: 1 } {
+    watch_during(() => interrupt_announcement(burst, room))
+  }
+}
+
+test "but a bundle with a queue of its own is" (burst: Burst, room: BatchSize) {
+  sim.set_max_delay(0ms)
+  with Watch = Batches { size: 3, room } { watch_during(() => interrupt_announcement(burst)) }
 }
 
 // Four bundles are flooded in no time at all, so the watcher can't keep up however it tries.

@@ -93,16 +93,16 @@ def test_a_thousand_bundles_and_one_of_five_thousand_pages():
 
 def test_lost_events_cost_one_quiet_period_even_with_more_folders_than_the_queue_holds():
     room = int(Path("/proc/sys/fs/inotify/max_queued_events").read_text())
-    make_bundle("busy")
     for number in range(min(room, 16384) + 100):
         os.mkdir(f"scans/one/{number}")
     with Run() as run:
-        wait_for(lambda: is_ready("one") and is_ready("busy"), 60)
+        wait_for(lambda: is_ready("one"), 60)
         with run.stopped():
             run.do(
-                "pages = [os.open(f'scans/busy/{page}', os.O_WRONLY) for page in 'ab']\n"
+                "pages = [os.open(f'scans/one/{page}', os.O_WRONLY) for page in 'ab']\n"
                 f"for turn in range({room} + 1): os.pwrite(pages[turn % 2], b'x', 0)"
             )
+            run.do("for page in pages: os.close(page)")
         wait_for(lambda: events("withdrawn one"), 60)
         wait_for(is_ready, 60)
 
