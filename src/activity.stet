@@ -8,7 +8,8 @@
 //
 // No reader can keep up with several fast writers that share a queue of events. But Linux merges
 // one writer's events if nothing comes between them, and a queue that overflows only costs its own
-// bundles their quiet time. So the bundles are spread over several inboxes.
+// bundles their quiet time. So the bundles are spread over several inboxes, and those that are
+// likely to be written to are set apart, each in an inbox of its own.
 //
 // If a folder can't be watched at all, the program carries on with the inspections alone, or it
 // might never announce that bundle.
@@ -21,17 +22,34 @@ import ./ignored { Ignored, Pattern }
 import ./inbox { Heard, Inbox, News, Target }
 import ./inspection { Contents, FileId }
 
-// By default Linux allows a user 128 in all, and other programs need some too.
-const inbox_count = 33
+// How many of the bundles that are being checked or are next in line are set apart, and how many of
+// those that changed last. Each is twice the four that may be busy at once.
+pub const checked_apart = 8
+const changed_apart = 8
 
-// Where a bundle's watches are, and whether it has them all.
-type Followed { inbox: Size, is_whole: Bool = false }
+// The first inboxes are for one bundle each, and the others are shared. By default Linux allows a
+// user 128 in all, and other programs need some too.
+const private_inboxes = checked_apart + changed_apart
+const shared_inboxes = 17
+
+// Linux queues 16,384 events by default, which are some 70 batches if every name is long. Reading
+// on until none is left would let a busy helper hold up the withdrawals.
+pub const batches_in_a_full_queue = 100
+
+// Where a bundle's watches are, and what it takes to move them.
+type Followed {
+  inbox: Size,
+  name: Text,
+  targets: List<Target>? = none,  // It has these once it has all its watches.
+  is_stuck: Bool = false,         // A move has failed since the latest inspection.
+}
 
 pub type Activity {
   scans: Path,
   patterns: List<Pattern>,
   inboxes: List<Inbox>,
   followed: Map<FileId, Followed> = Map(),
+  changed_last: Deque<FileId> = Deque(),
   // For the bundles that lack a folder's watch.
   folder_times: Map<FileId, List<FileTime?>> = Map(),
   heard: Heard = Heard {},  // since the latest call of `wait`
@@ -41,7 +59,11 @@ pub type Activity {
 }
 
 pub fn Activity.new(scans: Path, patterns: [Pattern] = []) -> Activity {
-  Activity { scans, patterns, inboxes: List.filled_by(inbox_count, _ => Inbox.new()) }
+  Activity {
+    scans,
+    patterns,
+    inboxes: List.filled_by(private_inboxes + shared_inboxes, _ => Inbox.new()),
+  }
 }
 
 // Returns a warning that a bundle couldn't be watched, or that events were lost. There's only one
@@ -52,24 +74,33 @@ pub fn Activity.take_warning(edit self) -> Text? { @warnings.pop_front() }
 pub fn Activity.keep_only(edit self, bundles: Set<FileId>) {
   @folder_times.retain((id, _) => bundles.has(id))
   @followed.retain((id, _) => bundles.has(id))
+  @heard.touched.retain(id => bundles.has(id))
+  @heard.moved.retain(id => bundles.has(id))
   for edit inbox in @inboxes { inbox.keep_only(id => bundles.has(id)) }
 }
 
 // Gives a bundle its watches, unless that's been done. Returns false if something that needs one is
 // no longer where the inspection found it.
 pub fn Activity.watch(edit self, id: FileId, name: Str, contents: Contents) -> Bool {
-  if @followed.get(id)?.is_whole == true { return true }
+  if edit @followed.get(id) is some(known) and known.targets is not none {
+    if known.name != name { known.name = name }
+    known.is_stuck = false
+    return true
+  }
+
   var has_every_folder = false
   {
     inbox = @followed.get(id)?.inbox else @choose_inbox(@path_of(name, ""))
-    @followed[id] = Followed { inbox }
+    if not @followed.has(id) { @note_change(id) }
+    @followed[id] = Followed { inbox, name }
     @inboxes[inbox].admit(id, Ignored(@patterns, contents.pages))
-    if not @add_watches(inbox, id, name, folders_of(id, contents)) { return false }
+    (folders, linked_files) = (folders_of(id, contents), linked_files_of(contents))
+    if not @add_watches(inbox, id, name, folders) { return false }
     has_every_folder = true
 
     // These come last, since one that can't be read can't be watched.
-    if not @add_watches(inbox, id, name, linked_files_of(contents)) { return false }
-    @followed[id].is_whole = true
+    if not @add_watches(inbox, id, name, linked_files) { return false }
+    @followed[id].targets = folders + linked_files
   } catch e {
     if e.reason is :missing | :not_folder { return false }
     if not @has_warned_of_watches and not tasks.is_canceled() {
@@ -85,16 +116,89 @@ pub fn Activity.watch(edit self, id: FileId, name: Str, contents: Contents) -> B
   true
 }
 
-// Returns the emptiest inbox that's open or can be opened.
+fn Activity.note_change(edit self, id: FileId) {
+  @changed_last.retain(other => other != id)
+  @changed_last.push_back(id)
+  if @changed_last.size > changed_apart { _ = @changed_last.pop_front() }
+}
+
+// Returns an inbox that has room, and opens it. If Linux has no more to give, any open one will do.
 fn Activity.choose_inbox(edit self, bundle: Path) -> Size {
-  emptiest = @inboxes.find_min_by(inbox => inbox.bundles.size) else panic("there are some")
-  @inboxes[emptiest].open(bundle) catch e {
+  chosen = @inboxes.find_where(inbox => inbox.bundles.is_empty()) else @emptiest_shared()
+  @inboxes[chosen].open(bundle) catch e {
     open = @inboxes.find_min_by(inbox => (not inbox.is_open(), inbox.bundles.size))
     if open is some(at) and @inboxes[at].is_open() { return at }
     fail e
   }
 
-  emptiest
+  chosen
+}
+
+fn Activity.emptiest_shared(self) -> Size {
+  at = @inboxes[private_inboxes..].find_min_by(inbox => inbox.bundles.size)
+  private_inboxes + (at else panic("there are some"))
+}
+
+// Gives an inbox of its own to each of these bundles, and to each of those that changed last.
+pub fn Activity.set_apart(edit self, checked: [FileId]) {
+  wanted = Set.of(checked + @changed_last.map(id => id))
+  crowded = wanted.keys().filter(id => @can_move(id) and @shares_inbox(id))
+  if not crowded.is_empty() { tasks.uncanceled(forever, () => @make_room(crowded, wanted)) }
+}
+
+// Moves the crowded bundles to private inboxes, in place of any there that aren't wanted.
+fn Activity.make_room(edit self, crowded: [FileId], wanted: Set<FileId>) {
+  var spare = List<Size>()
+  for at, inbox in @inboxes[..private_inboxes] {
+    if inbox.bundles.all((id, _) => @can_move(id) and not wanted.has(id)) { spare.push(at) }
+  }
+
+  if spare.is_empty() { return }
+  spare.sort_by(at => @inboxes[at].bundles.size)
+  spare.truncate(crowded.size)
+
+  // Even an empty inbox is read first, since it may yet tell of lost events.
+  evicted = spare.flat_map(at => @inboxes[at].bundles.keys())
+  @move(evicted.map(id => (id, none)))
+  spare.retain(at => @inboxes[at].bundles.is_empty())
+  @move(crowded.filter_map(id => (id, some(try spare.pop()))))
+}
+
+fn Activity.can_move(self, id: FileId) -> Bool {
+  @followed.get(id) is some(known) and known.targets is not none and not known.is_stuck
+}
+
+fn Activity.shares_inbox(self, id: FileId) -> Bool {
+  @inboxes[@followed[id].inbox].bundles.size > 1
+}
+
+// Moves each bundle to that inbox, or else to a shared one. It has both sets of watches until the
+// earlier events have been read, so none goes unheard.
+fn Activity.move(edit self, moves: [(FileId, Size?)]) {
+  var left = List<(FileId, Size)>()
+  for (id, to) in moves {
+    from = @followed.get(id)?.inbox else continue
+    inbox = to else @emptiest_shared()
+    if inbox == from { continue }
+    if @watch_again(id, inbox) catch _ { false } {
+      @followed[id].inbox = inbox
+      left.push((id, from))
+    } else {
+      @followed[id].is_stuck = true
+      left.push((id, inbox))
+    }
+  }
+
+  @read_on(batches_in_a_full_queue)
+  for (id, inbox) in left { @inboxes[inbox].keep_only(other => other != id) }
+  @collect()
+}
+
+fn Activity.watch_again(edit self, id: FileId, inbox: Size) -> Bool {
+  Followed { inbox: from, name, targets: some(targets), .. } = @followed[id] else return false
+  @inboxes[inbox].open(@scans)
+  @inboxes[inbox].admit(id, @inboxes[from].bundles[id])
+  @add_watches(inbox, id, name, targets)
 }
 
 // Nothing says which name changed a folder's time, so an ignored one counts here too.
@@ -154,7 +258,8 @@ fn Activity.path_of(self, name: Str, part: Str) -> Path {
 // events a batch at a time, and any beyond `max_batches` more in each inbox are left for the next
 // call.
 pub fn Activity.wait(edit self, time: Duration, max_batches: Int = 1) -> Heard {
-  if @wait_for_events(time) { @read_on(max_batches) }
+  has_heard = not (@heard.touched.is_empty() and @heard.moved.is_empty())
+  if has_heard or @wait_for_events(time) { @read_on(max_batches) }
   @collect()
   replace(edit @heard, Heard {})
 }
@@ -186,13 +291,15 @@ fn Activity.collect(edit self) {
     News { heard, were_events_lost } = inbox.take_news() else continue
     @heard.touched.add_all(heard.touched)
     @heard.moved.add_all(heard.moved)
-    for id in heard.touched {
-      if not inbox.bundles.has(id) { _ = @followed.swap_remove(id) }
-    }
-
     if were_events_lost and not @has_warned_of_loss {
       @warnings.push_back("Linux dropped events, so some bundles start their quiet period again")
       @has_warned_of_loss = true
+    }
+  }
+
+  for id in @heard.touched {
+    if @followed.get(id) is some(known) and not @inboxes[known.inbox].bundles.has(id) {
+      _ = @followed.swap_remove(id)
     }
   }
 }

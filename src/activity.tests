@@ -1,9 +1,13 @@
 import file_details
+import sim
 import system { Disks, FakeDisk }
 import unix { FakeWatch, FileControl, Watch }
+import ./batches { Batches, Queues, Unread }
 import ./folders
 
-with Fs, Disk, Disks, FileInfo, FileControl = FakeDisk.new(), Watch = FakeWatch.new()
+with Fs, Disk, Disks, FileInfo, FileControl = FakeDisk.new(),
+  Watch = FakeWatch.new(),
+  Queues = Unread.new()
 
 type Sighting { id: FileId, name: Text, contents: Contents }
 
@@ -286,4 +290,56 @@ test "an ignored name is no touch if only a linked file lacks its watch" {
   _ = tasks.sleep(1s)
   io.open_to_write("scans/one/lock.tmp").close()
   expect activity.follow(one) and activity.wait(1s).touched.is_empty()
+}
+
+// Follows more bundles than there are inboxes.
+fn crowd(edit activity: Activity) -> List<Sighting> {
+  for number in 0..60 { io.make_folders("scans/{number}/maps", durable: false) }
+  var all = List<Sighting>()
+  for id, found in folders.survey(io.Folder.open_to_read("scans"), Set()).found {
+    :complete(contents) = found.reading else panic("it can be read")
+    all.push(Sighting { id, name: found.name, contents })
+  }
+
+  for seen in all { expect activity.follow(seen) }
+  all
+}
+
+type Mishap = no_mishap | renamed | no_watches_left | no_inboxes_left
+
+test "whether or not a bundle can be set apart, no touch is lost and none is made up" {
+  sim.set_max_delay(0ms)
+  var activity = Activity("scans")
+  mishap = each(Mishap.all)
+  with Watch = Batches { size: 8, watchers: if mishap is :no_inboxes_left { 20 } else { 128 } } {
+    all = crowd(edit activity)
+    (evicted, checked, touched) = (all[0], all[30], all[each(0, 30, 47)])
+    is_touched_first = each(true, false)
+    if is_touched_first {
+      io.save("scans/{touched.name}/maps/a", "ink", durable: false)
+    }
+
+    if mishap is :no_watches_left { Fs.max_watches = 121 }
+    if mishap is :renamed {
+      io.rename("scans/{checked.name}", "scans/new", durable: false)
+    }
+
+    activity.set_apart([checked.id])
+    if mishap is :renamed {
+      io.rename("scans/new", "scans/{checked.name}", durable: false)
+    }
+
+    if mishap is :no_mishap and not is_touched_first {
+      expect not activity.shares_inbox(checked.id) and activity.shares_inbox(evicted.id)
+      expect Fs.watch_count_() == 120
+    }
+
+    if not is_touched_first {
+      io.save("scans/{touched.name}/maps/a", "ink", durable: false)
+    }
+
+    heard = activity.wait(1s, batches_in_a_full_queue)
+    expect heard.touched.keys() == [touched.id]
+    expect heard.moved.all(id => id == checked.id and mishap is :renamed)
+  }
 }

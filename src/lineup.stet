@@ -16,7 +16,7 @@ pub const verdict_given = tasks.Notify.new()
 pub data Request { id: FileId, name: Text, quiet_since: MonotonicTime }
 
 // A job whose folder couldn't be found keeps its place, but is passed over until the next update.
-type Stage = due | not_found | taken
+type Stage = due | not_found | taken | judged
 
 type Job { request: Request, stage: Stage = :due }
 
@@ -25,7 +25,15 @@ pub type Lineup {
   verdicts: List<(FileId, Verdict)> = [],
 }
 
-pub shared port Checks = Lineup { update, next, is_wanted, finish, has_verdicts, take_verdicts }
+pub shared port Checks = Lineup {
+  update,
+  next,
+  first_in_line,
+  is_wanted,
+  finish,
+  has_verdicts,
+  take_verdicts,
+}
 
 pub fn Lineup.new() -> Lineup { Lineup {} }
 
@@ -60,14 +68,26 @@ fn Lineup.next(edit self) -> Request? {
   none
 }
 
+// The bundles whose checks are running, and those that go next.
+pub fn Lineup.first_in_line(self, count: Size) -> List<FileId> {
+  var first = List<FileId>()
+  for id, job in @jobs {
+    if first.size == count { break }
+    if job.stage is :taken | :due { first.push(id) }
+  }
+
+  first
+}
+
 fn Lineup.is_wanted(self, request: Request) -> Bool {
   @jobs.get(request.id)?.request.quiet_since == request.quiet_since
 }
 
-// A job that has a verdict stays taken until its request is dropped, so it isn't run twice.
+// A job that has a verdict stays until its request is dropped, so it isn't run twice.
 fn Lineup.finish(edit self, request: Request, verdict: Verdict?) {
   if not @is_wanted(request) { return }
   if verdict is some(given) {
+    @jobs[request.id].stage = :judged
     @verdicts.push((request.id, given))
     verdict_given.wake_all()
   } else {

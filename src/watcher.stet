@@ -1,7 +1,7 @@
 // The loop that inspects the software and its bundles, and publishes what it finds.
 import io
 import tasks
-import ./activity { Activity }
+import ./activity { Activity, batches_in_a_full_queue, checked_apart }
 import ./bundle { QuietPeriod, Span }
 import ./check { Check }
 import ./folders { Draft, Survey }
@@ -14,10 +14,9 @@ import ./processes
 import ./software { Software }
 import ./tracker { Tracked, Tracker }
 
-// Linux queues 16,384 events by default, which are some 70 batches if every name is long. Reading
-// on until none is left would let a busy helper hold up the withdrawals.
-const batches_in_a_full_queue = 100
-const batches_of_short_names = 8
+// How much of each queue of events to read before a notice is withdrawn. If the names are short,
+// that's all of it.
+const batches_in_a_pause = 8
 
 // How long readers have to give up their leases. The next inspection waits for them, and it takes
 // two to announce a bundle, so twice this has to be under the two seconds that leases may cost.
@@ -360,7 +359,7 @@ fn Watcher.pause(edit self, deadline: MonotonicTime, awaits_output: Bool, say: f
     if Checks.has_verdicts() { continue }
     was_any_settled = tasks.cancel_on_wake(
       lineup.verdict_given,
-      () => tasks.cancel_on_wake(journal.all_printed, () => @listen(time, batches_of_short_names)),
+      () => tasks.cancel_on_wake(journal.all_printed, () => @listen(time, batches_in_a_pause)),
     )
 
     if was_any_settled { @publish([], say) }
@@ -403,6 +402,7 @@ fn Watcher.listen(edit self, time: Duration, max_batches: Int) -> Bool {
     }
   }
 
+  @activity.set_apart(Checks.first_in_line(checked_apart))
   heard = @activity.wait(time, max_batches)
   var was_any_settled = false
   for id in heard.moved {

@@ -526,6 +526,28 @@ test "nor do four checks with scratch files, which keep their verdicts" (
   }
 }
 
+type Turn = Int where 0 <= it <= 10
+
+test "a check that overflows its queue costs no other bundle anything" (turn: Turn, pick: Pick) {
+  set_time_limit(120s)
+  sim.set_max_delay(0ms)
+  name = "{10 + 4 * turn + pick % 4}"
+  with Watch = Batches { size: 8, room: room_in_a_queue } {
+    watch_during(
+      () => {
+        for number in 10..70 { add_finished("{number}") }
+        while Exec.calls.size <= 4 * (turn + 1) { _ = tasks.sleep(10ms) }
+        since = Log.lines.size
+        flood([name], ["s.tmp", "t.tmp"])
+        _ = tasks.sleep(lag)
+        expect_restarted([name], since)
+      },
+      Script { steps: [:sleep(100ms)] },
+      [Pattern("*.tmp")],
+    )
+  }
+}
+
 // NOTES.md allows leases to make another bundle's notice this much later.
 const max_cost_of_leases = 2s
 
