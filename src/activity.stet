@@ -36,6 +36,9 @@ const shared_inboxes = 17
 // on until none is left would let a busy helper hold up the withdrawals.
 pub const batches_in_a_full_queue = 100
 
+// That's a full queue too, if the names are short.
+pub const batches_at_a_time = 8
+
 // Where a bundle's watches are, and what it takes to move them.
 type Followed {
   inbox: Size,
@@ -262,6 +265,25 @@ pub fn Activity.wait(edit self, time: Duration, max_batches: Int = 1) -> Heard {
   if has_heard or @wait_for_events(time) { @read_on(max_batches) }
   @collect()
   replace(edit @heard, Heard {})
+}
+
+// Runs `work`, and reads events whenever that waits or yields, since a queue can fill in a few
+// milliseconds. The next `wait` tells what they were. `checked` is as for `set_apart`.
+pub fn Activity.listen_during<R, E>(
+  edit self,
+  checked: concurrent fn() -> List<FileId>,
+  work: fn() -> R fails E,
+) -> R {
+  tasks.cancel_when_with(
+    edit self,
+    work,
+    activity => while not tasks.is_canceled() {
+      activity.set_apart(checked())
+      if activity.wait_for_events(forever) { activity.read_on(batches_at_a_time) }
+      activity.collect()
+      _ = tasks.sleep(1ms)
+    },
+  )
 }
 
 // Reads the first batch that comes to any inbox, and returns whether one did.

@@ -202,8 +202,8 @@ test "a touch counts for each bundle that has the file, by any name" (
   io.remove("original")
   (left, right) = (inspect("left"), inspect("right"))
   var activity = Activity("scans")
-  expect activity.follow(left) and activity.follow(right)
   for kept in [Set.of([left.id, right.id]), Set.of([left.id]), Set()] {
+    expect activity.follow(left) and activity.follow(right)
     activity.keep_only(kept)
     io.open_to_write(name_of(aliases[used % aliases.size])).close()
     touched = activity.wait(1s).touched
@@ -241,8 +241,8 @@ test "whenever names are swapped, no watch is left on the wrong bundle" {
   var activity = Activity("scans")
   with Watch = Swapper { turns_left: each(0..4) } { expect not activity.follow(one) }
   expect activity.hear_touch("one").is_empty() and not activity.follow(one)
-  expect activity.follow(Sighting { ..one, name: "two" })
-  expect activity.hear_touch("two") == [one.id] and Fs.watch_count_() == 2
+  expect activity.follow(Sighting { ..one, name: "two" }) and Fs.watch_count_() == 2
+  expect activity.hear_touch("two") == [one.id]
 }
 
 test "a bundle that has gone can't be watched, and that's no cause for a warning" {
@@ -342,4 +342,23 @@ test "whether or not a bundle can be set apart, no touch is lost and none is mad
     expect heard.touched.keys() == [touched.id]
     expect heard.moved.all(id => id == checked.id and mishap is :renamed)
   }
+}
+
+test "during other work, a touched bundle gives up its watches at once, and is told of later" {
+  sim.set_max_delay(0ms)
+  (one, two) = (new_bundle("one"), new_bundle("two"))
+  var activity = Activity("scans")
+  expect activity.follow(one) and activity.follow(two)
+  activity.listen_during(
+    () => [],
+    () => {
+      io.open_to_write("scans/one/maps/a").close()
+      _ = tasks.sleep(5ms)
+      expect Fs.watch_count_() == 2
+    },
+  )
+
+  expect activity.follow(one) and Fs.watch_count_() == 4
+  began = Clock.monotonic()
+  expect activity.wait(1h).touched.keys() == [one.id] and Clock.monotonic() - began < 5ms
 }

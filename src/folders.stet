@@ -220,6 +220,7 @@ fn Draft.read_trees(edit self, folder: io.Folder, paths: [Text]) {
 }
 
 fn Draft.visit(edit self, folder: io.Folder, path: Str, edit unlisted: List<Text>) {
+  _ = tasks.yield_now()
   if @ignored.has(path) {
     @passed_over.push(path)
   } else if @read_part(folder, path) == :folder {

@@ -97,7 +97,11 @@ pub fn Inbox.read(edit self, time: Duration) -> Bool {
     // would queue an event, and with enough of them, events would be lost in every round.
     self = Inbox.new()
   } else {
+    earlier = news.heard.touched.size
     @attribute(changes, edit news.heard)
+
+    // One touch says it all, and the rest of its writer's events would only fill the queue.
+    if news.heard.touched.size > earlier { @keep_only(id => not news.heard.touched.has(id)) }
   }
 
   @news = news

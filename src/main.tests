@@ -351,6 +351,22 @@ test "the time that a slow inspection takes isn't part of the quiet period" {
   }
 }
 
+test "nor does it let a queue of events overflow" {
+  prepare_ignoring(["*.tmp"])
+  with Fs = SlowListings {}, Watch = Batches { size: 10, room: 20 } {
+    beside_main(() => {
+      expect ready_after(65s) == ["one"]
+      for _ in 0..100 {
+        touch("one/view.tmp")
+        touch("one/lock.tmp")
+        _ = tasks.sleep(100ms)
+      }
+
+      expect ready_after(1m) == ["one"] and printed() == [settling, "ready one"]
+    })
+  }
+}
+
 test "inspections go on if the folder can't be watched" {
   prepare()
   io.save("scans/one/b", "ink")

@@ -4,6 +4,7 @@ import error
 import file_details
 import io
 import printf { replace_control_chars }
+import tasks
 import ./bundle { Bundle, Status, confirms }
 import ./inspection { has_every_page }
 import ./shelf { Kind, Shelf }
@@ -278,6 +279,7 @@ fn remove_all_but(
     }
 
     if wanted.has(name) { continue }
+    _ = tasks.yield_now()
     shelf.remove(name) catch e {
       problems.push("can't remove a notice: {e}")
       continue
@@ -303,6 +305,7 @@ fn post(edit shelf: Shelf, wanted: Map<Text, Text>, edit problems: List<Text>) -
   var saved = List<Text>()
   for name, text in wanted {
     if shelf.posted.get(name) is some(some(current)) and current == text { continue }
+    _ = tasks.yield_now()
     shelf.save(name, text) catch e {
       problems.push("can't save a notice: {e}")
       continue

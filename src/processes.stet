@@ -6,6 +6,7 @@ import exec
 import file_details
 import io
 import system
+import tasks
 import unix { Process }
 import ./inspection { FileId, Writer, Writers }
 
@@ -119,6 +120,7 @@ fn writable_files(pid: Pid) -> List<FileId> {
   var files = List<FileId>()
   for_each_thread(pid, thread => {
     for descriptor in io.list_names("{thread}/fd") {
+      _ = tasks.yield_now()
       if written_through(thread, descriptor) is some(file) { files.push(file) }
     }
   })

@@ -1,7 +1,7 @@
 // The loop that inspects the software and its bundles, and publishes what it finds.
 import io
 import tasks
-import ./activity { Activity, batches_in_a_full_queue, checked_apart }
+import ./activity { Activity, batches_at_a_time, batches_in_a_full_queue, checked_apart }
 import ./bundle { QuietPeriod, Span }
 import ./check { Check }
 import ./folders { Draft, Survey }
@@ -13,10 +13,6 @@ import ./notices { Changes, Notices }
 import ./processes
 import ./software { Software }
 import ./tracker { Tracked, Tracker }
-
-// How much of each queue of events to read before a notice is withdrawn. If the names are short,
-// that's all of it.
-const batches_in_a_pause = 8
 
 // How long readers have to give up their leases. The next inspection waits for them, and it takes
 // two to announce a bundle, so twice this has to be under the two seconds that leases may cost.
@@ -180,12 +176,18 @@ fn Watcher.inspect(edit self, only: Set<FileId>? = none) -> (Round, List<Text>) 
   began = Clock.monotonic()
 
   // The processes come first. Whatever a writer did before it let go then shows in the files.
-  writers = processes.find_writers(@software.strangers, () => @software.children())
+  writers = @activity.listen_during(
+    first_in_line,
+    () => processes.find_writers(@software.strangers, () => @software.children()),
+  )
   var to_check = @tracker.needing_last_check(began)
 
   // Only that check opens the pages, so without it a lease on one would seem to have ended.
   to_check.extend(@kept.filter_map((id, draft) => if draft.checks_writers { id } else { none }))
-  survey = folders.survey(io.Folder.open_to_read(@scans), to_check, only, @patterns) catch e {
+  survey = @activity.listen_during(
+    first_in_line,
+    () => folders.survey(io.Folder.open_to_read(@scans), to_check, only, @patterns),
+  ) catch e {
     problems.push("can't read the scans: {e}")
     Survey { found: @tracker.all_unreadable("{e}") }
   }
@@ -359,7 +361,7 @@ fn Watcher.pause(edit self, deadline: MonotonicTime, awaits_output: Bool, say: f
     if Checks.has_verdicts() { continue }
     was_any_settled = tasks.cancel_on_wake(
       lineup.verdict_given,
-      () => tasks.cancel_on_wake(journal.all_printed, () => @listen(time, batches_in_a_pause)),
+      () => tasks.cancel_on_wake(journal.all_printed, () => @listen(time, batches_at_a_time)),
     )
 
     if was_any_settled { @publish([], say) }
@@ -402,7 +404,7 @@ fn Watcher.listen(edit self, time: Duration, max_batches: Int) -> Bool {
     }
   }
 
-  @activity.set_apart(Checks.first_in_line(checked_apart))
+  @activity.set_apart(first_in_line())
   heard = @activity.wait(time, max_batches)
   var was_any_settled = false
   for id in heard.moved {
@@ -431,6 +433,8 @@ fn Watcher.listen(edit self, time: Duration, max_batches: Int) -> Bool {
   was_any_settled
 }
 
+fn first_in_line() -> List<FileId> { Checks.first_in_line(checked_apart) }
+
 // A touch costs a bundle its quiet time, and a move costs a settled one its name. Nothing else
 // changes.
 spec fn heeds(now: Tracked, earlier: Tracked, was_touched: Bool, was_moved: Bool) -> Bool {
@@ -452,7 +456,7 @@ fn Watcher.publish(edit self, other_problems: List<Text>, say: fn(Line)) {
       and identical(due, requests)
   }
 
-  var changes = @notices.publish(@tracker)
+  var changes = @activity.listen_during(first_in_line, () => @notices.publish(@tracker))
   changes.problems.extend(other_problems)
   Checks.update(check_requests(@tracker))
 
