@@ -267,23 +267,10 @@ pub fn Activity.wait(edit self, time: Duration, max_batches: Int = 1) -> Heard {
   replace(edit @heard, Heard {})
 }
 
-// Runs `work`, and reads events whenever that waits or yields, since a queue can fill in a few
-// milliseconds. The next `wait` tells what they were. `checked` is as for `set_apart`.
-pub fn Activity.listen_during<R, E>(
-  edit self,
-  checked: concurrent fn() -> List<FileId>,
-  work: fn() -> R fails E,
-) -> R {
-  tasks.cancel_when_with(
-    edit self,
-    work,
-    activity => while not tasks.is_canceled() {
-      activity.set_apart(checked())
-      if activity.wait_for_events(forever) { activity.read_on(batches_at_a_time) }
-      activity.collect()
-      _ = tasks.sleep(1ms)
-    },
-  )
+// Waits for events and reads them, but leaves what they say for the next `wait`.
+pub fn Activity.gather(edit self) {
+  if @wait_for_events(forever) { @read_on(batches_at_a_time) }
+  @collect()
 }
 
 // Reads the first batch that comes to any inbox, and returns whether one did.

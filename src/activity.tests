@@ -344,19 +344,14 @@ test "whether or not a bundle can be set apart, no touch is lost and none is mad
   }
 }
 
-test "during other work, a touched bundle gives up its watches at once, and is told of later" {
+test "a touched bundle gives up its watches at once, and is told of later" {
   sim.set_max_delay(0ms)
   (one, two) = (new_bundle("one"), new_bundle("two"))
   var activity = Activity("scans")
   expect activity.follow(one) and activity.follow(two)
-  activity.listen_during(
-    () => [],
-    () => {
-      io.open_to_write("scans/one/maps/a").close()
-      _ = tasks.sleep(5ms)
-      expect Fs.watch_count_() == 2
-    },
-  )
+  io.open_to_write("scans/one/maps/a").close()
+  activity.gather()
+  expect Fs.watch_count_() == 2
 
   expect activity.follow(one) and Fs.watch_count_() == 4
   began = Clock.monotonic()

@@ -18,9 +18,10 @@ pub data Request { id: FileId, name: Text, quiet_since: MonotonicTime }
 // A job whose folder couldn't be found keeps its place, but is passed over until the next update.
 type Stage = due | not_found | taken | judged
 
-type Job { request: Request, stage: Stage = :due }
+type Job { request: Request, stage: Stage = :due, has_leave: Bool = false }
 
 pub type Lineup {
+  needs_leave: Bool,               // A check doesn't start until it has been given leave.
   jobs: Map<FileId, Job> = Map(),  // in the order in which they fell due
   verdicts: List<(FileId, Verdict)> = [],
 }
@@ -29,13 +30,14 @@ pub shared port Checks = Lineup {
   update,
   next,
   first_in_line,
+  give_leave,
   is_wanted,
   finish,
   has_verdicts,
   take_verdicts,
 }
 
-pub fn Lineup.new() -> Lineup { Lineup {} }
+pub fn Lineup.new(needs_leave: Bool = false) -> Lineup { Lineup { needs_leave } }
 
 // Takes all the requests that stand. Any other job is dropped, which kills its check.
 pub fn Lineup.update(edit self, requests: List<Request>) {
@@ -60,6 +62,7 @@ pub fn Lineup.update(edit self, requests: List<Request>) {
 fn Lineup.next(edit self) -> Request? {
   for _, edit job in @jobs {
     if job.stage is :due {
+      if @needs_leave and not job.has_leave { return none }
       job.stage = :taken
       return job.request
     }
@@ -68,15 +71,23 @@ fn Lineup.next(edit self) -> Request? {
   none
 }
 
-// The bundles whose checks are running, and those that go next.
+// The bundles whose checks are running, and those that go next, if they need leave to start.
 pub fn Lineup.first_in_line(self, count: Size) -> List<FileId> {
   var first = List<FileId>()
   for id, job in @jobs {
-    if first.size == count { break }
+    if first.size == count or not @needs_leave { break }
     if job.stage is :taken | :due { first.push(id) }
   }
 
   first
+}
+
+pub fn Lineup.give_leave(edit self, bundles: List<FileId>) {
+  for id in bundles {
+    if edit @jobs.get(id) is some(job) { job.has_leave = true }
+  }
+
+  jobs_changed.wake_all()
 }
 
 fn Lineup.is_wanted(self, request: Request) -> Bool {

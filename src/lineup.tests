@@ -49,6 +49,19 @@ test "four run at once, and those that have waited longest go next" {
   })
 }
 
+test "with leave needed, no check starts without it, or out of its turn"
+    with Checks = Lineup(needs_leave: true) {
+  requests = make_requests([0, 1, 2, 3, 4, 5])
+  ids = requests.map(request => request.id)
+  while_serving(() => {
+    Checks.update(requests)
+    Checks.give_leave([ids[0], ids[2]])
+    expect judged_after(1m, requests) == [0] and Checks.first_in_line(3) == ids[1..4]
+    Checks.give_leave(ids)
+    expect judged_after(11s, requests) == [1, 2, 3, 4] and Checks.first_in_line(3) == ids[5..]
+  })
+}
+
 test "a check whose quiet period has ended is killed, and its place goes to the next" {
   requests = make_requests([0, 1, 2, 3, 4, 5])
   again = Request { ..requests[0], quiet_since: at(1s) }

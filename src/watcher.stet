@@ -76,7 +76,8 @@ pub fn Watcher.run(edit self, say: fn(Line)) -> Outcome {
   claim never uses Log except [say, notices.try_lock]
   claim never uses Stdout except [say]
 
-  with Checks = Lineup.new() {
+  // Only with --ignore can a check write to its bundle and go on.
+  with Checks = Lineup(needs_leave: not @patterns.is_empty()) {
     check = @check else return @watch(say)
     scans = @scans
     tasks.cancel_when(() => @watch(say), () => lineup.serve(scans, check))
@@ -176,16 +177,16 @@ fn Watcher.inspect(edit self, only: Set<FileId>? = none) -> (Round, List<Text>) 
   began = Clock.monotonic()
 
   // The processes come first. Whatever a writer did before it let go then shows in the files.
-  writers = @activity.listen_during(
-    first_in_line,
+  writers = listen_during(
+    edit @activity,
     () => processes.find_writers(@software.strangers, () => @software.children()),
   )
   var to_check = @tracker.needing_last_check(began)
 
   // Only that check opens the pages, so without it a lease on one would seem to have ended.
   to_check.extend(@kept.filter_map((id, draft) => if draft.checks_writers { id } else { none }))
-  survey = @activity.listen_during(
-    first_in_line,
+  survey = listen_during(
+    edit @activity,
     () => folders.survey(io.Folder.open_to_read(@scans), to_check, only, @patterns),
   ) catch e {
     problems.push("can't read the scans: {e}")
@@ -404,7 +405,7 @@ fn Watcher.listen(edit self, time: Duration, max_batches: Int) -> Bool {
     }
   }
 
-  @activity.set_apart(first_in_line())
+  _ = make_way_for_checks(edit @activity)
   heard = @activity.wait(time, max_batches)
   var was_any_settled = false
   for id in heard.moved {
@@ -433,7 +434,27 @@ fn Watcher.listen(edit self, time: Duration, max_batches: Int) -> Bool {
   was_any_settled
 }
 
-fn first_in_line() -> List<FileId> { Checks.first_in_line(checked_apart) }
+// Lets the next checks start, once their scratch files can't fill another bundle's queue of events.
+// Returns whether the line has moved on meanwhile.
+fn make_way_for_checks(edit activity: Activity) -> Bool {
+  first = Checks.first_in_line(checked_apart)
+  activity.set_apart(first)
+  Checks.give_leave(first)
+  Checks.first_in_line(checked_apart) != first
+}
+
+// Reads events whenever `work` waits or yields, since a queue can fill in a few milliseconds.
+fn listen_during<R, E>(edit activity: Activity, work: fn() -> R fails E) -> R {
+  tasks.cancel_when_with(
+    edit activity,
+    work,
+    listener => while not tasks.is_canceled() {
+      if make_way_for_checks(edit listener) { continue }
+      tasks.cancel_on_wake(lineup.verdict_given, () => listener.gather())
+      _ = tasks.sleep(1ms)
+    },
+  )
+}
 
 // A touch costs a bundle its quiet time, and a move costs a settled one its name. Nothing else
 // changes.
@@ -456,7 +477,7 @@ fn Watcher.publish(edit self, other_problems: List<Text>, say: fn(Line)) {
       and identical(due, requests)
   }
 
-  var changes = @activity.listen_during(first_in_line, () => @notices.publish(@tracker))
+  var changes = listen_during(edit @activity, () => @notices.publish(@tracker))
   changes.problems.extend(other_problems)
   Checks.update(check_requests(@tracker))
 

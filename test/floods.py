@@ -93,4 +93,33 @@ def test_even_if_the_program_gets_no_turn_and_a_brief_writer_comes_last():
         assert is_ready() and not events("withdrawn one")
 
 
+def test_among_a_thousand_bundles_a_check_only_ever_costs_its_own():
+    names = [f"{number:03}" for number in range(999)]
+    for name in names:
+        make_bundle(name)
+
+    # These would share a queue if they were simply dealt out. The last has two scratch files, whose
+    # events Linux can't merge.
+    steady, wild = names[100:160:17], names[500]
+    for name in steady:
+        Path("scans", name, "script").write_text(SCRATCH)
+    Path("scans", wild, "script").write_text(
+        "mkdir ../../once || exit 0; touch ../../begun; until test -e ../../go; do sleep 0.01; done\n"
+        f"for n in $(seq {ROOM}); do echo >> s.tmp; echo >> t.tmp; done; touch ../../ended"
+    )
+    options = ["--ignore", "*.tmp", "--check", "test ! -e script || . ./script"]
+    with open("errors", "w") as errors, Run(options, stderr=errors) as run:
+        wait_for(Path("begun").exists, 60)
+        wait_for(lambda: all(map(is_ready, steady)))
+        assert Path("errors").read_text() == ""
+        with run.stopped():
+            Path("go").touch()
+            wait_for(Path("ended").exists, 60)
+        run.end_scanner()
+        assert run.process.wait(60) == 0
+    settled = [line for line in events("waiting") if "quiet" in line]
+    assert settled[1000:] == [f"waiting {wild}: it has to stay quiet for 400ms"]
+    assert Path("errors").read_text().count("Linux dropped events") == 1
+
+
 run_tests(globals())
