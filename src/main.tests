@@ -457,6 +457,21 @@ test "the next start accepts a folder that was emptied as the last notices were 
   expect exit_code == 0 and main() == 0
 }
 
+test "a run doesn't end if a page was removed as the last notices were saved" {
+  prepare(Script {})
+  io.save("scans/one/b", "ink")
+  for number in 0..20 { add_bundle("other-{number}") }
+  (exit_code, _) = tasks.all(
+    () => main(),
+    () => {
+      while not Fs.files.has("out/ready/one") { _ = tasks.sleep(1ms) }
+      io.remove("scans/one/b", durable: false)
+    },
+  )
+
+  expect exit_code == 1 and not io.exists("out/ready/one")
+}
+
 type Obstacle = scans_denied | scans_are_a_file | no_proc | no_program
 
 test "and whatever else keeps the software from starting" {

@@ -98,16 +98,7 @@ fn Watcher.watch(edit self, say: fn(Line)) -> Outcome {
     if tasks.is_canceled() { break }
 
     is_done = is_over and not @has_more_to_do()
-    if is_done {
-      // The lock file may have been removed while the last notices were being saved.
-      @publish(@problems.keys(), say)
-
-      // The program can't end until its output has been read, so nor can the watching.
-      if journal.all_printed.wait_until(max_wait_for_output, () => Backlog.is_empty()) {
-        return @outcome()
-      }
-    }
-
+    if is_done and @wind_up(say) { return @outcome() }
     @pause(next_inspection, awaits_output: is_done, say)
   }
 
@@ -118,6 +109,17 @@ fn Watcher.watch(edit self, say: fn(Line)) -> Outcome {
   })
 
   :unfinished
+}
+
+// Returns whether the run can end. The program can't until its output has been read, so nor can the
+// watching.
+fn Watcher.wind_up(edit self, say: fn(Line)) -> Bool {
+  _ = journal.all_printed.wait_until(max_wait_for_output, () => Backlog.is_empty())
+
+  // While the last notices were being saved, a bundle may have changed, or the lock file gone.
+  _ = @listen(1ms, batches_in_a_full_queue)
+  @publish(@problems.keys(), say)
+  Backlog.is_empty() and not @has_more_to_do() and not tasks.is_canceled()
 }
 
 fn Watcher.pass_on_warnings(edit self, say: fn(Line)) {
