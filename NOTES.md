@@ -1,7 +1,12 @@
 # Notes
 
 ## Open questions
-None.
+- May a verdict stand, or a bundle stay ready, when Linux has dropped events that may have been about
+  it? The ticket asks for that under four writers "however fast". But four checks that each write
+  to several scratch files in turn, or reopen one for every write, can make events faster than they
+  can be read. And with more than 33 bundles some share a queue, which a sudden burst can fill. A
+  dropped event may have been a brief writer or a passing file, which rules 3, 4 and 10 count. So for
+  now the bundles in that queue start again. README.md gives the limit.
 
 ## Rules that must always hold
 1. A bundle is never announced while a listed page is missing.
@@ -30,6 +35,8 @@ None.
 14. `--ignore` never applies to pages.txt, a listed page or a folder that leads to one.
 15. In a bundle that can't be watched, making, renaming or removing an ignored name is a change,
     since a folder's new time may as well be the trace of a helper's temporary file.
+16. Within the limit that README.md gives, writing in one bundle never restarts another's quiet
+    period, and no real change is missed because of it.
 
 ## Other rules
 - An incomplete inspection withdraws a notice that's already out.
@@ -77,8 +84,9 @@ None.
 - When a settled bundle is moved or renamed, its notice is withdrawn at once, even if that says that
   it's being checked or has failed. The next inspection doesn't wait for `--every`, and posts the
   notice under its new name.
-- If Linux drops events, as it does once 16,384 are waiting, every bundle starts its quiet period
-  again. Removing that many pages during one inspection is enough.
+- A bundle with more than 16,384 folders and hard-linked files can overflow its queue of events just
+  by changing or being checked, since each watch that's removed makes an event.
+- If Linux has fewer queues to give than the program would use, the bundles share those it has.
 - A bundle that keeps being renamed all through an inspection may have to start its quiet period
   again.
 - The notices folder has to be new, empty or from an earlier run. It can't overlap the scans folder,

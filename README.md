@@ -73,7 +73,7 @@ rename from an ignored name to an ordinary one, or the other way, is a change.
 
 **pages.txt, the pages that it lists and the folders that lead to them are never ignored,** whatever
 the patterns say. An ignored name that comes or goes also still counts in a bundle that can't be
-watched, which is logged. And if Linux drops events, every bundle starts its quiet period again.
+watched, which is logged. And a flood of writes has the limit that's given under Heavy writing.
 
 ## Checking each bundle
 A helper that's killed halfway through a page, or that pauses for longer than the quiet period,
@@ -105,11 +105,30 @@ even a temporary file or a core dump, has changed the bundle like any other writ
 runs again after another quiet period. If it always does so, the bundle is never announced, and the
 run doesn't end by itself.
 
+## Heavy writing
+Linux reports what's done to the bundles through queues, and drops events once 16,384 are waiting in
+one (fs.inotify.max_queued_events). The bundles in that queue then start their quiet period again,
+and that's logged, once in a run. The program uses up to 33 queues, of the 128 that Linux allows a
+user by default.
+
+With up to 33 bundles, each has a queue of its own, so no writing in one can hold up another. With
+more, so do the eight that changed last, and with `--ignore`, each that's being checked. So four
+helpers and four checks can write however fast, each in its own bundle. There are two limits:
+- **A helper's first burst in a bundle that shares a queue.** Linux merges the writes to one open
+  file, so one such burst is harmless. If two begin at once in the same queue, or one goes to
+  several files, the program has to notice before the queue is full. That takes a few milliseconds,
+  which is normally soon enough, but it may not be on a busy machine or among 10,000 bundles.
+- **A check's own verdict.** It's safe at any speed if the check writes one scratch file at a time
+  and keeps it open, as `dd` or `base64 > s.tmp` does, or if its files are in an ignored subfolder.
+  Writes that go to several files in turn, or that each reopen the file, aren't merged. The program
+  reads about half a million such events a second in all. A check that outruns it runs again, and if
+  it always does, its bundle is never announced.
+
 ## What's proved
 The program learns about a bundle in two ways. It inspects it again and again, and in between, Linux
 reports when it's touched or moved. The proofs cover what the program makes of that, for any number
 of bundles. That it finds every writer and every change is only tested, and NOTES.md says which it
-can miss. If Linux drops events, that counts as a touch of every watched bundle.
+can miss. If Linux drops events, that counts as a touch of every bundle in that queue.
 
 **When a bundle is ready**
 - It counts as ready only if its latest inspection was complete, and found a list with at least one
@@ -172,7 +191,8 @@ which succeeds has done its job, and that nobody else changes the notices folder
 That inspections are taken in the order of their times is checked on every call.
 
 ## What's only tested
-- That `--quiet`, `--check` and the other options are passed on as they were given.
+- That `--quiet`, `--check` and the other options are passed on as they were given, and that a
+  second `--check` is refused.
 - What the inspections and watches report: finding the helpers and their writers, telling readers
   from writers, reading the bundles and their lists, knowing a folder after a rename, and telling
   which bundle was touched or moved. So the rule that readers don't delay a bundle is only tested.
@@ -185,6 +205,10 @@ That inspections are taken in the order of their times is checked on every call.
   last line. So the rule that a check which hangs, crashes or floods delays no other notice is only
   tested.
 - That the queued events are read before an announcement, and that lost ones count as touches.
+- Which bundles share a queue of events, and that none is missed when a bundle changes queues. So
+  the rule that heavy writing holds up no other bundle is only tested.
+- That a part which can't be read makes its inspection incomplete.
+- That the watching goes on until the output has been read.
 - That the notices are brought up to date after each inspection, each verdict and each touch or
   move of a settled bundle, and cleared at the start and on a signal.
 - What the notices say, including a ready one's list of pages, and their file paths.
@@ -193,8 +217,9 @@ That inspections are taken in the order of their times is checked on every call.
 The tests in src/ use a fake disk and a fake /proc. src/watcher.tests plays drawn histories of
 writes, holds, reads, renames, swaps and removals past the whole watcher, and compares its notices
 with the rules, with and without checks and viewers. It also times them among drawn crowds of
-readers with leases. The scripts in test/ need Python 3, and use real daemons, threads, mappings,
-leases, renames, checks, viewers and several helpers at once.
+readers with leases, and floods drawn offices with writes. The scripts in test/ need Python 3, and
+use real daemons, threads, mappings, leases, renames, checks, viewers, floods, unread pipes and
+several helpers at once.
 
 The notices are always a little behind. Linux doesn't report here that a page was opened, so a
 helper can reopen one after an inspection has looked at it. Any other change, or a rename, can come

@@ -12,8 +12,8 @@
 // likely to be written to are set apart, each in an inbox of its own.
 //
 // If a folder can't be watched at all, the program carries on with the inspections alone, or it
-// might never announce that bundle.
-// With --ignore those leave out the folders' times, so this module then compares them itself.
+// might never announce that bundle. With --ignore those leave out the folders' times, so this
+// module then compares them itself.
 import file_details
 import io
 import system { FileTime }
