@@ -1,12 +1,12 @@
 # Notes
 
 ## Open questions
-- May a verdict stand, or a bundle stay ready, when Linux has dropped events that may have been about
-  it? The ticket asks for that under four writers "however fast". But four checks that each write
-  to several scratch files in turn, or reopen one for every write, can make events faster than they
-  can be read. And with more than 33 bundles some share a queue, which a sudden burst can fill. A
-  dropped event may have been a brief writer or a passing file, which rules 3, 4 and 10 count. So for
-  now the bundles in that queue start again. README.md gives the limit.
+- May a verdict stand, or a bundle stay ready, when Linux has dropped events that may have been
+  about it? The ticket asks for that under four writers "however fast". But four checks that each
+  write to several scratch files in turn, or reopen one for every write, can make events faster than
+  they can be read. And with more than 33 bundles some share a queue, which a sudden burst can fill.
+  A dropped event may have been a brief writer or a passing file, which rules 3, 4 and 10 count. So
+  for now the bundles in that queue start again. README.md gives the limit.
 
 ## Rules that must always hold
 1. A bundle is never announced while a listed page is missing.

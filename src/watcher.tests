@@ -526,12 +526,11 @@ test "nor do four checks with scratch files, which keep their verdicts" (
   }
 }
 
-type Turn = Int where 0 <= it <= 10
-
-test "a check that overflows its queue costs no other bundle anything" (turn: Turn, pick: Pick) {
+test "a check that overflows its queue costs no other bundle anything" {
   set_time_limit(120s)
   sim.set_max_delay(0ms)
-  name = "{10 + 4 * turn + pick % 4}"
+  turn = each(0..=10)
+  name = "{10 + 4 * turn + each(0..4)}"
   with Watch = Batches { size: 8, room: room_in_a_queue } {
     watch_during(
       () => {

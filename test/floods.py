@@ -104,7 +104,8 @@ def test_among_a_thousand_bundles_a_check_only_ever_costs_its_own():
     for name in steady:
         Path("scans", name, "script").write_text(SCRATCH)
     Path("scans", wild, "script").write_text(
-        "mkdir ../../once || exit 0; touch ../../begun; until test -e ../../go; do sleep 0.01; done\n"
+        "mkdir ../../once || exit 0\n"
+        "touch ../../begun; until test -e ../../go; do sleep 0.01; done\n"
         f"for n in $(seq {ROOM}); do echo >> s.tmp; echo >> t.tmp; done; touch ../../ended"
     )
     options = ["--ignore", "*.tmp", "--check", "test ! -e script || . ./script"]
