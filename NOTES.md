@@ -1,13 +1,5 @@
 # Notes
 
-## Open questions
-- May a verdict stand, or a bundle stay ready, when Linux has dropped events that may have been
-  about it? The ticket asks for that under four writers "however fast". But four checks that each
-  write to several scratch files in turn, or reopen one for every write, can make events faster than
-  they can be read. And with more than 33 bundles some share a queue, which a sudden burst can fill.
-  A dropped event may have been a brief writer or a passing file, which rules 3, 4 and 10 count. So
-  for now the bundles in that queue start again. README.md gives the limit.
-
 ## Rules that must always hold
 1. A bundle is never announced while a listed page is missing.
 2. A bundle is never announced while a known writer holds any part of it open, whatever that part
@@ -58,7 +50,9 @@
   is a change, and a writer that uses it delays the bundle.
 - If an ignored folder has a listed page below it, all else in that folder is still ignored.
 - With `--ignore`, only the watches tell of a temporary file that came and went, so one that another
-  machine makes on a network disk is missed. Setting the time of a bundle's own folder is no change.
+  machine makes on a network disk is missed. A plain `touch` of a bundle's own folder is then no
+  change, but `touch -m` is one, since Linux reports it as a write.
+- When Linux drops events, every bundle in that queue starts again, and loses any verdict.
 - A listed page has to be a regular file in the bundle, or in one of its subfolders. It may be
   empty, so listing a marker file that the last helper makes will hold the bundle until then.
 - In pages.txt, blank lines, carriage returns, a byte-order mark and a leading `./` are ignored.
