@@ -9,7 +9,7 @@ import time
 from pathlib import Path
 
 from harness import NOT_AS_ROOT, QUIET, Run, events, is_ready, make_bundle, reasons, run_tests
-from harness import wait_for
+from harness import seconds_until, wait_for
 
 # Each bundle brings its own check, and one that has none passes.
 CHECK = ["--check", "test ! -e script || . ./script"]
@@ -30,12 +30,6 @@ def add(name, script):
 
 def are_gone():
     return not any(Path("/proc", pid).exists() for pid in Path("pids").read_text().split())
-
-
-def seconds_until(condition):
-    began = time.monotonic()
-    wait_for(condition)
-    return time.monotonic() - began
 
 
 def test_each_way_to_fail():

@@ -1,26 +1,14 @@
 #!/usr/bin/env python3
 """Helpers and checks write as fast as they can, and the other bundles aren't held up."""
 import os
-import subprocess
 import time
 from pathlib import Path
 
-from harness import QUIET, Run, events, is_ready, make_bundle, run_tests, wait_for
+from harness import ENDED, QUIET, Run, events, is_ready, make_bundle, run_tests, run_to_end
+from harness import wait_for
 
 ROOM = int(Path("/proc/sys/fs/inotify/max_queued_events").read_text())
 SCRATCH = "dd if=/dev/zero of=s.tmp bs=64 count=200000 || exit"
-ENDED = "the scanning program exited with code 0"
-
-
-def run_to_end(every, check, scanner):
-    command = [os.environ["PROGRAM"], "--scans", "scans", "--notices", "notices"]
-    command += ["--quiet", "200ms", "--every", every, "--ignore", "*.tmp", "--check", check]
-    with open("log", "w") as log:
-        run = subprocess.run(
-            [*command, "sh", "-c", scanner], input=b"", stdout=log, stderr=log, timeout=60
-        )
-    assert run.returncode == 0
-    return Path("log").read_text().splitlines()
 
 
 def until_ready(name, notices="notices"):
@@ -40,29 +28,31 @@ def test_four_checks_keep_their_verdicts_and_a_fifth_bundle_its_notice():
     for name in "1234":
         make_bundle(name)
         os.renames(f"scans/{name}", f"spare/{name}")
-    lines = run_to_end(
-        "150ms",
-        f"n=${{PWD##*/}}; [ $n = 0 ] && exit; {SCRATCH}; "
-        + until_ready("$((n - 1))", "../../notices"),
+    check = f"n=${{PWD##*/}}; [ $n = 0 ] && exit; {SCRATCH}; "
+    check += until_ready("$((n - 1))", "../../notices")
+    run = run_to_end(
         f"{until_ready(0)}; mv spare/* scans/; {until_ready(4)}; sleep 0.5",
+        ["--ignore", "*.tmp", "--check", check],
+        every="150ms",
     )
-    assert lines == [
+    assert (run.returncode, run.stderr) == (0, ""), run
+    assert run.stdout.splitlines() == [
         *[settling(0), checking(0), "ready 0"],
         *map(settling, "1234"),
         *map(checking, "1234"),
         *[f"ready {name}" for name in "1234"],
         ENDED,
-    ]
+    ], run
 
 
 def test_a_file_that_comes_and_goes_after_the_flood_is_still_a_change():
     Path("spare").write_text("x")
-    lines = run_to_end(
-        "50ms",
-        f"{SCRATCH}; if mkdir ../../once; then mv ../../spare x; mv x ../../spare; sleep 1; fi",
-        f"{until_ready('one')}; sleep 0.5",
-    )
-    assert lines == [*[settling("one"), checking("one")] * 2, "ready one", ENDED]
+    check = f"{SCRATCH}; "
+    check += "if mkdir ../../once; then mv ../../spare x; mv x ../../spare; sleep 1; fi"
+    run = run_to_end(f"{until_ready('one')}; sleep 0.5", ["--ignore", "*.tmp", "--check", check])
+    assert (run.returncode, run.stderr) == (0, ""), run
+    twice = [settling("one"), checking("one")] * 2
+    assert run.stdout.splitlines() == [*twice, "ready one", ENDED], run
 
 
 def test_four_helpers_leave_a_finished_bundle_alone():

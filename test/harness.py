@@ -9,6 +9,7 @@ import time
 from pathlib import Path
 
 QUIET = 0.4
+ENDED = "the scanning program exited with code 0"
 
 # Root can read and inspect anything, so with this prefix the program gives up root's powers.
 NOT_AS_ROOT = ["setpriv", "--bounding-set=-all", "--inh-caps=-all"] if os.geteuid() == 0 else []
@@ -34,6 +35,12 @@ def wait_for(condition, timeout=30):
     while not condition():
         assert time.monotonic() < deadline, "timed out"
         time.sleep(0.01)
+
+
+def seconds_until(condition):
+    began = time.monotonic()
+    wait_for(condition)
+    return time.monotonic() - began
 
 
 def make_bundle(name, pages=("a", "b")):
@@ -68,7 +75,16 @@ def expect_held(reason, name="one"):
     assert not is_ready(name) and events(f"ready {name}") == announcements
 
 
+def run_to_end(scanner, options=(), arguments=(), every="50ms", cwd="."):
+    """Runs the program with a quiet period of 200 ms, and a line of shell as its scanner."""
+    command = [os.environ["PROGRAM"], "--scans", "scans", "--notices", "notices"]
+    command += ["--quiet", "200ms", "--every", every, *options, "sh", "-c", scanner, *arguments]
+    return subprocess.run(command, cwd=cwd, input="", capture_output=True, text=True, timeout=60)
+
+
 class Run:
+    """Runs the program beside the test, which tells the scanner what to do."""
+
     def __init__(self, options=(), prefix=(), stdout=None, stderr=None):
         command = [*prefix, os.environ["PROGRAM"], "--scans", "scans"]
         command += ["--notices", "notices", "--quiet", f"{int(QUIET * 1000)}ms", "--every", "20ms"]
@@ -124,5 +140,6 @@ def run_tests(names):
             try:
                 test()
             except BaseException:
-                print(f"{name} failed, after printing:\n{Path('log').read_text()[-2000:]}")
+                if Path("log").exists():
+                    print(f"{name} failed, after printing:\n{Path('log').read_text()[-2000:]}")
                 raise

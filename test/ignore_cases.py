@@ -1,44 +1,25 @@
 #!/usr/bin/env python3
 """The owner's examples of --ignore, with their exact output. They all run at once."""
-import os
-import subprocess
-import tempfile
-from concurrent.futures import ThreadPoolExecutor
-from pathlib import Path
+from cases import ANNOUNCED, CHECKING, SETTLING, expect, run_at_once
+from harness import ENDED
 
 PERMIT = {"scans/permit/pages.txt": "front\n", "scans/permit/front": "ink\n"}
-SETTLING = "waiting permit: it has to stay quiet for 200ms"
-ANNOUNCED = [SETTLING, "ready permit"]
 RESTARTED = ["withdrawn permit", *ANNOUNCED]
-ENDED = "the scanning program exited with code 0"
-
-
-def expect(patterns, scanner, lines, files=PERMIT, options=(), code=0, error=""):
-    top = tempfile.mkdtemp(dir=".")
-    for name, text in files.items():
-        Path(top, name).parent.mkdir(parents=True, exist_ok=True)
-        Path(top, name).write_text(text)
-    command = [os.environ["PROGRAM"], "--scans", "scans", "--notices", "notices"]
-    command += ["--quiet", "200ms", "--every", "50ms"]
-    command += [word for pattern in patterns for word in ["--ignore", pattern]]
-    command += [*options, "sh", "-c", scanner]
-    run = subprocess.run(command, cwd=top, input="", capture_output=True, text=True, timeout=60)
-    assert (run.returncode, run.stdout.splitlines()) == (code, lines), run
-    assert error in run.stderr if error else run.stderr == "", run
 
 
 def test_a_file_is_made_changed_and_removed():
     expect(
-        ["Thumbs.db"],
+        ["--ignore", "Thumbs.db"],
         "sleep 1; echo x > scans/permit/Thumbs.db; sleep 0.5; echo y >> scans/permit/Thumbs.db; "
         "sleep 0.5; rm scans/permit/Thumbs.db; sleep 1",
         [*ANNOUNCED, ENDED],
+        files=PERMIT,
     )
 
 
 def test_files_are_held_open():
     expect(
-        ["Thumbs.db", ".~lock.*#"],
+        ["--ignore", "Thumbs.db", "--ignore", ".~lock.*#"],
         "exec 3> 'scans/permit/plans/.~lock.site#' 4> scans/permit/Thumbs.db; sleep 2",
         [*ANNOUNCED, ENDED],
         files={
@@ -51,17 +32,18 @@ def test_files_are_held_open():
 
 def test_a_folder_is_filled_and_removed():
     expect(
-        ["*thumbnails"],
+        ["--ignore", "*thumbnails"],
         "sleep 1; mkdir -p scans/permit/.thumbnails/large; "
         "for n in 1 2 3; do echo x > scans/permit/.thumbnails/large/$n.png; sleep 0.3; done; "
         "rm -r scans/permit/.thumbnails; sleep 1",
         [*ANNOUNCED, ENDED],
+        files=PERMIT,
     )
 
 
 def test_names_that_nearly_match_are_changes():
     expect(
-        ["Thumbs.db", "note?"],
+        ["--ignore", "Thumbs.db", "--ignore", "note?"],
         "for n in thumbs.db Thumbs.db.old note1; do sleep 1.2; mv spare/$n scans/permit/; done; "
         "sleep 1.5",
         [*ANNOUNCED, *RESTARTED * 3, ENDED],
@@ -71,7 +53,7 @@ def test_names_that_nearly_match_are_changes():
 
 def test_a_rename_to_or_from_an_ordinary_name_is_a_change():
     expect(
-        ["*.tmp"],
+        ["--ignore", "*.tmp"],
         "cd scans/permit; sleep 1; mv one.tmp two.tmp; sleep 1; mv two.tmp remarks; "
         "sleep 1.2; mv remarks three.tmp; sleep 1.5",
         [*ANNOUNCED, *RESTARTED * 2, ENDED],
@@ -81,16 +63,16 @@ def test_a_rename_to_or_from_an_ordinary_name_is_a_change():
 
 def test_a_check_keeps_a_scratch_file():
     expect(
-        ["*.tmp"],
+        ["--ignore", "*.tmp", "--check", "cp front scratch.tmp && echo checked >> ../../runs"],
         "sleep 1.5; echo x > scans/permit/view.tmp; sleep 1; cat runs",
         [SETTLING, "waiting permit: it is being checked", "ready permit", "checked", ENDED],
-        options=["--check", "cp front scratch.tmp && echo checked >> ../../runs"],
+        files=PERMIT,
     )
 
 
 def test_the_name_of_a_bundle_is_not_matched():
     expect(
-        ["*.tmp"],
+        ["--ignore", "*.tmp"],
         "sleep 1.2; mv spare/remarks scans/old.tmp/; sleep 1.5",
         [line.replace("permit", "old.tmp") for line in [*ANNOUNCED, *RESTARTED, ENDED]],
         files={
@@ -102,10 +84,8 @@ def test_the_name_of_a_bundle_is_not_matched():
 
 
 def test_a_pattern_with_a_slash_is_refused():
-    expect(["plans/Thumbs.db"], "echo started", [], code=2, error="--ignore")
+    options = ["--ignore", "plans/Thumbs.db"]
+    expect(options, "echo started", [], files=PERMIT, code=2, error="--ignore")
 
 
-tests = [test for name, test in globals().items() if name.startswith("test_")]
-with ThreadPoolExecutor(len(tests)) as pool:
-    for running in [pool.submit(test) for test in tests]:
-        running.result()
+run_at_once(globals())

@@ -7,7 +7,8 @@ import signal
 import time
 from pathlib import Path
 
-from harness import QUIET, Run, events, is_ready, make_bundle, reasons, run_tests, wait_for
+from harness import QUIET, Run, events, is_ready, make_bundle, reasons, run_tests, seconds_until
+from harness import wait_for
 
 signal.signal(signal.SIGIO, lambda *_: None)  # This is Linux's request to give the lease up.
 
@@ -35,12 +36,6 @@ def test_a_reader_that_keeps_its_lease_does_not_hold_up_a_withdrawal():
             wait_for(lambda: is_asked_for(page))
             os.remove("scans/one/b")
             wait_for(lambda: not is_ready(), 15)
-
-
-def seconds_until(condition):
-    began = time.monotonic()
-    wait_for(condition)
-    return time.monotonic() - began
 
 
 def test_nor_do_twenty_such_readers():

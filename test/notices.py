@@ -1,16 +1,9 @@
 #!/usr/bin/env python3
 """What runs leave in the notices folder, and what the next one makes of it."""
 import os
-import subprocess
 from pathlib import Path
 
-from harness import Run, events, is_ready, run_tests, wait_for
-
-
-def run_to_end(scanner="true"):
-    command = [os.environ["PROGRAM"], "--scans", "scans", "--notices", "notices"]
-    command += ["--quiet", "200ms", "--every", "50ms", "sh", "-c", scanner]
-    return subprocess.run(command, input="", capture_output=True, text=True, timeout=60)
+from harness import Run, events, is_ready, run_tests, run_to_end, wait_for
 
 
 def test_the_next_start_accepts_a_folder_that_was_emptied_during_a_run():
@@ -20,12 +13,12 @@ def test_the_next_start_accepts_a_folder_that_was_emptied_during_a_run():
             with run.stopped():
                 run.do(f"os.system('rm -r {removed}; touch scans/one/a')")
             wait_for(lambda: len(events("ready")) == 2)
-            second = run_to_end()
+            second = run_to_end("true")
             assert second.returncode == 2 and "another finished-scan" in second.stderr, second
             run.end_scanner()
             assert run.process.wait(30) == 0 and is_ready()
         os.remove("scans/one/b")
-        later = run_to_end()
+        later = run_to_end("true")
         assert later.returncode == 1 and not is_ready(), later
         assert later.stdout.startswith("withdrawn one\n") and later.stderr == "", later
         Path("scans/one/b").write_text("ink")
