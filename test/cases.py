@@ -10,13 +10,13 @@ CHECKING = "waiting permit: it is being checked"
 ANNOUNCED = [SETTLING, "ready permit"]
 
 
-def expect(options, scanner, lines, files, code=0, error="", arguments=()):
+def expect(options, scanner, lines, files, code=0, error="", **how):
     """Runs in a new folder that has these files. Nothing may be logged unless `error` is given."""
     top = tempfile.mkdtemp(dir=".")
     for name, text in files.items():
         Path(top, name).parent.mkdir(parents=True, exist_ok=True)
         Path(top, name).write_bytes(text.encode())
-    run = run_to_end(scanner, options, arguments, cwd=top)
+    run = run_to_end(scanner, options, cwd=top, **how)
     assert (run.returncode, run.stdout.splitlines()) == (code, lines), run
     assert error in run.stderr if error else run.stderr == "", run
 

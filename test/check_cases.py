@@ -49,6 +49,16 @@ def test_a_slow_check_is_killed_with_its_group():
     )
 
 
+def test_a_check_that_is_killed_has_failed():
+    expect(
+        ["--check", "echo looking; sleep 0.5; kill -9 $$"],
+        "sleep 2.5",
+        [SETTLING, CHECKING, FAILED + "it was killed by signal 9", ENDED],
+        files=UNAPPROVED,
+        code=1,
+    )
+
+
 def test_a_change_during_the_check_discards_its_pass():
     expect(
         ["--check", "grep -q approved a; found=$?; sleep 2.5; exit $found"],

@@ -75,9 +75,9 @@ def expect_held(reason, name="one"):
     assert not is_ready(name) and events(f"ready {name}") == announcements
 
 
-def run_to_end(scanner, options=(), arguments=(), every="50ms", cwd="."):
+def run_to_end(scanner, options=(), arguments=(), every="50ms", notices="notices", cwd="."):
     """Runs the program with a quiet period of 200 ms, and a line of shell as its scanner."""
-    command = [os.environ["PROGRAM"], "--scans", "scans", "--notices", "notices"]
+    command = [os.environ["PROGRAM"], "--scans", "scans", "--notices", notices]
     command += ["--quiet", "200ms", "--every", every, *options, "sh", "-c", scanner, *arguments]
     return subprocess.run(command, cwd=cwd, input="", capture_output=True, text=True, timeout=60)
 

@@ -61,6 +61,32 @@ def test_a_rename_to_or_from_an_ordinary_name_is_a_change():
     )
 
 
+def test_a_listed_page_counts_though_a_pattern_matches_it():
+    expect(
+        ["--ignore", "*.tmp"],
+        "sleep 1; mv spare/first scans/permit/b.tmp; sleep 1.5; mv spare/other scans/permit/c.tmp; "
+        "sleep 1; mv spare/second scans/permit/b.tmp; sleep 1.5",
+        ['waiting permit: "b.tmp" is missing', *ANNOUNCED, *RESTARTED, ENDED],
+        files={
+            "scans/permit/pages.txt": "a\nb.tmp\n",
+            "scans/permit/a": "ink\n",
+            "spare/first": "ink\n",
+            "spare/other": "x",
+            "spare/second": "approved\n",
+        },
+    )
+
+
+def test_touch_m_on_the_folder_of_a_bundle_is_a_change_but_a_plain_touch_is_not():
+    for touch, lines in [("touch", []), ("touch -m", RESTARTED)]:
+        expect(
+            ["--ignore", "Thumbs.db"],
+            f"sleep 1.2; {touch} scans/permit; sleep 1.5",
+            [*ANNOUNCED, *lines, ENDED],
+            files=PERMIT,
+        )
+
+
 def test_a_check_keeps_a_scratch_file():
     expect(
         ["--ignore", "*.tmp", "--check", "cp front scratch.tmp && echo checked >> ../../runs"],
