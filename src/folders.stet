@@ -31,7 +31,11 @@ pub type Draft {
 
 // The bundles go by the identities of their folders. One with a leased file is found incomplete,
 // and has a draft to go on from.
-pub data Survey { found: Map<FileId, Found>, drafts: Map<FileId, Draft> = Map() }
+pub data Survey {
+  found: Map<FileId, Found>,
+  drafts: Map<FileId, Draft> = Map(),
+  problems: List<Text> = [],  // those that aren't about any one bundle
+}
 
 // Only a complete reading can lead to an announcement.
 spec fn has_no_long_list(reading: Reading) -> Bool {

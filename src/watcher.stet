@@ -21,6 +21,11 @@ const max_wait_for_leases = 900ms
 // If the last lines take longer than this to print, the run ends with another inspection.
 const max_wait_for_output = 20ms
 
+// An inspection may lead to an announcement, so if no event is queued at its end, a change that's
+// just being made has this long to be reported. Elsewhere there's only `catch_up`, which comes too
+// often for such a wait.
+const wait_for_late_events = 20ms
+
 pub data Timing { quiet: QuietPeriod, interval: Duration, keeps_watching: Bool }
 
 pub table Outcome | exit_code: u8 {
@@ -78,20 +83,20 @@ pub fn Watcher.run(edit self, say: fn(Line)) -> Outcome {
 
   // Only with --ignore can a check write to its bundle and go on.
   with Checks = Lineup(needs_leave: not @patterns.is_empty()) {
-    check = @check else return @watch(say)
+    check = @check else return @main_loop(say)
     scans = @scans
-    tasks.cancel_when(() => @watch(say), () => lineup.serve(scans, check))
+    tasks.cancel_when(() => @main_loop(say), () => lineup.serve(scans, check))
   }
 }
 
-fn Watcher.watch(edit self, say: fn(Line)) -> Outcome {
+fn Watcher.main_loop(edit self, say: fn(Line)) -> Outcome {
   loop {
     if @software.poll() is some(ending) { say(:event(ending.describe())) }
 
     // This is asked first, so that the inspection sees all that the software ever did.
     is_over = @software.is_over()
-    (round, problems) = @inspect()
-    if not tasks.is_canceled() { @publish(problems, say) }
+    round = @inspect()
+    @publish_round(round, say)
     next_inspection = Clock.monotonic() + @timing.interval
     @wait_for_leases(round, next_inspection, say)
     @pass_on_warnings(say)
@@ -117,8 +122,10 @@ fn Watcher.wind_up(edit self, say: fn(Line)) -> Bool {
   _ = journal.all_printed.wait_until(max_wait_for_output, () => Backlog.is_empty())
 
   // While the last notices were being saved, a bundle may have changed, or the lock file gone.
-  _ = @listen(1ms, batches_in_a_full_queue)
-  @publish(@problems.keys(), say)
+  _ = @catch_up()
+
+  // No inspection may follow to find the last one's problems again, and the exit code goes by them.
+  @publish(say, other_problems: @problems.keys())
   Backlog.is_empty() and not @has_more_to_do() and not tasks.is_canceled()
 }
 
@@ -134,9 +141,8 @@ fn Watcher.has_more_to_do(self) -> Bool {
     )
 }
 
-// Updates the state of every bundle that has no leased file, or `only` of some of those. It also
-// returns the problems that aren't about any one bundle.
-fn Watcher.inspect(edit self, only: Set<FileId>? = none) -> (Round, List<Text>) {
+// Updates the state of every bundle that has no leased file, or `only` of some of those.
+fn Watcher.inspect(edit self, only: Set<FileId>? = none) -> Round {
   // The states are updated once, from this round's own findings.
   claim Tracker.update.calls.size == 1
   claim before Tracker.update(_, findings, held, _) {
@@ -168,14 +174,13 @@ fn Watcher.inspect(edit self, only: Set<FileId>? = none) -> (Round, List<Text>) 
   // A bundle that's asked for is only left for later if it has a draft, and the round has what's
   // needed then.
   claim every Tracker.update(_, _, held, span, skipped) returned _ {
-    identical(result.0.writers, held) and result.0.span == span and every id in skipped {
-      result.0.survey.drafts.has(id) or only is some(wanted) and not wanted.has(id)
+    identical(result.writers, held) and result.span == span and every id in skipped {
+      result.survey.drafts.has(id) or only is some(wanted) and not wanted.has(id)
     }
   }
 
   claim before Tracker.disturb(_, id) { has_cause_to_restart(id) }
 
-  var problems = List<Text>()
   began = Clock.monotonic()
 
   // The processes come first. Whatever a writer did before it let go then shows in the files.
@@ -191,8 +196,7 @@ fn Watcher.inspect(edit self, only: Set<FileId>? = none) -> (Round, List<Text>) 
     edit @activity,
     () => folders.survey(io.Folder.open_to_read(@scans), to_check, only, @patterns),
   ) catch e {
-    problems.push("can't read the scans: {e}")
-    Survey { found: @tracker.all_unreadable("{e}") }
+    @failed_survey(e)
   }
 
   var skipped = Set.of(survey.drafts.keys())
@@ -201,7 +205,12 @@ fn Watcher.inspect(edit self, only: Set<FileId>? = none) -> (Round, List<Text>) 
   }
 
   span = @take_in(survey.found, writers, began, skipped)
-  (Round { span, writers, survey }, problems)
+  Round { span, writers, survey }
+}
+
+// Stands in for a survey when the scans folder itself can't be read.
+fn Watcher.failed_survey(self, cause: io.Error) -> Survey {
+  Survey { found: @tracker.all_unreadable("{cause}"), problems: ["can't read the scans: {cause}"] }
 }
 
 // Inspects just the bundles that have passed. A full inspection would have to wait for other
@@ -211,8 +220,8 @@ fn Watcher.confirm_passes(edit self, drafts: Map<FileId, Draft>, say: fn(Line)) 
   var passed = @tracker.unconfirmed_passes()
   passed.retain(id => not drafts.has(id))
   if passed.is_empty() { return }
-  (_, problems) = @inspect(only: passed)
-  if not tasks.is_canceled() { @publish(problems, say) }
+  round = @inspect(only: passed)
+  @publish_round(round, say)
 }
 
 // Finishes the inspection. All the leases share one wait, and each bundle's notice is brought up to
@@ -237,17 +246,17 @@ fn Watcher.wait_for_leases(
     // Nothing reports an answer. Most come at once, so the tries begin close together.
     now = Clock.monotonic()
     _ = tasks.sleep(min((now - began) / 16, deadline - now))
-    if @listen(1ms, batches_in_a_full_queue) { @publish([], say) }
+    if @catch_up() { @publish(say) }
     _ = @hear_verdicts(say)
     @confirm_passes(round.survey.drafts, say)
-    if @retry_leases(edit round, is_last_try: Clock.monotonic() >= deadline) is some(problems) {
-      if not tasks.is_canceled() { @publish(problems, say) }
+    if @retry_leases(edit round, is_last_try: Clock.monotonic() >= deadline) {
+      @publish_round(round, say)
     }
   }
 }
 
-// Returns none if every bundle is still waiting, and otherwise the problems, as `inspect` does.
-fn Watcher.retry_leases(edit self, edit round: Round, is_last_try: Bool) -> List<Text>? {
+// Returns false if every bundle is still waiting.
+fn Watcher.retry_leases(edit self, edit round: Round, is_last_try: Bool) -> Bool {
   claim identical(round, Round { ..old round, survey: round.survey })
   claim if is_last_try { round.survey.drafts.is_empty() }
 
@@ -275,21 +284,19 @@ fn Watcher.retry_leases(edit self, edit round: Round, is_last_try: Bool) -> List
   claim before folders.resume { Clock.monotonic never called }
   claim before Watcher.place_watches { Clock.monotonic never called }
 
-  var problems = List<Text>()
   awaited = Set.of(round.survey.drafts.keys())
   earlier = replace(edit round.survey, Survey { found: Map() })
   round.survey = folders.resume(io.Folder.open_to_read(@scans), earlier) catch e {
-    problems.push("can't read the scans: {e}")
-    Survey { found: @tracker.all_unreadable("{e}") }
+    @failed_survey(e)
   }
 
   if is_last_try { @kept = replace(edit round.survey.drafts, Map()) }
-  if awaited.all(id => round.survey.drafts.has(id)) { return none }
+  if awaited.all(id => round.survey.drafts.has(id)) { return false }
 
   var skipped = Set.of(@tracker.bundles.keys()).difference(awaited)
   skipped.extend(round.survey.drafts.keys())
   _ = @take_in(round.survey.found, round.writers, round.span.began, skipped)
-  problems
+  true
 }
 
 // Updates all but the skipped bundles from an inspection's findings, and returns its span.
@@ -307,7 +314,7 @@ fn Watcher.take_in(
   for id in unheard { _ = @tracker.disturb(id) }
 
   // In a large folder, the first bundles were read some time ago.
-  _ = @listen(20ms, batches_in_a_full_queue)
+  _ = @listen(wait_for_late_events, batches_in_a_full_queue)
   span
 }
 
@@ -367,7 +374,7 @@ fn Watcher.pause(edit self, deadline: MonotonicTime, awaits_output: Bool, say: f
       () => tasks.cancel_on_wake(journal.all_printed, () => @listen(time, batches_at_a_time)),
     )
 
-    if was_any_settled { @publish([], say) }
+    if was_any_settled { @publish(say) }
     @pass_on_warnings(say)
 
     // Events gather meanwhile, so that a busy check doesn't wake this program for every write.
@@ -385,7 +392,7 @@ fn Watcher.hear_verdicts(edit self, say: fn(Line)) -> Bool {
   if verdicts.is_empty() { return false }
 
   // A bundle that was touched during its check mustn't show that verdict, even for a moment.
-  _ = @listen(1ms, batches_in_a_full_queue)
+  _ = @catch_up()
   for (id, verdict) in verdicts {
     if verdict.failure is some(:not_started(cause)) and @tracker.bundles.get(id) is some(tracked) {
       say(:problem("the check of {tracked.name} couldn't be started: {cause}"))
@@ -394,11 +401,15 @@ fn Watcher.hear_verdicts(edit self, say: fn(Line)) -> Bool {
     @tracker.judge(id, verdict)
   }
 
-  @publish([], say)
+  @publish(say)
   true
 }
 
-// Passes on which bundles were touched or moved, and returns whether any of them had settled.
+// Listens for just the events that are already queued, which even the shortest wait reads.
+fn Watcher.catch_up(edit self) -> Bool { @listen(1ms, batches_in_a_full_queue) }
+
+// Waits for events for at most `time`, and passes on which bundles were touched or moved. Returns
+// whether any of them had settled.
 fn Watcher.listen(edit self, time: Duration, max_batches: Int) -> Bool {
   claim any Activity.wait returned told {
     every id, earlier in (old @tracker).bundles {
@@ -470,8 +481,14 @@ spec fn heeds(now: Tracked, earlier: Tracked, was_touched: Bool, was_moved: Bool
     }
 }
 
-// Brings the notices and the queue of checks into line with the states.
-fn Watcher.publish(edit self, other_problems: List<Text>, say: fn(Line)) {
+// A cancel makes every file call fail, so the findings of a round that it cut short aren't posted.
+fn Watcher.publish_round(edit self, round: Round, say: fn(Line)) {
+  if not tasks.is_canceled() { @publish(say, other_problems: round.survey.problems) }
+}
+
+// Brings the notices and the queue of checks into line with the states. Any trouble with the
+// notices, along with `other_problems`, replaces `@problems`.
+fn Watcher.publish(edit self, say: fn(Line), other_problems: [Text] = []) {
   claim before Notices.publish(_, tracked) { identical(tracked, old @tracker) }
   claim any Checks.update(requests) returned _ {
     last check_requests(tracked) returned due
