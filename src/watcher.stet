@@ -1,4 +1,6 @@
 // The loop that inspects the software and its bundles, and publishes what it finds.
+part watcher/rounds, watcher/leases
+
 import io
 import tasks
 import ./activity { Activity, batches_at_a_time, batches_in_a_full_queue, checked_apart }
@@ -14,17 +16,8 @@ import ./processes
 import ./software { Software }
 import ./tracker { Tracked, Tracker }
 
-// How long readers have to give up their leases. The next inspection waits for them, and it takes
-// two to announce a bundle, so twice this has to be under the two seconds that leases may cost.
-const max_wait_for_leases = 900ms
-
 // If the last lines take longer than this to print, the run ends with another inspection.
 const max_wait_for_output = 20ms
-
-// An inspection may lead to an announcement, so if no event is queued at its end, a change that's
-// just being made has this long to be reported. Elsewhere there's only `catch_up`, which comes too
-// often for such a wait.
-const wait_for_late_events = 20ms
 
 pub data Timing { quiet: QuietPeriod, interval: Duration, keeps_watching: Bool }
 
@@ -33,9 +26,6 @@ pub table Outcome | exit_code: u8 {
   unfinished      | 1
   software_failed | 3
 }
-
-// One inspection. It's over once its survey has no drafts left.
-data Round { span: Span, writers: Writers, survey: Survey }
 
 pub type Watcher {
   scans: Path,
@@ -141,78 +131,6 @@ fn Watcher.has_more_to_do(self) -> Bool {
     )
 }
 
-// Updates the state of every bundle that has no leased file, or `only` of some of those.
-fn Watcher.inspect(edit self, only: Set<FileId>? = none) -> Round {
-  // The states are updated once, from this round's own findings.
-  claim Tracker.update.calls.size == 1
-  claim before Tracker.update(_, findings, held, _) {
-    last processes.find_writers returned seen
-      and identical(seen, held)
-      and (last folders.survey returned surveyed and identical(surveyed.found, findings)
-        or last Tracker.all_unreadable returned assumed and identical(assumed, findings))
-  }
-
-  // Linux is asked about the writers of every bundle that this round could announce.
-  claim before Tracker.update(tracker, _, _, span) {
-    every folders.survey(_, checked, _) returned _ {
-      every id, each in tracker.bundles {
-        checked.has(id) or not each.bundle.needs_last_check(span.began)
-      }
-    }
-  }
-
-  claim before folders.survey { processes.find_writers returned _ }
-
-  // The span covers the whole inspection, so none of its time is taken for quiet.
-  claim before Tracker.update(_, _, _, span) {
-    last Clock.monotonic returned now and span.ended == now and Clock.monotonic.calls.size == 2
-  }
-
-  claim before processes.find_writers { Clock.monotonic.calls.size == 1 }
-  claim before Watcher.place_watches { Clock.monotonic.calls.size == 1 }
-
-  // A bundle that's asked for is only left for later if it has a draft, and the round has what's
-  // needed then.
-  claim every Tracker.update(_, _, held, span, skipped) returned _ {
-    identical(result.writers, held) and result.span == span and every id in skipped {
-      result.survey.drafts.has(id) or only is some(wanted) and not wanted.has(id)
-    }
-  }
-
-  claim before Tracker.disturb(_, id) { has_cause_to_restart(id) }
-
-  began = Clock.monotonic()
-
-  // The processes come first. Whatever a writer did before it let go then shows in the files.
-  writers = listen_during(
-    edit @activity,
-    () => processes.find_writers(@software.strangers, () => @software.children()),
-  )
-  var to_check = @tracker.needing_last_check(began)
-
-  // Only that check opens the pages, so without it a lease on one would seem to have ended.
-  to_check.extend(@kept.filter_map((id, draft) => if draft.checks_writers { id } else { none }))
-  survey = listen_during(
-    edit @activity,
-    () => folders.survey(io.Folder.open_to_read(@scans), to_check, only, @patterns),
-  ) catch e {
-    @failed_survey(e)
-  }
-
-  var skipped = Set.of(survey.drafts.keys())
-  if only is some(wanted) {
-    skipped.add_all(Set.of(@tracker.bundles.keys()).difference(wanted))
-  }
-
-  span = @take_in(survey.found, writers, began, skipped)
-  Round { span, writers, survey }
-}
-
-// Stands in for a survey when the scans folder itself can't be read.
-fn Watcher.failed_survey(self, cause: io.Error) -> Survey {
-  Survey { found: @tracker.all_unreadable("{cause}"), problems: ["can't read the scans: {cause}"] }
-}
-
 // Inspects just the bundles that have passed. A full inspection would have to wait for other
 // bundles' leases, and one after every check would hold up the withdrawals. Any that are leased
 // themselves stay unconfirmed, as do those that another inspection has `drafts` of.
@@ -222,136 +140,6 @@ fn Watcher.confirm_passes(edit self, drafts: Map<FileId, Draft>, say: fn(Line)) 
   if passed.is_empty() { return }
   round = @inspect(only: passed)
   @publish_round(round, say)
-}
-
-// Finishes the inspection. All the leases share one wait, and each bundle's notice is brought up to
-// date as soon as its own have been given up.
-fn Watcher.wait_for_leases(
-  edit self,
-  take round: Round,
-  next_inspection: MonotonicTime,
-  say: fn(Line),
-) {
-  claim before Tracker.disturb(_, id) { has_cause_to_restart(id) }
-
-  began = Clock.monotonic()
-  kept_before = replace(edit @kept, Map())
-  while not round.survey.drafts.is_empty() and not tasks.is_canceled() {
-    // Readers that have already let their time run out don't put off another inspection.
-    var deadline = round.span.ended + max_wait_for_leases
-    if round.survey.drafts.all((id, _) => kept_before.has(id)) {
-      deadline = min(deadline, next_inspection)
-    }
-
-    // Nothing reports an answer. Most come at once, so the tries begin close together.
-    now = Clock.monotonic()
-    _ = tasks.sleep(min((now - began) / 16, deadline - now))
-    if @catch_up() { @publish(say) }
-    _ = @hear_verdicts(say)
-    @confirm_passes(round.survey.drafts, say)
-    if @retry_leases(edit round, is_last_try: Clock.monotonic() >= deadline) {
-      @publish_round(round, say)
-    }
-  }
-}
-
-// Returns false if every bundle is still waiting.
-fn Watcher.retry_leases(edit self, edit round: Round, is_last_try: Bool) -> Bool {
-  claim identical(round, Round { ..old round, survey: round.survey })
-  claim if is_last_try { round.survey.drafts.is_empty() }
-
-  // A bundle has its turn as soon as it has no draft, and no bundle has a second.
-  claim Tracker.update.calls.size <= 1
-  claim every id, _ in (old round).survey.drafts {
-    round.survey.drafts.has(id)
-      or any Tracker.update(_, _, _, _, skipped) returned _ { not skipped.has(id) }
-  }
-
-  claim before Tracker.update(tracker, _, _, _, skipped) {
-    every id, _ in tracker.bundles { skipped.has(id) or (old round).survey.drafts.has(id) }
-  }
-
-  // It's still the same inspection, with the same writers, and its span covers the wait.
-  claim before Tracker.update(_, findings, held, span, _) {
-    identical(held, (old round).writers)
-      and span.began == (old round).span.began
-      and last Clock.monotonic returned now
-      and span.ended == now
-      and (last folders.resume returned resumed and identical(resumed.found, findings)
-        or last Tracker.all_unreadable returned assumed and identical(assumed, findings))
-  }
-
-  claim before folders.resume { Clock.monotonic never called }
-  claim before Watcher.place_watches { Clock.monotonic never called }
-
-  awaited = Set.of(round.survey.drafts.keys())
-  earlier = replace(edit round.survey, Survey { found: Map() })
-  round.survey = folders.resume(io.Folder.open_to_read(@scans), earlier) catch e {
-    @failed_survey(e)
-  }
-
-  if is_last_try { @kept = replace(edit round.survey.drafts, Map()) }
-  if awaited.all(id => round.survey.drafts.has(id)) { return false }
-
-  var skipped = Set.of(@tracker.bundles.keys()).difference(awaited)
-  skipped.extend(round.survey.drafts.keys())
-  _ = @take_in(round.survey.found, round.writers, round.span.began, skipped)
-  true
-}
-
-// Updates all but the skipped bundles from an inspection's findings, and returns its span.
-fn Watcher.take_in(
-  edit self,
-  found: Map<FileId, Found>,
-  writers: Writers,
-  began: MonotonicTime,
-  skipped: Set<FileId>,
-) -> Span {
-  // A quiet period starts at `ended`, so its watches have to be in place by then.
-  unheard = @place_watches(found, writers, skipped)
-  span = Span { began, ended: Clock.monotonic() }
-  @tracker.update(found, writers, span, skipped)
-  for id in unheard { _ = @tracker.disturb(id) }
-
-  // In a large folder, the first bundles were read some time ago.
-  _ = @listen(wait_for_late_events, batches_in_a_full_queue)
-  span
-}
-
-// No bundle loses its quiet time without one of these.
-spec fn has_cause_to_restart(id: FileId) -> Bool {
-  (any Watcher.place_watches returned unheard { unheard.has(id) })
-    or any Activity.wait returned told { told.touched.has(id) }
-}
-
-// Watches the bundles that nothing delays. Each quiet period gets new watches, since a changed
-// bundle may have new folders, even under the old inodes. Returns the bundles whose quiet period
-// can't start yet, because they moved before they could be watched. Skipped ones keep their
-// watches.
-fn Watcher.place_watches(
-  edit self,
-  found: Map<FileId, Found>,
-  writers: Writers,
-  skipped: Set<FileId>,
-) -> List<FileId> {
-  claim every unheard in result { Activity.watch(id: unheard) returned false }
-
-  var clear = List<FileId>(), unchanged = Set<FileId>()
-  for id, latest in found {
-    if latest.reading is :complete(contents) and delays(latest.reading, writers).is_empty() {
-      clear.push(id)
-      if @tracker.has_baseline(id, contents) { unchanged.add(id) }
-    }
-  }
-
-  @activity.keep_only(unchanged.union(skipped))
-  var unheard = List<FileId>()
-  for id in clear {
-    Found { name, reading: :complete(contents) } = found[id] else panic("it was just found clear")
-    if not @activity.watch(id, name, contents) and not unchanged.has(id) { unheard.push(id) }
-  }
-
-  unheard
 }
 
 // Waits until the next inspection is due. Neither a withdrawal nor a verdict waits for that, and
