@@ -12,12 +12,11 @@
 // likely to be written to are set apart, each in an inbox of its own.
 //
 // If a folder can't be watched at all, the program carries on with the inspections alone, or it
-// might never announce that bundle. With --ignore those leave out the folders' times, so this
-// module then compares them itself.
-import file_details
+// might never announce that bundle. With --ignore, it then needs folder_times.stet too.
 import io
-import system { FileTime }
 import tasks
+import ./folder_times { FolderTimes }
+import ./folders
 import ./ignored { Ignored, Pattern }
 import ./inbox { Heard, Inbox, News, Target }
 import ./inspection { Contents, FileId }
@@ -53,8 +52,7 @@ pub type Activity {
   inboxes: List<Inbox>,
   followed: Map<FileId, Followed> = Map(),
   changed_last: Deque<FileId> = Deque(),
-  // For the bundles that lack a folder's watch.
-  folder_times: Map<FileId, List<FileTime?>> = Map(),
+  folder_times: FolderTimes,
   heard: Heard = Heard {},  // since the latest call of `wait`
   has_warned_of_watches: Bool = false,
   has_warned_of_loss: Bool = false,
@@ -66,6 +64,7 @@ pub fn Activity.new(scans: Path, patterns: [Pattern] = []) -> Activity {
     scans,
     patterns,
     inboxes: List.filled_by(private_inboxes + shared_inboxes, _ => Inbox.new()),
+    folder_times: FolderTimes(scans),
   }
 }
 
@@ -75,7 +74,7 @@ pub fn Activity.take_warning(edit self) -> Text? { @warnings.pop_front() }
 
 // Stops watching all the other bundles, and ignores what has yet to be read about them.
 pub fn Activity.keep_only(edit self, bundles: Set<FileId>) {
-  @folder_times.retain((id, _) => bundles.has(id))
+  @folder_times.keep_only(bundles)
   @followed.retain((id, _) => bundles.has(id))
   @heard.touched.retain(id => bundles.has(id))
   @heard.moved.retain(id => bundles.has(id))
@@ -91,32 +90,42 @@ pub fn Activity.watch(edit self, id: FileId, name: Str, contents: Contents) -> B
     return true
   }
 
-  var has_every_folder = false
+  have_times_changed = match @place_watches(id, name, contents) {
+    :moved => return false
+    :every_folder => @folder_times.hand_over(id, name, contents)
+    :not_every_folder => not @patterns.is_empty() and @folder_times.record(id, name, contents)
+  }
+
+  if have_times_changed { @heard.touched.add(id) }
+  true
+}
+
+// How much of a bundle got its watches.
+type Coverage = every_folder | not_every_folder | moved
+
+fn Activity.place_watches(edit self, id: FileId, name: Str, contents: Contents) -> Coverage {
+  var coverage = Coverage.not_every_folder
   {
-    inbox = @followed.get(id)?.inbox else @choose_inbox(@path_of(name, ""))
+    inbox = @followed.get(id)?.inbox else @choose_inbox(folders.path_of(@scans, name, ""))
     if not @followed.has(id) { @note_change(id) }
     @followed[id] = Followed { inbox, name }
     @inboxes[inbox].admit(id, Ignored(@patterns, contents.pages))
-    (folders, linked_files) = (folders_of(id, contents), linked_files_of(contents))
-    if not @add_watches(inbox, id, name, folders) { return false }
-    has_every_folder = true
+    (all_folders, linked_files) = (folders_of(id, contents), linked_files_of(contents))
+    if not @add_watches(inbox, id, name, all_folders) { return :moved }
+    coverage = :every_folder
 
     // These come last, since one that can't be read can't be watched.
-    if not @add_watches(inbox, id, name, linked_files) { return false }
-    @followed[id].targets = folders + linked_files
+    if not @add_watches(inbox, id, name, linked_files) { return :moved }
+    @followed[id].targets = all_folders + linked_files
   } catch e {
-    if e.reason is :missing | :not_folder { return false }
+    if e.reason is :missing | :not_folder { return :moved }
     if not @has_warned_of_watches and not tasks.is_canceled() {
       @warnings.push_back("brief writers may go unnoticed, as a bundle can't be watched: {e}")
       @has_warned_of_watches = true
     }
   }
 
-  if not @patterns.is_empty() {
-    @compare_times(id, name, contents, is_last_time: has_every_folder)
-  }
-
-  true
+  coverage
 }
 
 fn Activity.note_change(edit self, id: FileId) {
@@ -204,33 +213,6 @@ fn Activity.watch_again(edit self, id: FileId, inbox: Size) -> Bool {
   @add_watches(inbox, id, name, targets)
 }
 
-// Nothing says which name changed a folder's time, so an ignored one counts here too.
-fn Activity.compare_times(
-  edit self,
-  id: FileId,
-  name: Str,
-  contents: Contents,
-  is_last_time: Bool,
-) {
-  earlier = @folder_times.swap_remove(id)
-  if earlier is none and is_last_time { return }
-
-  var times: List<FileTime?> = [@time_of(name, "")]
-  for path, part in contents.parts {
-    if part.kind is :folder { times.push(@time_of(name, path)) }
-  }
-
-  if earlier is some(known) and known != times { @heard.touched.add(id) }
-  if not is_last_time { @folder_times[id] = times }
-}
-
-// Returns none if it can't be read, which then counts as a change. A rename of the bundle's own
-// folder isn't one, but sets its `changed`.
-fn Activity.time_of(self, name: Str, folder: Str) -> FileTime? {
-  found = try (file_details.metadata(@path_of(name, folder), false) catch _ { none })
-  if folder.is_empty() { found.modified } else { found.changed }
-}
-
 fn folders_of(bundle: FileId, contents: Contents) -> List<Target> {
   [Target { path: "", id: bundle }] + contents.parts.filter_map((path, part) => {
     if part.kind is :folder { Target { path, id: part.id } } else { none }
@@ -245,16 +227,12 @@ fn linked_files_of(contents: Contents) -> List<Target> {
 
 fn Activity.add_watches(edit self, inbox: Size, id: FileId, name: Str, targets: [Target]) -> Bool {
   for target in targets {
-    if not @inboxes[inbox].add_watch(id, target, @path_of(name, target.path)) { return false }
+    if not @inboxes[inbox].add_watch(id, target, folders.path_of(@scans, name, target.path)) {
+      return false
+    }
   }
 
   true
-}
-
-// An empty `part` is the bundle's own folder.
-fn Activity.path_of(self, name: Str, part: Str) -> Path {
-  @scans.inside(if part.is_empty() { "{name}" } else { "{name}/{part}" })
-    else fail io.error(@scans, :invalid)
 }
 
 // Waits for at most `time`, and returns as soon as there's anything to tell. Linux hands over its

@@ -112,6 +112,12 @@ fn open_named(scans: io.Folder, id: FileId, name: Str) -> io.Folder? {
   if FileId.of(own_stat(folder)) == id { folder } else { none }
 }
 
+// Names a part of the bundle that's called `name`. An empty `part` is the bundle's own folder.
+pub fn path_of(scans: Path, name: Str, part: Str) -> Path {
+  scans.inside(if part.is_empty() { "{name}" } else { "{name}/{part}" })
+    else fail io.error(scans, :invalid)
+}
+
 fn read_bundles(
   scans: io.Folder,
   first_names: Map<FileId, Text>,
