@@ -18,7 +18,7 @@ import tasks
 import ./folder_times { FolderTimes }
 import ./folders
 import ./ignored { Ignored, Pattern }
-import ./inbox { Heard, Inbox, News, Target }
+import ./inbox { Heard, Inbox, News, Target, Watched }
 import ./inspection { Contents, FileId }
 
 // How many of the bundles that are being checked or are next in line are set apart, and how many of
@@ -38,19 +38,10 @@ pub const batches_in_a_full_queue = 100
 // That's a full queue too, if the names are short.
 pub const batches_at_a_time = 8
 
-// Where a bundle's watches are, and what it takes to move them.
-type Followed {
-  inbox: Size,
-  name: Text,
-  targets: List<Target>? = none,  // It has these once it has all its watches.
-  is_stuck: Bool = false,         // A move has failed since the latest inspection.
-}
-
 pub type Activity {
   scans: Path,
   patterns: List<Pattern>,
   inboxes: List<Inbox>,
-  followed: Map<FileId, Followed> = Map(),
   changed_last: Deque<FileId> = Deque(),
   folder_times: FolderTimes,
   heard: Heard = Heard {},  // since the latest call of `wait`
@@ -75,7 +66,6 @@ pub fn Activity.take_warning(edit self) -> Text? { @warnings.pop_front() }
 // Stops watching all the other bundles, and ignores what has yet to be read about them.
 pub fn Activity.keep_only(edit self, bundles: Set<FileId>) {
   @folder_times.keep_only(bundles)
-  @followed.retain((id, _) => bundles.has(id))
   @heard.touched.retain(id => bundles.has(id))
   @heard.moved.retain(id => bundles.has(id))
   for edit inbox in @inboxes { inbox.keep_only(id => bundles.has(id)) }
@@ -84,12 +74,7 @@ pub fn Activity.keep_only(edit self, bundles: Set<FileId>) {
 // Gives a bundle its watches, unless that's been done. Returns false if something that needs one is
 // no longer where the inspection found it.
 pub fn Activity.watch(edit self, id: FileId, name: Str, contents: Contents) -> Bool {
-  if edit @followed.get(id) is some(known) and known.targets is not none {
-    if known.name != name { known.name = name }
-    known.is_stuck = false
-    return true
-  }
-
+  if @inbox_of(id) is some(at) and @inboxes[at].renew(id, name) { return true }
   have_times_changed = match @place_watches(id, name, contents) {
     :moved => return false
     :every_folder => @folder_times.hand_over(id, name, contents)
@@ -106,17 +91,15 @@ type Coverage = every_folder | not_every_folder | moved
 fn Activity.place_watches(edit self, id: FileId, name: Str, contents: Contents) -> Coverage {
   var coverage = Coverage.not_every_folder
   {
-    inbox = @followed.get(id)?.inbox else @choose_inbox(folders.path_of(@scans, name, ""))
-    if not @followed.has(id) { @note_change(id) }
-    @followed[id] = Followed { inbox, name }
-    @inboxes[inbox].admit(id, Ignored(@patterns, contents.pages))
+    at = @admit(id, Watched { name, ignored: Ignored(@patterns, contents.pages) })
+    edit inbox = @inboxes[at]
     (all_folders, linked_files) = (folders_of(id, contents), linked_files_of(contents))
-    if not @add_watches(inbox, id, name, all_folders) { return :moved }
+    if not inbox.add_watches(@scans, id, all_folders) { return :moved }
     coverage = :every_folder
 
     // These come last, since one that can't be read can't be watched.
-    if not @add_watches(inbox, id, name, linked_files) { return :moved }
-    @followed[id].targets = all_folders + linked_files
+    if not inbox.add_watches(@scans, id, linked_files) { return :moved }
+    inbox.note_complete(id, all_folders + linked_files)
   } catch e {
     if e.reason is :missing | :not_folder { return :moved }
     if not @has_warned_of_watches and not tasks.is_canceled() {
@@ -126,6 +109,20 @@ fn Activity.place_watches(edit self, id: FileId, name: Str, contents: Contents) 
   }
 
   coverage
+}
+
+// Only the inboxes record where a bundle is. It's never in two, except in the course of `move`.
+fn Activity.inbox_of(self, id: FileId) -> Size? {
+  @inboxes.find_where(inbox => inbox.bundles.has(id))
+}
+
+// Returns the bundle's inbox, which is the one that it's in already, if any.
+fn Activity.admit(edit self, id: FileId, take bundle: Watched) -> Size {
+  current = @inbox_of(id)
+  at = current else @choose_inbox(folders.path_of(@scans, bundle.name, ""))
+  if current is none { @note_change(id) }
+  @inboxes[at].admit(id, bundle)
+  at
 }
 
 fn Activity.note_change(edit self, id: FileId) {
@@ -154,7 +151,11 @@ fn Activity.emptiest_shared(self) -> Size {
 // Gives an inbox of its own to each of these bundles, and to each of those that changed last.
 pub fn Activity.set_apart(edit self, checked: [FileId]) {
   wanted = Set.of(checked + @changed_last.map(id => id))
-  crowded = wanted.keys().filter(id => @can_move(id) and @shares_inbox(id))
+  crowded = wanted.keys().filter(id => {
+    inbox = @inboxes[@inbox_of(id) else return false]
+    inbox.bundles.size > 1 and inbox.bundles[id].can_move()
+  })
+
   if not crowded.is_empty() { tasks.uncanceled(forever, () => @make_room(crowded, wanted)) }
 }
 
@@ -162,7 +163,9 @@ pub fn Activity.set_apart(edit self, checked: [FileId]) {
 fn Activity.make_room(edit self, crowded: [FileId], wanted: Set<FileId>) {
   var spare = List<Size>()
   for at, inbox in @inboxes[..private_inboxes] {
-    if inbox.bundles.all((id, _) => @can_move(id) and not wanted.has(id)) { spare.push(at) }
+    if inbox.bundles.all((id, bundle) => bundle.can_move() and not wanted.has(id)) {
+      spare.push(at)
+    }
   }
 
   if spare.is_empty() { return }
@@ -176,27 +179,18 @@ fn Activity.make_room(edit self, crowded: [FileId], wanted: Set<FileId>) {
   @move(crowded.filter_map(id => (id, some(try spare.pop()))))
 }
 
-fn Activity.can_move(self, id: FileId) -> Bool {
-  @followed.get(id) is some(known) and known.targets is not none and not known.is_stuck
-}
-
-fn Activity.shares_inbox(self, id: FileId) -> Bool {
-  @inboxes[@followed[id].inbox].bundles.size > 1
-}
-
 // Moves each bundle to that inbox, or else to a shared one. It has both sets of watches until the
 // earlier events have been read, so none goes unheard.
 fn Activity.move(edit self, moves: [(FileId, Size?)]) {
   var left = List<(FileId, Size)>()
   for (id, to) in moves {
-    from = @followed.get(id)?.inbox else continue
+    from = @inbox_of(id) else continue
     inbox = to else @emptiest_shared()
     if inbox == from { continue }
-    if @watch_again(id, inbox) catch _ { false } {
-      @followed[id].inbox = inbox
+    if @copy_watches(id, from, inbox) catch _ { false } {
       left.push((id, from))
     } else {
-      @followed[id].is_stuck = true
+      @inboxes[from].note_stuck(id)
       left.push((id, inbox))
     }
   }
@@ -206,11 +200,12 @@ fn Activity.move(edit self, moves: [(FileId, Size?)]) {
   @collect()
 }
 
-fn Activity.watch_again(edit self, id: FileId, inbox: Size) -> Bool {
-  Followed { inbox: from, name, targets: some(targets), .. } = @followed[id] else return false
-  @inboxes[inbox].open(@scans)
-  @inboxes[inbox].admit(id, @inboxes[from].bundles[id])
-  @add_watches(inbox, id, name, targets)
+fn Activity.copy_watches(edit self, id: FileId, from: Size, to: Size) -> Bool {
+  bundle = @inboxes[from].bundles[id]
+  targets = bundle.targets else return false
+  @inboxes[to].open(@scans)
+  @inboxes[to].admit(id, bundle)
+  @inboxes[to].add_watches(@scans, id, targets)
 }
 
 fn folders_of(bundle: FileId, contents: Contents) -> List<Target> {
@@ -223,16 +218,6 @@ fn linked_files_of(contents: Contents) -> List<Target> {
   contents.parts.filter_map((path, part) => {
     if part.kind is :file and part.links > 1 { Target { path, id: part.id } } else { none }
   })
-}
-
-fn Activity.add_watches(edit self, inbox: Size, id: FileId, name: Str, targets: [Target]) -> Bool {
-  for target in targets {
-    if not @inboxes[inbox].add_watch(id, target, folders.path_of(@scans, name, target.path)) {
-      return false
-    }
-  }
-
-  true
 }
 
 // Waits for at most `time`, and returns as soon as there's anything to tell. Linux hands over its
@@ -281,12 +266,6 @@ fn Activity.collect(edit self) {
     if were_events_lost and not @has_warned_of_loss {
       @warnings.push_back("Linux dropped events, so some bundles start their quiet period again")
       @has_warned_of_loss = true
-    }
-  }
-
-  for id in @heard.touched {
-    if @followed.get(id) is some(known) and not @inboxes[known.inbox].bundles.has(id) {
-      _ = @followed.swap_remove(id)
     }
   }
 }

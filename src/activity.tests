@@ -305,6 +305,10 @@ fn crowd(edit activity: Activity) -> List<Sighting> {
   all
 }
 
+fn Activity.shares_inbox(self, id: FileId) -> Bool {
+  @inboxes[@inbox_of(id) else panic("it's watched")].bundles.size > 1
+}
+
 type Mishap = no_mishap | renamed | no_watches_left | no_inboxes_left
 
 test "whether or not a bundle can be set apart, no touch is lost and none is made up" {

@@ -4,6 +4,7 @@ import io
 import system
 import tasks
 import unix { Watch }
+import ./folders
 import ./ignored { Ignored }
 import ./inspection { FileId }
 
@@ -16,9 +17,20 @@ pub data News { heard: Heard = Heard {}, were_events_lost: Bool = false }
 // A folder or a linked file that needs a watch. An empty path is the bundle's own folder.
 pub data Target { path: Text, id: FileId }
 
+// A bundle in an inbox, with what it takes to move its watches to another.
+pub data Watched {
+  name: Text,  // as of the latest inspection
+  ignored: Ignored,
+  targets: List<Target>? = none,  // It has these once it has all its watches.
+  is_stuck: Bool = false,         // A move has failed since the latest inspection.
+}
+
+pub fn Watched.can_move(self) -> Bool { @targets is not none and not @is_stuck }
+
 pub type Inbox {
   watcher: unix.Watcher? = none,
-  pub readonly bundles: Map<FileId, Ignored> = Map(),
+  // A bundle leaves as soon as it's touched, and comes back with its next quiet period.
+  pub readonly bundles: Map<FileId, Watched> = Map(),
   // The bundles that each watch is for, with its path in each.
   owners: Map<Int, Map<FileId, Text>> = Map(),
   news: News? = none,
@@ -38,14 +50,39 @@ pub fn Inbox.open(edit self, path: Path) {
 }
 
 // Takes a bundle in, so that its watches can be added.
-pub fn Inbox.admit(edit self, id: FileId, ignored: Ignored) {
+pub fn Inbox.admit(edit self, id: FileId, take bundle: Watched) {
   require @is_open()
 
-  @bundles[id] = ignored
+  @bundles[id] = bundle
+}
+
+// Notes that a bundle has all its watches, which are on these.
+pub fn Inbox.note_complete(edit self, id: FileId, take targets: List<Target>) {
+  @bundles[id].targets = targets
+}
+
+pub fn Inbox.note_stuck(edit self, id: FileId) { @bundles[id].is_stuck = true }
+
+// Notes that an inspection found a bundle under this name. Returns whether it has all its watches.
+pub fn Inbox.renew(edit self, id: FileId, name: Str) -> Bool {
+  edit bundle = @bundles[id]
+  if bundle.name != name { bundle.name = name }
+  bundle.is_stuck = false
+  bundle.targets is not none
+}
+
+// Returns false if a target isn't where its bundle's name says.
+pub fn Inbox.add_watches(edit self, scans: Path, id: FileId, targets: [Target]) -> Bool {
+  for target in targets {
+    path = folders.path_of(scans, @bundles[id].name, target.path)
+    if not @add_watch(id, target, path) { return false }
+  }
+
+  true
 }
 
 // A watch can only be added by name, so this checks before and after that it's the right one's.
-pub fn Inbox.add_watch(edit self, owner: FileId, target: Target, path: Path) -> Bool {
+fn Inbox.add_watch(edit self, owner: FileId, target: Target, path: Path) -> Bool {
   watcher = @watcher else panic("it was open when the bundle was admitted")
   if not leads_to(path, target.id) { return false }
   watch = match Watch.add(watcher, path) {
@@ -127,7 +164,7 @@ fn Inbox.attribute(self, changes: [unix.Change], edit heard: Heard) {
       // A bundle's own folder isn't one of its parts, and a subfolder is reported by its name too.
       :metadata_changed if change.is_folder and change.name.is_empty() => {}
       else => for id, folder in owners {
-        if not is_ignored(@bundles[id], folder, change.name) { heard.touched.add(id) }
+        if not is_ignored(@bundles[id].ignored, folder, change.name) { heard.touched.add(id) }
       }
     }
   }
