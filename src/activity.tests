@@ -4,6 +4,7 @@ import system { Disks, FakeDisk }
 import unix { FakeWatch, FileControl, Watch }
 import ./batches { Batches, Queues, Unread }
 import ./folders
+import ./inboxes { batches_in_a_full_queue }
 
 with Fs, Disk, Disks, FileInfo, FileControl = FakeDisk.new(),
   Watch = FakeWatch.new(),
@@ -306,7 +307,8 @@ fn crowd(edit activity: Activity) -> List<Sighting> {
 }
 
 fn Activity.shares_inbox(self, id: FileId) -> Bool {
-  @inboxes[@inbox_of(id) else panic("it's watched")].bundles.size > 1
+  inbox = @inboxes.holding(id) else panic("it's watched")
+  inbox.bundles.size > 1
 }
 
 type Mishap = no_mishap | renamed | no_watches_left | no_inboxes_left

@@ -4,11 +4,12 @@ part watcher/publishing, watcher/ending
 
 import io
 import tasks
-import ./activity { Activity, batches_at_a_time, batches_in_a_full_queue, checked_apart }
+import ./activity { Activity }
 import ./bundle { QuietPeriod, Span }
 import ./check { Check }
 import ./folders { Draft, Survey }
 import ./ignored { Pattern }
+import ./inboxes { batches_at_a_time, batches_in_a_full_queue, checked_apart }
 import ./inspection { FileId, Found, Writers, delays }
 import ./journal { Backlog, Line }
 import ./lineup { Checks, Lineup, Request }
