@@ -15,18 +15,23 @@ pub const verdict_given = tasks.Notify.new()
 // A bundle that awaits a verdict on the quiet period that began at `quiet_since`.
 pub data Request { id: FileId, name: Text, quiet_since: MonotonicTime }
 
-// A job whose folder couldn't be found keeps its place, but is passed over until the next update.
-type Stage = due | not_found | taken | judged
+type Stage =
+  | awaits_leave  // It holds up those behind it. watcher/leave.stet says why.
+  | due
+  | not_found  // It keeps its place, but is passed over until the next update.
+  | taken
+  | judged
 
-type Job { request: Request, stage: Stage = :due, has_leave: Bool = false }
+type Job { request: Request, stage: Stage }
 
 pub type Lineup {
-  needs_leave: Bool,               // A check doesn't start until it has been given leave.
+  first_stage: Stage,
   jobs: Map<FileId, Job> = Map(),  // in the order in which they fell due
   verdicts: List<(FileId, Verdict)> = [],
 }
 
 pub shared port Checks = Lineup {
+  needs_leave,
   update,
   next,
   first_in_line,
@@ -37,7 +42,11 @@ pub shared port Checks = Lineup {
   take_verdicts,
 }
 
-pub fn Lineup.new(needs_leave: Bool = false) -> Lineup { Lineup { needs_leave } }
+pub fn Lineup.new(needs_leave: Bool = false) -> Lineup {
+  Lineup { first_stage: if needs_leave { :awaits_leave } else { :due } }
+}
+
+pub fn Lineup.needs_leave(self) -> Bool { @first_stage is :awaits_leave }
 
 // Takes all the requests that stand. Any other job is dropped, which kills its check.
 pub fn Lineup.update(edit self, requests: List<Request>) {
@@ -51,7 +60,7 @@ pub fn Lineup.update(edit self, requests: List<Request>) {
   standing = Map.of(requests, request => (request.id, request.quiet_since))
   @jobs.retain((id, job) => standing.get(id) == job.request.quiet_since)
   for request in requests.sorted_by(each => each.quiet_since) {
-    edit job = @jobs.get_or_insert(request.id, Job { request })
+    edit job = @jobs.get_or_insert(request.id, Job { request, stage: @first_stage })
     job.request.name = request.name
     if job.stage is :not_found { job.stage = :due }
   }
@@ -61,8 +70,8 @@ pub fn Lineup.update(edit self, requests: List<Request>) {
 
 fn Lineup.next(edit self) -> Request? {
   for _, edit job in @jobs {
+    if job.stage is :awaits_leave { return none }
     if job.stage is :due {
-      if @needs_leave and not job.has_leave { return none }
       job.stage = :taken
       return job.request
     }
@@ -71,12 +80,12 @@ fn Lineup.next(edit self) -> Request? {
   none
 }
 
-// The bundles whose checks are running, and those that go next, if they need leave to start.
+// The bundles whose checks are running, and those that go next.
 pub fn Lineup.first_in_line(self, count: Size) -> List<FileId> {
   var first = List<FileId>()
   for id, job in @jobs {
-    if first.size == count or not @needs_leave { break }
-    if job.stage is :taken | :due { first.push(id) }
+    if first.size == count { break }
+    if job.stage is :taken | :due | :awaits_leave { first.push(id) }
   }
 
   first
@@ -84,7 +93,7 @@ pub fn Lineup.first_in_line(self, count: Size) -> List<FileId> {
 
 pub fn Lineup.give_leave(edit self, bundles: List<FileId>) {
   for id in bundles {
-    if edit @jobs.get(id) is some(job) { job.has_leave = true }
+    if edit @jobs.get(id) is some(job) and job.stage is :awaits_leave { job.stage = :due }
   }
 
   jobs_changed.wake_all()

@@ -1,6 +1,6 @@
 // The loop that inspects the software and its bundles, and publishes what it finds.
 part watcher/rounds, watcher/leases, watcher/verdicts, watcher/events
-part watcher/publishing, watcher/ending
+part watcher/leave, watcher/publishing, watcher/ending
 
 import io
 import tasks
@@ -64,8 +64,7 @@ pub fn Watcher.run(edit self, say: fn(Line)) -> Outcome {
   claim never uses Log except [say, notices.try_lock]
   claim never uses Stdout except [say]
 
-  // Only with --ignore can a check write to its bundle and go on.
-  with Checks = Lineup(needs_leave: not @patterns.is_empty()) {
+  with Checks = Lineup(checks_need_leave(@patterns)) {
     check = @check else return @main_loop(say)
     scans = @scans
     tasks.cancel_when(() => @main_loop(say), () => lineup.serve(scans, check))

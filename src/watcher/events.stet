@@ -11,7 +11,7 @@ fn Watcher.listen(edit self, time: Duration, max_batches: Int) -> Bool {
     }
   }
 
-  _ = make_way_for_checks(edit @activity)
+  _ = make_way_for_writers(edit @activity)
   heard = @activity.wait(time, max_batches)
   var was_any_settled = false
   for id in heard.moved {
@@ -61,20 +61,11 @@ fn listen_during<R, E>(edit activity: Activity, work: fn() -> R fails E) -> R {
     edit activity,
     work,
     listener => while not tasks.is_canceled() {
-      if make_way_for_checks(edit listener) { continue }
+      if make_way_for_writers(edit listener) { continue }
       tasks.cancel_on_wake(lineup.verdict_given, () => listener.gather())
       _ = tasks.sleep(1ms)
     },
   )
-}
-
-// Lets the next checks start, once their scratch files can't fill another bundle's queue of events.
-// Returns whether the line has moved on meanwhile.
-fn make_way_for_checks(edit activity: Activity) -> Bool {
-  first = Checks.first_in_line(checked_apart)
-  activity.set_apart(first)
-  Checks.give_leave(first)
-  Checks.first_in_line(checked_apart) != first
 }
 
 fn Watcher.pass_on_warnings(edit self, say: fn(Line)) {
