@@ -91,7 +91,8 @@ fn folders_of(bundle: FileId, contents: Contents) -> List<Target> {
 
 fn linked_files_of(contents: Contents) -> List<Target> {
   contents.parts.filter_map((path, part) => {
-    if part.kind is :file and part.links > 1 { Target { path, id: part.id } } else { none }
+    is_linked = part.attributes is some(its) and its.links > 1
+    if part.kind is :file and is_linked { Target { path, id: part.id } } else { none }
   })
 }
 

@@ -1,5 +1,5 @@
 import system { FileTime }
-import ./samples { at, id, two_pages, writing }
+import ./samples { at, file, id, two_pages, writing }
 
 // What an inspection may come across.
 type Scene = finished | stamped | page_missing | page_open | hidden_helper | unreadable
@@ -8,7 +8,7 @@ fn Bundle.see(edit self, scene: Scene, began: Duration, took: Duration = 0s) {
   var contents = two_pages(), writers = Writers {}
   match scene {
     :finished | :unreadable => {}
-    :stamped => contents.parts["a"].changed = FileTime.from_seconds(1)
+    :stamped => contents.parts["a"] = file(11, changed: FileTime.from_seconds(1))
     :page_missing => { contents.parts.swap_remove("b") }
     :page_open => writers = writing(id(11))
     :hidden_helper => writers.gaps.push("a helper is hidden")

@@ -3,9 +3,9 @@ import file_details
 import io
 import system
 import tasks
-import unix { Process }
+import unix { Metadata, Process }
 import ./ignored { Ignored, Pattern }
-import ./inspection { Contents, FileId, Found, Part, Reading, page_list }
+import ./inspection { Attributes, Contents, FileId, Found, Part, Reading, page_list }
 
 const byte_order_mark = "\u{feff}"
 
@@ -15,8 +15,6 @@ const max_list_bytes = 1_048_576
 const max_attempts = 20
 
 const owner_may_read = 0o400
-
-const blank_time = system.FileTime.from_seconds(0)
 
 // What has been read of a bundle so far.
 pub type Draft {
@@ -29,6 +27,9 @@ pub type Draft {
   passed_over: List<Text> = [],  // the ignored paths, which a leased list may yet name
 }
 
+// Whether a folder's own times, size and links count as a sign of change. `Contents` says why not.
+fn Draft.goes_by_folders(self) -> Bool { @ignored.patterns.is_empty() }
+
 // The bundles go by the identities of their folders. One with a leased file is found incomplete,
 // and has a draft to go on from.
 pub data Survey {
@@ -40,7 +41,7 @@ pub data Survey {
 // Only a complete reading can lead to an announcement.
 spec fn has_no_long_list(reading: Reading) -> Bool {
   if reading is :complete(contents) and contents.parts.get(page_list) is some(list) {
-    list.size <= 1_048_576
+    if list.attributes is some(its) { its.size <= 1_048_576 } else { list.kind is :folder }
   }
 }
 
@@ -259,7 +260,7 @@ fn conclude(
 ) -> Reading {
   // The size also tells of a list that's leased, or that grew just after it was read.
   if draft.is_list_too_large
-      or draft.parts.get(page_list) is some(list) and list.size > max_list_bytes {
+      or draft.parts.get(page_list)?.attributes?.size is some(size) and size > max_list_bytes {
     return :incomplete("{page_list} is larger than {max_list_bytes} bytes")
   }
 
@@ -269,7 +270,7 @@ fn conclude(
   }
 
   // The time is read after what it describes, so a change partway through still shows in it.
-  modified = if draft.ignored.patterns.is_empty() { own_stat(folder).modified } else { blank_time }
+  modified = if draft.goes_by_folders() { some(own_stat(folder).modified) } else { none }
   Draft { parts, pages, .. } = take draft
   :complete(Contents { parts, pages, modified })
 }
@@ -300,37 +301,39 @@ fn Draft.read_list(edit self, folder: io.Folder) {
 
 // Returns the part's kind, or none if it has just been removed.
 fn Draft.read_part(edit self, folder: io.Folder, path: Str) -> system.FileKind? {
-  // Linux can't tell for another user's file or on a network disk. That's no gap, since the
-  // helpers' descriptors are inspected either way.
-  has_writer =
-    @checks_writers and @unless_leased(path, () => folder.is_open_for_writing(path) == true) == true
+  // This comes first, so that whatever a writer did before it let go shows in the attributes.
+  has_writer = @checks_writers and @is_known_to_be_written(folder, path)
   found = try file_details.metadata_in(folder, path)
-
-  // Nor can it tell for a file that this user can't read. That is a gap, so opening it fails the
-  // inspection. The mode alone doesn't say, since root may read it anyway.
-  if found.kind is :file and found.mode & owner_may_read == 0 and found.user == Process.user() {
-    _ = @unless_leased(path, () => folder.open(path)) catch io.Error { reason: :missing, .. } {
-      return none
-    }
-  }
-
-  part = Part {
+  @insist_on_access(folder, path, found) catch io.Error { reason: :missing, .. } { return none }
+  has_attributes = found.kind is not :folder or @goes_by_folders()
+  @parts[path] = Part {
     id: FileId { device: found.device, inode: found.inode },
     kind: found.kind,
-    size: found.size,
-    modified: found.modified,
-    changed: found.changed,
-    links: found.links,
+    attributes: if has_attributes { attributes_of(found) } else { none },
     has_writer,
   }
 
-  @parts[path] = if part.kind is :folder and not @ignored.patterns.is_empty() {
-    Part { ..part, size: 0, modified: blank_time, changed: blank_time, links: 1 }
-  } else {
-    part
-  }
-
   found.kind
+}
+
+fn attributes_of(found: Metadata) -> Attributes {
+  Metadata { size, modified, changed, links, .. } = found
+  Attributes { size, modified, changed, links }
+}
+
+// Linux can't tell for another user's file or on a network disk. That's no gap, since the helpers'
+// descriptors are inspected either way. A leased file is asked about again when it's retried.
+fn Draft.is_known_to_be_written(edit self, folder: io.Folder, path: Str) -> Bool {
+  answer = @unless_leased(path, () => folder.is_open_for_writing(path)) else return false
+  answer else false
+}
+
+// Fails if this is a file of this user's own that it can't read. Linux won't tell of its writers,
+// and that is a gap. The mode alone doesn't settle it, since root may read the file anyway.
+fn Draft.insist_on_access(edit self, folder: io.Folder, path: Str, found: Metadata) {
+  if found.kind is :file and found.mode & owner_may_read == 0 and found.user == Process.user() {
+    _ = @unless_leased(path, () => folder.open(path))
+  }
 }
 
 // The names are only compared with those in the bundle, so a list can't lead anywhere outside it.

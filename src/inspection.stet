@@ -9,25 +9,31 @@ pub data FileId { device: Int, inode: Int }
 
 pub fn FileId.of(stat: Stat) -> FileId { FileId { device: stat.device, inode: stat.inode } }
 
-// Anything below a bundle's folder that isn't ignored, whether or not it's a listed page. It has no
-// time of last access, since reading a bundle mustn't count as changing it.
+// What changes when a file or a folder does. There's no time of last access, since reading a bundle
+// mustn't count as changing it.
+pub data Attributes {
+  size: Int,
+  modified: FileTime,
+  changed: FileTime,  // Unlike `modified`, a program can't set this back.
+  links: Int = 1,     // how many names it has, in any folder
+}
+
+// Anything below a bundle's folder that isn't ignored, whether or not it's a listed page.
 pub data Part {
   id: FileId,
   kind: FileKind,
-  size: Int,
-  modified: FileTime,
-  changed: FileTime,         // Unlike `modified`, a program can't set this back.
-  links: Int = 1,            // how many names it has, in any folder
+  attributes: Attributes?,
   has_writer: Bool = false,  // Linux was asked, and said that some program has it open for writing.
-}
+} where attributes is not none or kind is :folder
 
-// Two of these are equal if nothing happened to the bundle in between. With --ignore, the times,
-// sizes and links of its folders are blank, since an ignored name changes them as any other does.
+// Two of these are equal if nothing happened to the bundle in between. With --ignore, there's no
+// `modified` and its subfolders have no attributes, since an ignored name changes those as any
+// other does. The watches tell the two apart, and folder_times.stet stands in where there are none.
 pub data Contents {
   parts: Map<Text, Part>,  // by their paths in the bundle
   pages: List<Text>,       // the paths in the page list
   // When a name in the folder last came or went, which reveals a short-lived temporary file.
-  modified: FileTime,
+  modified: FileTime?,
 }
 
 pub type Reading = complete(Contents) | incomplete(reason: Text)

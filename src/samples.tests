@@ -1,12 +1,12 @@
 // Findings that tests make up, with no disk behind them.
 import system { FileTime }
-import ./inspection { Contents, FileId, Part, Writer, Writers }
+import ./inspection { Attributes, Contents, FileId, Part, Writer, Writers }
 
 pub fn id(inode: Int) -> FileId { FileId { device: 1, inode } }
 
-pub fn file(inode: Int) -> Part {
-  time = FileTime.from_seconds(0)
-  Part { id: id(inode), kind: :file, size: 100, modified: time, changed: time }
+pub fn file(inode: Int, changed: FileTime = FileTime.from_seconds(0)) -> Part {
+  attributes = Attributes { size: 100, modified: FileTime.from_seconds(0), changed }
+  Part { id: id(inode), kind: :file, attributes }
 }
 
 // A finished bundle. Its page list is inode 10, and its pages "a" and "b" are 11 and 12.
