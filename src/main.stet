@@ -11,7 +11,7 @@ import ./journal { Backlog, Journal, Line }
 import ./notices { Notices }
 import ./software { Software }
 import ./tracker
-import ./watcher { Timing, Watcher }
+import ./watcher { Config, Watcher }
 
 // Runs a scanning program, and announces each bundle once that program and its helpers have
 // finished writing it.
@@ -62,6 +62,45 @@ type AtMostOneCheck = List<ShellLine> where it.size <= 1, "can only be given onc
 const default_check_limit = 60s
 const not_started: u8 = 2  // the exit code
 
+fn Options.config(self) -> Config {
+  Config {
+    scans: @scans.path(),
+    quiet: @quiet,
+    interval: @every,
+    keeps_watching: @keep_watching,
+    check: @check.first().map(line => Check {
+      command: exec.any_program("/bin/sh", ["-c", line]),
+      limit: @check_limit else default_check_limit,
+    }),
+    patterns: @ignore.map(given => Pattern(given.text())),
+  }
+}
+
+// An earlier run's notices have to go before the software can change their bundles, and even if the
+// scans can't be reached. They only stay if the folders overlap, as they may then be pages.
+fn start(options: Options, say: fn(Line)) -> Watcher {
+  config = options.config()
+  layout = layout_of(config.scans, options.notices.path())
+  if layout is :overlapping {
+    fail error.other("neither of --scans and --notices can be inside the other")
+  }
+
+  board = withdraw_old_notices(options.notices.path(), say)
+  if layout is :unknown(cause) { fail cause }
+  _ = io.Folder.open_to_read(config.scans)
+
+  command = exec.any_program(options.program.setting(), options.arguments.texts())
+  software = Software.start(command, is_beside_checks: config.check is not none)
+  Watcher(config, software, board)
+}
+
+type Layout = apart | overlapping | unknown(cause: io.Error)
+
+fn layout_of(one: Path, other: Path) -> Layout {
+  overlaps = (io.is_within(other, one) or io.is_within(one, other)) catch e { return :unknown(e) }
+  if overlaps { :overlapping } else { :apart }
+}
+
 fn withdraw_old_notices(folder: Path, say: fn(Line)) -> Notices {
   var board = Notices.open(folder)
   cleared = board.clear()
@@ -70,30 +109,16 @@ fn withdraw_old_notices(folder: Path, say: fn(Line)) -> Notices {
   board
 }
 
-// An earlier run's notices have to go before the software can change their bundles, and even if the
-// scans can't be reached.
-fn watch(
-  scans: Path,
-  notices_folder: Path,
-  command: Command,
-  check: Check?,
-  patterns: [Pattern],
-  timing: Timing,
-  say: fn(Line),
-) -> u8 {
-  overlaps = (io.is_within(notices_folder, scans) or io.is_within(scans, notices_folder)) catch e {
-    _board = withdraw_old_notices(notices_folder, say)
-    fail e
-  }
+// The watcher withdraws its notices on a signal, and logs any failure. But a signal may also come
+// just after the watching has ended, when the lock has been let go and another run may have it.
+fn withdraw_after_signal(folder: Path) {
+  var board = Notices.open(folder) catch _ { return }
+  _ = board.clear()
+}
 
-  if overlaps {
-    fail error.other("neither of --scans and --notices can be inside the other")
-  }
-
-  board = withdraw_old_notices(notices_folder, say)
-  _ = io.Folder.open_to_read(scans)
-  software = Software.start(command, is_beside_checks: check is not none)
-  var watching = Watcher(scans, timing, software, board, check, patterns)
+// Returns the exit code.
+fn run(options: Options, say: fn(Line)) -> u8 {
+  var watching = start(options, say) catch e { return io.report(not_started, "finished-scan: {e}") }
   watching.run(say).exit_code
 }
 
@@ -113,45 +138,12 @@ fn main() -> u8 {
     return if e.reason is :help { print_help(e.help) } else { cli.report(e) }
   }
 
-  command = exec.any_program(options.program.setting(), options.arguments.texts())
-  check = options.check.first().map(line => Check {
-    command: exec.any_program("/bin/sh", ["-c", line]),
-    limit: options.check_limit else default_check_limit,
-  })
-
-  patterns = options.ignore.map(given => Pattern(given.text()))
-  timing = Timing {
-    quiet: options.quiet,
-    interval: options.every,
-    keeps_watching: options.keep_watching,
-  }
-
   (exit_code, received) = sockets.until_signal([:int, :term, :hup, :quit], 10s, () => {
-    with Backlog = Journal.new() {
-      journal.with_printer(say => {
-        watch(
-          options.scans.path(),
-          options.notices.path(),
-          command,
-          check,
-          patterns,
-          timing,
-          say,
-        ) catch e {
-          io.report(not_started, "finished-scan: {e}")
-        }
-      })
-    }
+    with Backlog = Journal.new() { journal.with_printer(say => run(options, say)) }
   })
 
   if received is some(signal) {
-    // It may have come just after the watching had ended. If not, any failure has been logged.
-    if exit_code != not_started {
-      {
-        _board = withdraw_old_notices(options.notices.path(), _ => {})
-      } catch _ {}
-    }
-
+    if exit_code != not_started { withdraw_after_signal(options.notices.path()) }
     Signals.exit_with_signal(signal)
   }
 

@@ -18,13 +18,18 @@ import ./processes
 import ./software { Software }
 import ./tracker { Tracked, Tracker }
 
-pub data Timing { quiet: QuietPeriod, interval: Duration, keeps_watching: Bool }
-
-pub type Watcher {
+// What the operator has asked for.
+pub data Config {
   scans: Path,
-  timing: Timing,
+  quiet: QuietPeriod,
+  interval: Duration,
+  keeps_watching: Bool,
   check: Check?,
   patterns: List<Pattern>,
+}
+
+pub type Watcher {
+  config: Config,
   software: Software,
   notices: Notices,
   tracker: Tracker,
@@ -34,27 +39,17 @@ pub type Watcher {
   // What went wrong in the latest round. A problem that lasts is only logged once.
   problems: Set<Text> = Set(),
 }
-  claim @tracker.quiet == @timing.quiet and @tracker.needs_pass == (@check is not none)
+  claim @tracker.quiet == @config.quiet and @tracker.needs_pass == (@config.check is not none)
 
-pub fn Watcher.new(
-  scans: Path,
-  timing: Timing,
-  take software: Software,
-  take notices: Notices,
-  check: Check? = none,
-  patterns: [Pattern] = [],
-) -> Watcher {
-  claim result.timing == timing and result.tracker.needs_pass == (check is not none)
+pub fn Watcher.new(config: Config, take software: Software, take notices: Notices) -> Watcher {
+  claim identical(result.config, config) and result.tracker.needs_pass == (config.check is not none)
 
   Watcher {
-    scans,
-    timing,
-    check,
-    patterns,
+    config,
     software,
     notices,
-    tracker: Tracker(timing.quiet, needs_pass: check is not none),
-    activity: Activity(scans, patterns),
+    tracker: Tracker(config.quiet, needs_pass: config.check is not none),
+    activity: Activity(config.scans, config.patterns),
   }
 }
 
@@ -64,9 +59,9 @@ pub fn Watcher.run(edit self, say: fn(Line)) -> Outcome {
   claim never uses Log except [say, notices.try_lock]
   claim never uses Stdout except [say]
 
-  with Checks = Lineup(checks_need_leave(@patterns)) {
-    check = @check else return @main_loop(say)
-    scans = @scans
+  with Checks = Lineup(checks_need_leave(@config.patterns)) {
+    check = @config.check else return @main_loop(say)
+    scans = @config.scans
     tasks.cancel_when(() => @main_loop(say), () => lineup.serve(scans, check))
   }
 }
@@ -79,7 +74,7 @@ fn Watcher.main_loop(edit self, say: fn(Line)) -> Outcome {
     is_over = @software.is_over()
     round = @inspect()
     @publish_round(round, say)
-    next_inspection = Clock.monotonic() + @timing.interval
+    next_inspection = Clock.monotonic() + @config.interval
     @wait_for_leases(round, next_inspection, say)
     @pass_on_warnings(say)
     if tasks.is_canceled() { break }

@@ -304,10 +304,10 @@ fn watch_during(
   add_process(helper, "stamp")
   Process.live_pids = [helper]
 
-  timing = Timing { quiet, interval, keeps_watching: false }
   if check_script is some(script) { Exec.register("check", script) }
   check = check_script.map(_ => Check { command: exec.any_program("check"), limit: 1m })
-  var watcher = Watcher("scans", timing, software, Notices.open("out"), check, patterns)
+  config = Config { scans: "scans", quiet, interval, keeps_watching: false, check, patterns }
+  var watcher = Watcher(config, software, Notices.open("out"))
   _ = tasks.cancel_when(
     () => watcher.run(line => if line is :event(event) { Log.line(system.unquoted_line(event)) }),
     () => scene() catch e { panic("the scene failed: {e}") },

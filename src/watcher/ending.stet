@@ -12,7 +12,7 @@ pub table Outcome | exit_code: u8 {
 
 // Whether the run would go on without the software.
 fn Watcher.has_more_to_do(self) -> Bool {
-  @timing.keeps_watching
+  @config.keeps_watching
     or @tracker.bundles.any(
       (_, each) => each.bundle.status is :settling | :checking or each.has_moved
     )

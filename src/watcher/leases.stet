@@ -67,7 +67,7 @@ fn Watcher.retry_leases(edit self, edit round: Round, is_last_try: Bool) -> Bool
 
   awaited = Set.of(round.survey.drafts.keys())
   earlier = replace(edit round.survey, Survey { found: Map() })
-  round.survey = folders.resume(io.Folder.open_to_read(@scans), earlier) catch e {
+  round.survey = folders.resume(io.Folder.open_to_read(@config.scans), earlier) catch e {
     @failed_survey(e)
   }
 

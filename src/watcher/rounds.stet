@@ -62,7 +62,7 @@ fn Watcher.inspect(edit self, only: Set<FileId>? = none) -> Round {
   to_check.extend(@kept.filter_map((id, draft) => if draft.checks_writers { id } else { none }))
   survey = listen_during(
     edit @activity,
-    () => folders.survey(io.Folder.open_to_read(@scans), to_check, only, @patterns),
+    () => folders.survey(io.Folder.open_to_read(@config.scans), to_check, only, @config.patterns),
   ) catch e {
     @failed_survey(e)
   }
