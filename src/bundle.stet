@@ -43,6 +43,7 @@ pub type Bundle {
   claim if @status is :checking | :failed(_) { @needs_pass }
   claim (if @status is :failed(why) { some(why) } else { none }) == @verdict?.failure
   claim if @baseline is some(contents) { has_every_page(contents) }
+  // A bundle that's held back has a reason.
   claim if @status is :delayed(reasons) { reasons.size > 0 }
   claim every seen in @history { seen.ended <= @inspected_at }
   claim every seen in @history {
@@ -57,7 +58,8 @@ pub spec fn confirms(seen: Seen, contents: Contents) -> Bool {
   seen.was_clear and seen.reading is :complete(found) and found == contents
 }
 
-// `next` is the state that `earlier` has after one more inspection.
+// `next` is the state that `earlier` has after one more inspection. Anything but the same clear
+// findings restarts the quiet period, and it has settled exactly when that has passed.
 pub spec fn follows(
   next: Bundle,
   earlier: Bundle,
@@ -133,7 +135,6 @@ pub fn Bundle.needs_last_check(self, now: MonotonicTime) -> Bool {
 
 // Notes that it was touched after the latest inspection. The next one starts a new quiet period.
 pub fn Bundle.disturb(edit self) {
-  claim @baseline is none and @status is not :ready(_)
   claim is_restarted(self, old self)
 
   if @status.is_settled() { @status = :settling }
@@ -155,27 +156,14 @@ pub fn Bundle.judge(edit self, verdict: Verdict) {
 
 pub fn Bundle.observe(edit self, reading: Reading, writers: Writers, span: Span) {
   require @inspected_at <= span.began <= span.ended
-  spec is_undisturbed =
-    is_clear(reading, writers) and reading is :complete(found) and old @baseline == found
 
   claim follows(self, old self, reading, writers, span)
-
-  // Anything else restarts the quiet period, and the bundle has settled exactly when that has
-  // passed.
-  claim @quiet_since == if is_undisturbed { old @quiet_since } else { span.ended }
-  claim @status.is_settled() == (is_undisturbed and span.began - @quiet_since >= @quiet)
-  claim (@baseline is not none) == is_clear(reading, writers)
-  claim if @baseline is some(kept) { reading is :complete(found) and kept == found }
   claim @quiet == old @quiet and @needs_pass == old @needs_pass
 
+  // It never settles on an inspection that wasn't due to ask Linux about other writers.
   claim if @status.is_settled() { (old self).needs_last_check(span.began) }
 
-  // A bundle that's held back has a reason.
-  claim (@status is :delayed(reasons) and reasons.size > 0) == not is_clear(reading, writers)
-
   // Clerks never get a bundle that was unfinished, or any different, within the last quiet period.
-  claim @history
-    == old @history + [Seen { ended: span.ended, reading, was_clear: is_clear(reading, writers) }]
   claim if @status is :ready(announced) {
     every seen in @history {
       if span.began - seen.ended < @quiet { confirms(seen, announced) }
