@@ -3,6 +3,7 @@ import sim
 import system { Disks, FakeDisk }
 import unix { FakeWatch, FileControl, Watch }
 import ./batches { Batches, Queues, Unread }
+import ./fake_scans { add_bundle }
 import ./folders
 import ./inboxes { batches_in_a_full_queue }
 
@@ -11,13 +12,6 @@ with Fs, Disk, Disks, FileInfo, FileControl = FakeDisk.new(),
   Queues = Unread.new()
 
 type Sighting { id: FileId, name: Text, contents: Contents }
-
-// Makes a bundle with a subfolder, and returns what an inspection finds of it.
-fn new_bundle(name: Str) -> Sighting {
-  io.make_folders("scans/{name}/maps")
-  io.save("scans/{name}/maps/a", "ink")
-  inspect(name)
-}
 
 fn inspect(name: Str, patterns: [Pattern] = []) -> Sighting {
   for id, found in folders.survey(
@@ -44,7 +38,8 @@ fn Activity.hear_touch(edit self, name: Str) -> List<FileId> {
 type Use = write | remove | move_out | move_in | read
 
 test "whatever is done to a page is a touch, except for reading it" {
-  one = new_bundle("one")
+  add_bundle("one", ["maps/a"])
+  one = inspect("one")
   io.save("elsewhere", "ink")
   page = io.open_to_write("scans/one/maps/a")
   var activity = Activity("scans")
@@ -95,7 +90,8 @@ fn attempt(deed: Deed, place: Place, edit held: List<io.File>) {
 test "the watches hear of a change to the parts exactly when an inspection finds one" (
   deeds: Deeds,
 ) {
-  var held = List<io.File>(), earlier = new_bundle("one")
+  add_bundle("one", ["maps/a"])
+  var held = List<io.File>(), earlier = inspect("one")
   for (deed, place) in deeds {
     var activity = Activity("scans")
     expect activity.follow(earlier)
@@ -121,8 +117,7 @@ test "whatever is ignored, they hear of a change to the rest, and of no other" (
   deeds: Deeds,
   ignoring: Ignoring,
 ) {
-  _ = new_bundle("one")
-  io.save("scans/one/pages.txt", "maps/a\n")
+  add_bundle("one", ["maps/a"])
   patterns = [Pattern(ignoring.pattern)]
   var held = List<io.File>()
   for (deed, place) in deeds {
@@ -151,7 +146,7 @@ test "whatever is ignored, they hear of a change to the rest, and of no other" (
 }
 
 test "a name that came and went is heard of, unless it's ignored" {
-  _ = new_bundle("one")
+  add_bundle("one", ["maps/a"])
   patterns = [Pattern("*.tmp")]
   var activity = Activity("scans", patterns)
   expect activity.follow(inspect("one", patterns))
@@ -164,8 +159,7 @@ test "a name that came and went is heard of, unless it's ignored" {
 }
 
 test "a page's other name is no cover for its writer, even if every name is ignored" {
-  _ = new_bundle("one")
-  io.save("scans/one/pages.txt", "maps/a\n")
+  add_bundle("one", ["maps/a"])
   file_details.make_hard_link("scans/one/maps/a", "scans/one/alias")
   var activity = Activity("scans", [Pattern("*")])
   one = inspect("one", [Pattern("*")])
@@ -175,7 +169,8 @@ test "a page's other name is no cover for its writer, even if every name is igno
 }
 
 test "the patterns still apply after events were lost" {
-  _ = new_bundle("one")
+  add_bundle("one", ["maps/a"])
+  io.remove("scans/one/pages.txt")  // A listed page is never ignored.
   var activity = Activity("scans", [Pattern("a")])
   one = inspect("one", [Pattern("a")])
   expect activity.follow(one)
@@ -197,7 +192,7 @@ test "a touch counts for each bundle that has the file, by any name" (
   aliases: Aliases,
   used: Size,
 ) {
-  for name in ["left", "right"] { _ = new_bundle(name) }
+  for name in ["left", "right"] { add_bundle(name, ["maps/a"]) }
   io.save("original", "ink")
   for alias in Set.of(aliases) { file_details.make_hard_link("original", name_of(alias)) }
   io.remove("original")
@@ -237,8 +232,8 @@ Swapper is Watch {
 }
 
 test "whenever names are swapped, no watch is left on the wrong bundle" {
-  one = new_bundle("one")
-  _ = new_bundle("two")
+  for name in ["one", "two"] { add_bundle(name, ["maps/a"]) }
+  one = inspect("one")
   var activity = Activity("scans")
   with Watch = Swapper { turns_left: each(0..4) } { expect not activity.follow(one) }
   expect activity.hear_touch("one").is_empty() and not activity.follow(one)
@@ -247,14 +242,16 @@ test "whenever names are swapped, no watch is left on the wrong bundle" {
 }
 
 test "a bundle that has gone can't be watched, and that's no cause for a warning" {
-  one = new_bundle("one")
+  add_bundle("one", ["maps/a"])
+  one = inspect("one")
   io.remove_tree("scans/one")
   var activity = Activity("scans")
   expect not activity.follow(one) and activity.take_warning() is none
 }
 
 test "a bundle that isn't kept gives up its watches" {
-  (one, two) = (new_bundle("one"), new_bundle("two"))
+  for name in ["one", "two"] { add_bundle(name, ["maps/a"]) }
+  (one, two) = (inspect("one"), inspect("two"))
   var activity = Activity("scans")
   expect activity.follow(one) and activity.follow(two)
   activity.keep_only(Set.of([two.id]))
@@ -263,7 +260,8 @@ test "a bundle that isn't kept gives up its watches" {
 }
 
 test "a bundle is watched after all, once there's room" {
-  one = new_bundle("one")
+  add_bundle("one", ["maps/a"])
+  one = inspect("one")
   var activity = Activity("scans")
   Fs.max_watches = each(0, 1)
   expect activity.follow(one) and activity.take_warning() is not none
@@ -273,7 +271,8 @@ test "a bundle is watched after all, once there's room" {
 }
 
 test "the watches start again after their events couldn't be read" {
-  one = new_bundle("one")
+  add_bundle("one", ["maps/a"])
+  one = inspect("one")
   var activity = Activity("scans")
   expect activity.follow(one)
   Watch.read.answer_next(:failed(:other))
@@ -282,7 +281,7 @@ test "the watches start again after their events couldn't be read" {
 }
 
 test "an ignored name is no touch if only a linked file lacks its watch" {
-  _ = new_bundle("one")
+  add_bundle("one", ["maps/a"])
   file_details.make_hard_link("scans/one/maps/a", "elsewhere")
   var activity = Activity("scans", [Pattern("*.tmp")])
   Fs.max_watches = 2
@@ -352,7 +351,8 @@ test "whether or not a bundle can be set apart, no touch is lost and none is mad
 
 test "a touched bundle gives up its watches at once, and is told of later" {
   sim.set_max_delay(0ms)
-  (one, two) = (new_bundle("one"), new_bundle("two"))
+  for name in ["one", "two"] { add_bundle(name, ["maps/a"]) }
+  (one, two) = (inspect("one"), inspect("two"))
   var activity = Activity("scans")
   expect activity.follow(one) and activity.follow(two)
   io.open_to_write("scans/one/maps/a").close()

@@ -10,12 +10,10 @@ import tasks
 import unix { FakeProcess, FakeWatch, Watch }
 import ./batches { Batches, Queues, Unread }
 import ./fake_proc { add_process, add_thread, close_file, open_file, own_pid }
+import ./fake_scans { add_bundle }
 import ./leases { Holders, LeasedFileInfo, Leases, take_lease }
 
-with Env = FakeEnv {
-  vars: Map(),
-  arguments: ["--scans", "scans", "--notices", "out", "scan", "-x"],
-},
+with Env = FakeEnv { vars: Map(), arguments: [] },
   Fs, Disk, Disks, FileInfo, FileControl = FakeDisk.new(),
   Watch = FakeWatch.new(),
   Queues = Unread.new(),
@@ -27,13 +25,22 @@ with Env = FakeEnv {
   Console, Stdout = FakeStdout.new(),
   Log = FakeLog.new()
 
-// There's one bundle, which lists the pages a and b, and only has a.
-fn prepare(scan: Script = Script { steps: [:sleep(1h)] }) {
+const long_scan = Script { steps: [:sleep(9h)] }
+
+// Sets up a run with these options, and the finished bundle "one", whose pages are a and b.
+fn prepare(options: [Text] = [], scan: Script = long_scan) {
+  Env.arguments = ["--scans", "scans", "--notices", "out"]
+  Env.arguments.extend(options)
+  Env.arguments.extend(["scan", "-x"])
   add_thread(own_pid, own_pid)
   Exec.register("scan", scan)
-  io.make_folders("scans/one")
-  io.save("scans/one/pages.txt", "a\nb\n")
-  io.save("scans/one/a", "ink")
+  add_bundle("one", ["a", "b"])
+}
+
+// The same, but the page b is missing.
+fn prepare_unfinished(options: [Text] = []) {
+  prepare(options)
+  io.remove("scans/one/b")
 }
 
 // Plays a scene beside main, and then stops main.
@@ -49,7 +56,7 @@ fn ready_after(time: Duration) -> List<Text> {
 }
 
 test "a bundle is announced after its last helper, and withdrawn when it changes" {
-  prepare()
+  prepare_unfinished()
   beside_main(() => {
     expect ready_after(30s).is_empty() and io.read_text("out/waiting/one") == "\"b\" is missing\n"
 
@@ -70,7 +77,6 @@ test "a bundle is announced after its last helper, and withdrawn when it changes
 
 test "a writer that isn't a helper is noticed before the notice would go out" {
   prepare()
-  io.save("scans/one/b", "ink")
   beside_main(() => {
     page = io.open_to_write("scans/one/b")
     expect ready_after(9s).is_empty() and FileInfo.has_writer_in never called
@@ -91,8 +97,7 @@ test "this user's own file is never announced while it's written, or while that 
   owner: Owner,
   is_written: Bool,
 ) {
-  prepare(Script {})
-  io.save("scans/one/b", "ink")
+  prepare(scan: Script {})
   io.make_folders("scans/one/maps")
   name = each("b", "pages.txt", "maps/unlisted")
   path = system.any_path("scans/one/{name}")
@@ -123,7 +128,6 @@ test "this user's own file is never announced while it's written, or while that 
 test "a writer that comes and goes between two inspections restarts the quiet period" {
   sim.set_max_delay(0ms)  // The times below are exact.
   prepare()
-  io.save("scans/one/b", "ink")
   beside_main(() => {
     expect ready_after(11_100ms) == ["one"]
     io.open_to_write("scans/one/b").close()
@@ -135,20 +139,12 @@ test "a writer that comes and goes between two inspections restarts the quiet pe
   })
 }
 
-// Adds a finished bundle, with one of its pages in a subfolder.
-fn add_bundle(name: Str) {
-  io.make_folders("scans/{name}/maps")
-  io.save("scans/{name}/pages.txt", "a\nmaps/b\n")
-  io.save("scans/{name}/a", "ink")
-  io.save("scans/{name}/maps/b", "ink")
-}
-
 fn touch(page: Str) { io.Folder.open_to_edit("scans").open_to_write(page).close() }
 
 test "a touch counts against its own bundle, though the folder is renamed at the same time" {
   sim.set_max_delay(0ms)  // The program doesn't run between the touch and the rename.
-  prepare()
-  add_bundle("old")
+  prepare_unfinished()
+  add_bundle("old", ["a", "maps/b"])
   page = each("a", "maps/b")
   is_touched_first = each(true, false)
   beside_main(() => {
@@ -162,8 +158,8 @@ test "a touch counts against its own bundle, though the folder is renamed at the
 
 test "a ready bundle isn't charged with the touch of one that it swaps names with" {
   sim.set_max_delay(0ms)
-  prepare()
-  for name in ["left", "right"] { add_bundle(name) }
+  prepare_unfinished()
+  for name in ["left", "right"] { add_bundle(name, ["a", "maps/b"]) }
   is_touched_first = each(true, false)
   beside_main(() => {
     expect ready_after(11_100ms) == ["left", "right"]
@@ -177,9 +173,8 @@ test "a ready bundle isn't charged with the touch of one that it swaps names wit
 
 test "a notice doesn't wait for the next inspection to leave a name that's been reused" {
   sim.set_max_delay(0ms)
-  prepare()
-  add_bundle("current")
-  Env.arguments = ["--scans", "scans", "--notices", "out", "--every", "1m", "scan"]
+  prepare_unfinished(["--every", "1m"])
+  add_bundle("current", ["a", "maps/b"])
   is_archived = each(true, false)
   beside_main(() => {
     expect ready_after(70s) == ["current"]
@@ -197,7 +192,6 @@ test "a notice doesn't wait for the next inspection to leave a name that's been 
 test "nor is that name announced, if it's reused just after the last look" {
   sim.set_max_delay(0ms)
   prepare()
-  io.save("scans/one/b", "ink")
   beside_main(() => {
     wait_for_last_check()
     io.rename("scans/one", "scans/filed", durable: false)
@@ -208,8 +202,7 @@ test "nor is that name announced, if it's reused just after the last look" {
 
 test "a run doesn't end with a notice under a name that it knows to be stale" {
   sim.set_max_delay(0ms)
-  prepare(Script {})
-  io.save("scans/one/b", "ink")
+  prepare(scan: Script {})
   (exit_code, _) = tasks.all(
     () => main(),
     () => {
@@ -233,7 +226,6 @@ fn wait_for_last_check() {
 
 test "a bundle that changes during a long inspection isn't announced at the end of it" {
   prepare()
-  io.save("scans/one/b", "ink")
   add_empty_bundles()
   is_removed = each(true, false)
   beside_main(() => {
@@ -245,7 +237,6 @@ test "a bundle that changes during a long inspection isn't announced at the end 
 
 test "nor is one in which a helper has just begun a new file" {
   prepare()
-  io.save("scans/one/b", "ink")
   add_empty_bundles()
   beside_main(() => {
     wait_for_last_check()
@@ -257,8 +248,7 @@ test "nor is one in which a helper has just begun a new file" {
 
 test "nor is one whose page was removed just after a flurry of writes to another" {
   prepare()
-  io.save("scans/one/b", "ink")
-  add_bundle("other")
+  add_bundle("other", ["a", "maps/b"])
   add_empty_bundles()
   with Watch = Batches { size: 2, watchers: each(1, 128) } {
     beside_main(() => {
@@ -273,8 +263,7 @@ test "nor is one whose page was removed just after a flurry of writes to another
 test "nor if that flurry left no room to report the removal" {
   sim.set_max_delay(0ms)
   prepare()
-  io.save("scans/one/b", "ink")
-  add_bundle("other")
+  add_bundle("other", ["a", "maps/b"])
   with Watch = Batches { size: 10, room: 2, watchers: 1 } {
     beside_main(() => {
       wait_for_last_check()
@@ -288,9 +277,8 @@ test "nor if that flurry left no room to report the removal" {
 
 test "lost events are logged at once, and only once in a run" {
   sim.set_max_delay(0ms)
-  prepare()
-  add_bundle("busy")
-  Env.arguments = ["--scans", "scans", "--notices", "out", "--every", "1m", "scan"]
+  prepare_unfinished(["--every", "1m"])
+  add_bundle("busy", ["a", "maps/b"])
   with Watch = Batches { size: 10, room: 2 } {
     beside_main(() => {
       for _ in 0..2 {
@@ -306,7 +294,6 @@ test "lost events are logged at once, and only once in a run" {
 test "a quiet period doesn't start while its bundle moves away from the watch" {
   sim.set_max_delay(0ms)
   prepare()
-  io.save("scans/one/b", "ink")
   for _ in 0..4 { Watch.add.answer_next(:failed(:missing)) }  // That's for two seconds.
   beside_main(() => {
     expect ready_after(12s).is_empty() and ready_after(1s) == ["one"] and Log.lines.is_empty()
@@ -314,8 +301,8 @@ test "a quiet period doesn't start while its bundle moves away from the watch" {
 }
 
 test "a subfolder's touches count for the bundle that it's in now" {
-  prepare()
-  for name in ["left", "right"] { add_bundle(name) }
+  prepare_unfinished()
+  for name in ["left", "right"] { add_bundle(name, ["a", "maps/b"]) }
   io.make_folders("scans/left/extra")
   io.save("scans/left/extra/c", "ink")
   beside_main(() => {
@@ -341,7 +328,6 @@ SlowListings is Fs {
 
 test "the time that a slow inspection takes isn't part of the quiet period" {
   prepare()
-  io.save("scans/one/b", "ink")
 
   // The second inspection begins just after the first has ended, so it takes a third.
   with Fs = SlowListings {} {
@@ -369,7 +355,6 @@ test "nor does it let a queue of events overflow" {
 
 test "inspections go on if the folder can't be watched" {
   prepare()
-  io.save("scans/one/b", "ink")
   Fs.max_watches = 0
   beside_main(() => {
     expect ready_after(11s) == ["one"] and Log.lines.size == 1
@@ -382,7 +367,6 @@ test "inspections go on if the folder can't be watched" {
 
 test "an incomplete inspection withdraws the notice, and restarts the quiet period" {
   prepare()
-  io.save("scans/one/b", "ink")
   Process.live_pids = [10]
   beside_main(() => {
     add_process(10, "stamp")
@@ -397,17 +381,15 @@ test "an incomplete inspection withdraws the notice, and restarts the quiet peri
 test "a run ends once the software has, and its exit code says what's left" {
   code = each(0, 9)
   is_whole = each(true, false)
-  prepare(Script { code })
-  if is_whole { io.save("scans/one/b", "ink") }
+  prepare(scan: Script { code })
+  if not is_whole { io.remove("scans/one/b") }
   expect main() == if code != 0 { 3 } else if is_whole { 0 } else { 1 }
   expect Exec.calls == [["scan", "-x"]]
   expect io.exists("out/ready/one") == is_whole and io.exists("out/waiting/one") == not is_whole
 }
 
 test "with --keep-watching, a change after the software has ended still withdraws the notice" {
-  prepare(Script {})
-  io.save("scans/one/b", "ink")
-  Env.arguments = ["--scans", "scans", "--notices", "out", "--keep-watching", "scan"]
+  prepare(["--keep-watching"], scan: Script {})
   beside_main(() => {
     expect ready_after(1m) == ["one"]
     io.remove("scans/one/b")
@@ -416,8 +398,7 @@ test "with --keep-watching, a change after the software has ended still withdraw
 }
 
 test "a notice that can't be saved is logged once, and the run doesn't count as a success" {
-  prepare(Script { steps: [:sleep(20s)] })
-  io.save("scans/one/b", "ink")
+  prepare(scan: Script { steps: [:sleep(20s)] })
   Fs.denied = ["out/ready/one"]
   expect main() == 1 and Log.lines.size == 1 and not printed().has("ready one")
 }
@@ -443,9 +424,8 @@ test "an earlier run's notices go even if the scans have gone" {
 }
 
 test "the next start accepts a folder that was emptied as the last notices were saved" {
-  prepare(Script {})
-  io.save("scans/one/b", "ink")
-  for number in 0..20 { add_bundle("other-{number}") }
+  prepare(scan: Script {})
+  for number in 0..20 { add_bundle("other-{number}", ["a", "maps/b"]) }
   (exit_code, _) = tasks.all(
     () => main(),
     () => {
@@ -458,9 +438,8 @@ test "the next start accepts a folder that was emptied as the last notices were 
 }
 
 test "a run doesn't end if a page was removed as the last notices were saved" {
-  prepare(Script {})
-  io.save("scans/one/b", "ink")
-  for number in 0..20 { add_bundle("other-{number}") }
+  prepare(scan: Script {})
+  for number in 0..20 { add_bundle("other-{number}", ["a", "maps/b"]) }
   (exit_code, _) = tasks.all(
     () => main(),
     () => {
@@ -493,7 +472,6 @@ test "and whatever else keeps the software from starting" {
 
 test "a signal withdraws every notice, and is passed on to the program" {
   prepare()
-  io.save("scans/one/b", "ink")
   Signals.after(1m, :term)
   _ = main()
   expect printed() == ["waiting one: it has to stay quiet for 10s", "ready one", "withdrawn one"]
@@ -502,9 +480,9 @@ test "a signal withdraws every notice, and is passed on to the program" {
 
 test "each signal that asks it to stop leaves no notice, whenever it comes, and then ends it" {
   sim.set_max_delay(0ms)
-  prepare()
-  add_bundle("ready")
-  add_bundle("leased")
+  prepare_unfinished()
+  add_bundle("ready", ["a", "maps/b"])
+  add_bundle("leased", ["a", "maps/b"])
   signal = each(unix.SignalKind.int, :term, :hup, :quit)
 
   // By the last of these, a notice is out and an inspection is waiting for the lease.
@@ -543,9 +521,7 @@ test "for as long as it's running, it heeds changes and signals, however slow it
   interruption: Interruption,
 ) {
   sim.set_max_delay(0ms)
-  prepare(Script {})
-  io.save("scans/one/b", "ink")
-  Env.arguments = ["--scans", "scans", "--notices", "out", "--quiet", "1s", "scan"]
+  prepare(["--quiet", "1s"], scan: Script {})
   (time, resumes_at) = (10ms * interrupted_at + 5ms, Clock.monotonic() + 8s)
   if interruption is :signal { Signals.after(time, :term) }
   with Stdout = SlowReader { lines_at_once, resumes_at } {
@@ -589,19 +565,11 @@ test "the software isn't started if the folders won't do" {
   expect main() == 2 and Exec.calls.is_empty() and io.list_names("scans") == ["one"]
 }
 
-// The bundle "one" is finished, and each check plays this script.
-fn prepare_check(
-  check: Script,
-  options: [Text] = [],
-  scan: Script = Script { steps: [:sleep(9h)] },
-) {
+// Each check plays this script.
+fn prepare_check(check: Script, options: [Text] = [], scan: Script = long_scan) {
   sim.set_max_delay(0ms)
-  prepare(scan)
-  io.save("scans/one/b", "ink")
+  prepare(["--check", "look"] + options, scan)
   Exec.register("/bin/sh", check)
-  Env.arguments = ["--scans", "scans", "--notices", "out", "--check", "look"]
-  Env.arguments.extend(options)
-  Env.arguments.push("scan")
 }
 
 fn checks_started() -> Int {
@@ -718,7 +686,7 @@ test "why a check couldn't be started is logged" {
 
 test "a signal kills the checks, and starts no more" {
   prepare_check(Script { steps: [:sleep(50s)] })
-  for number in 0..5 { add_bundle("other-{number}") }
+  for number in 0..5 { add_bundle("other-{number}", ["a", "maps/b"]) }
   Signals.after(20s, each(unix.SignalKind.int, :term, :hup, :quit))
   _ = tasks.limit_waits(21s, () => main())
   expect checks_started() == 4 and Exec.signals.count(signal => signal is :kill) == 4
@@ -750,14 +718,11 @@ test "a passed bundle's own reader only delays it until it answers, or is found 
   }
 }
 
-// The bundle "one" is finished.
 fn prepare_ignoring(patterns: [Text]) {
   sim.set_max_delay(0ms)
-  prepare()
-  io.save("scans/one/b", "ink")
-  Env.arguments = ["--scans", "scans", "--notices", "out"]
-  for pattern in patterns { Env.arguments.extend(["--ignore", pattern]) }
-  Env.arguments.push("scan")
+  var options = List<Text>()
+  for pattern in patterns { options.extend(["--ignore", pattern]) }
+  prepare(options)
 }
 
 test "a pattern can't be empty or have a slash" {

@@ -8,6 +8,7 @@ import system { Disks, FakeDisk, FakeLog }
 import unix { FakeProcess, FakeWatch, Watch }
 import ./batches { Batches, Queues, Unread }
 import ./fake_proc { add_process, add_thread, close_file, open_file, own_pid }
+import ./fake_scans { add_bundle }
 import ./leases { Holders, LeasedDisk, LeasedFileInfo, LeasedFs, Leases, take_lease }
 
 with Fs, Disk, Disks, FileInfo, FileControl = FakeDisk.new(),
@@ -469,7 +470,7 @@ test "four helpers that write however fast restart no other bundle, and hide no 
   (busy, other) = (names[..4], names[4])
   with Watch = Batches { size: 8, room: room_in_a_queue } {
     watch_during(() => {
-      for number in 0..size { add_finished("{number}") }
+      for number in 0..size { add_bundle("{number}") }
       _ = tasks.sleep(latest_announcement)
       since = Log.lines.size
 
@@ -505,7 +506,7 @@ test "nor do four checks with scratch files, which keep their verdicts" (
   with Watch = Batches { size: 8, room: room_in_a_queue } {
     watch_during(
       () => {
-        for number in 0..size { add_finished("{number}") }
+        for number in 0..size { add_bundle("{number}") }
         while not is_ready("{size - 1}") { _ = tasks.sleep(100ms) }
         Exec.register("check", Script { steps: [:sleep(2s)] })
         for name in busy { leave(:brief_writer, name) }
@@ -534,7 +535,7 @@ test "a check that overflows its queue costs no other bundle anything" {
   with Watch = Batches { size: 8, room: room_in_a_queue } {
     watch_during(
       () => {
-        for number in 10..70 { add_finished("{number}") }
+        for number in 10..70 { add_bundle("{number}") }
         while Exec.calls.size <= 4 * (turn + 1) { _ = tasks.sleep(10ms) }
         since = Log.lines.size
         flood([name], ["s.tmp", "t.tmp"])
@@ -576,12 +577,6 @@ fn Reader.take_leases(self, bundle: Str) {
   for file in @files(bundle) { take_lease(system.any_path("scans/{file}"), @answer.time) }
 }
 
-fn add_finished(name: Str) {
-  io.make_folders("scans/{name}", durable: false)
-  io.save("scans/{name}/pages.txt", "a\n", durable: false)
-  io.save("scans/{name}/a", "ink", durable: false)
-}
-
 fn is_ready(name: Str) -> Bool { io.exists("out/ready/{name}") }
 
 // Nothing reports that a helper has opened the page, so that takes an inspection to find.
@@ -611,8 +606,8 @@ fn change_and_mend(change: Change, wait: Duration) {
 }
 
 fn among_readers(crowd: Crowd, scene: fn() fails io.Error) {
-  add_finished("free")
-  for number in 0..crowd.size { add_finished("read-{number}") }
+  add_bundle("free")
+  for number in 0..crowd.size { add_bundle("read-{number}") }
   _ = tasks.sleep(latest_announcement)
   for number, reader in crowd { reader.take_leases("read-{number}") }
   tasks.cancel_when(scene, () => {
@@ -670,7 +665,7 @@ test "a pass doesn't add a third wait for leases" (wait: Milliseconds) {
     watch_during(
       () => among_new_readers(() => {
         _ = tasks.sleep(1ms * wait)
-        add_finished("free")
+        add_bundle("free")
         added_at = Clock.monotonic()
         while not is_ready("free") { _ = tasks.sleep(10ms) }
         expect quiet <= Clock.monotonic() - added_at <= quiet + max_cost_of_leases
@@ -685,7 +680,7 @@ test "a lease that's kept is the reason for as long as it lasts" {
   reader = Reader { target: each(Target.all), answer: :not_at_all, is_busy: false }
   with FileInfo = LeasedFileInfo {}, Disk = LeasedDisk {}, Fs = LeasedFs {} {
     watch_during(() => {
-      add_finished("one")
+      add_bundle("one")
       _ = tasks.sleep(latest_announcement)
       reader.take_leases("one")
       _ = tasks.sleep(4 * quiet)
@@ -707,7 +702,7 @@ test "whatever happens to a bundle while its reader answers, its notice follows"
   meanwhile = each(Meanwhile.all)
   with FileInfo = LeasedFileInfo {}, Disk = LeasedDisk {}, Fs = LeasedFs {} {
     watch_during(() => {
-      add_finished("one")
+      add_bundle("one")
       io.make_folders("scans/two")
       _ = tasks.sleep(latest_announcement)
       reader.take_leases("one")
