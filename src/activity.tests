@@ -113,7 +113,7 @@ table Ignoring | pattern: Str {
   everything   | "*"
 }
 
-test "whatever is ignored, they hear of a change to the rest, and of no other" (
+test "whatever is ignored, the watches hear of a change to the rest, and of no other" (
   deeds: Deeds,
   ignoring: Ignoring,
 ) {

@@ -234,7 +234,7 @@ test "a listed page counts, whatever the patterns say" {
   expect delays(reading_without(pattern), Writers {}) == [Delay.missing("maps/b")]
 }
 
-test "and so it does if the list was leased when the folder was read" {
+test "a listed page isn't ignored because the list was leased when the folder was read" {
   io.save("scans/one/maps/Thumbs.db", "")
   before = survey_ignoring("*").found
   with Leases = Holders.new(), Disk = LeasedDisk {} {

@@ -47,7 +47,7 @@ fn spell(word: [Symbol]) -> Text { word.map(symbol => symbol.text).join("") }
 
 fn path_of(names: [Word]) -> Text { names.map(name => spell(name)).join("/") }
 
-// The ticket's words, tried in every way.
+// README.md's words, tried in every way.
 fn fits(pattern: [Symbol], name: [Symbol]) -> Bool {
   match pattern.first() {
     none => name.is_empty()
@@ -62,7 +62,11 @@ test "patterns match as a slow model says" (pattern: Word, name: Word) {
   expect ignoring([spell(pattern)]).has(spell(name)) == fits(pattern, name)
 }
 
-test "and so do paths" (patterns: Words, pages: List<Words>, others: List<Words>) {
+test "paths are ignored as a slow model says" (
+  patterns: Words,
+  pages: List<Words>,
+  others: List<Words>,
+) {
   ignored = Ignored(patterns.map(word => Pattern(spell(word))), pages.map(page => path_of(page)))
   for names in pages + others {
     for depth in 1..=names.size {

@@ -28,7 +28,7 @@ test "a writer delays the bundle, whether it has a page, the list or a temporary
     == ["\"{path}\" is open for writing by stamp (process 7)"]
 }
 
-test "a writer of some other file doesn't" {
+test "a writer of a file outside the bundle doesn't delay it" {
   other = each(id(99), FileId { device: 2, inode: 11 })
   expect reasons(two_pages(), writing(other)).is_empty()
 }

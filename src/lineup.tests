@@ -106,7 +106,7 @@ test "a bundle that can't be found gets no verdict until it's back" {
   })
 }
 
-test "one whose folder can't be opened has failed" {
+test "a check has failed if its bundle's folder can't be opened" {
   requests = make_requests([0])
   Fs.denied = ["scans/0"]
   while_serving(() => {

@@ -189,7 +189,7 @@ test "a notice doesn't wait for the next inspection to leave a name that's been 
   })
 }
 
-test "nor is that name announced, if it's reused just after the last look" {
+test "a name that's reused just after the last look isn't announced" {
   sim.set_max_delay(0ms)
   prepare()
   beside_main(() => {
@@ -235,7 +235,7 @@ test "a bundle that changes during a long inspection isn't announced at the end 
   })
 }
 
-test "nor is one in which a helper has just begun a new file" {
+test "a bundle isn't announced if a helper begins a new file just after the last look" {
   prepare()
   add_empty_bundles()
   beside_main(() => {
@@ -246,7 +246,7 @@ test "nor is one in which a helper has just begun a new file" {
   })
 }
 
-test "nor is one whose page was removed just after a flurry of writes to another" {
+test "a bundle isn't announced if its page is removed just after a flurry of writes to another" {
   prepare()
   add_bundle("other", ["a", "maps/b"])
   add_empty_bundles()
@@ -260,7 +260,7 @@ test "nor is one whose page was removed just after a flurry of writes to another
   }
 }
 
-test "nor if that flurry left no room to report the removal" {
+test "a bundle isn't announced if a flurry of writes left no room to report its page's removal" {
   sim.set_max_delay(0ms)
   prepare()
   add_bundle("other", ["a", "maps/b"])
@@ -337,7 +337,7 @@ test "the time that a slow inspection takes isn't part of the quiet period" {
   }
 }
 
-test "nor does it let a queue of events overflow" {
+test "a slow inspection doesn't let a queue of events overflow" {
   prepare_ignoring(["*.tmp"])
   with Fs = SlowListings {}, Watch = Batches { size: 10, room: 20 } {
     beside_main(() => {
@@ -453,7 +453,7 @@ test "a run doesn't end if a page was removed as the last notices were saved" {
 
 type Obstacle = scans_denied | scans_are_a_file | no_proc | no_program
 
-test "and whatever else keeps the software from starting" {
+test "an earlier run's notices go, whatever then keeps the software from starting" {
   prepare()
   leave_a_notice()
   match each(Obstacle.all) {
@@ -478,7 +478,7 @@ test "a signal withdraws every notice, and is passed on to the program" {
   expect io.list_names("out/ready").is_empty() and Exec.signals == [:term]
 }
 
-test "each signal that asks it to stop leaves no notice, whenever it comes, and then ends it" {
+test "each signal that asks a run to stop leaves no notice, whenever it comes, and then ends it" {
   sim.set_max_delay(0ms)
   prepare_unfinished()
   add_bundle("ready", ["a", "maps/b"])
@@ -515,7 +515,7 @@ type LineCount = Int where 0 <= it <= 3
 type Centiseconds = Int where 0 <= it <= 400
 type Interruption = page_removed | page_replaced | signal
 
-test "for as long as it's running, it heeds changes and signals, however slow its reader" (
+test "a run heeds changes and signals until it ends, however slowly its output is read" (
   lines_at_once: LineCount,
   interrupted_at: Centiseconds,
   interruption: Interruption,
@@ -730,7 +730,7 @@ test "a pattern can't be empty or have a slash" {
   expect main() == 2 and Exec.calls.is_empty() and Log.lines[0].contains("--ignore")
 }
 
-test "but it may be a space, or begin with a dash" {
+test "a pattern may be a space, or begin with a dash" {
   name = each(" ", "-lock", "--quiet")
   prepare_ignoring([name])
   beside_main(() => {

@@ -37,7 +37,7 @@ test "a reader isn't a writer" {
   expect find_writers(Set()) == Writers {}
 }
 
-test "nor is one whose descriptor was another file's a moment ago" {
+test "a reader isn't a writer, though its descriptor was another file's a moment ago" {
   start_family()
   open_file(12, 3, "page", "0100000")
   io.save("/proc/12/task/12/fdinfo/3", "flags:\t0100001\nino:\t987654\n")
@@ -59,7 +59,7 @@ test "a thread may have descriptors of its own" {
   expect find_writers(Set()) == stamp_has_the_page()
 }
 
-test "even under the same numbers as another thread's" {
+test "a thread's own descriptors may have the same numbers as another thread's" {
   start_family()
   add_thread(12, 13)
   io.save("diary", "")

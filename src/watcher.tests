@@ -320,19 +320,25 @@ test "the notices follow the rules through any history" (history: History) {
   watch_during(() => play(history))
 }
 
-test "and when the steps fall in the middle of inspections" (history: History) {
+test "the notices follow the rules when the steps fall in the middle of inspections" (
+  history: History,
+) {
   sim.set_max_delay(2ms)
   watch_during(() => play(history))
 }
 
-test "and with checks that are under way" (history: History, checker: Checker, is_slow: Bool) {
+test "the notices follow the rules while checks are under way" (
+  history: History,
+  checker: Checker,
+  is_slow: Bool,
+) {
   set_time_limit(120s)
   sim.set_max_delay(if is_slow { 2ms } else { 0ms })
   script = Script { steps: [:sleep(checker.takes)], code: checker.code }
   watch_during(() => play(history, checker), script)
 }
 
-test "and with a viewer whose files are ignored" (
+test "the notices follow the rules beside a viewer whose files are ignored" (
   history: History,
   viewings: Viewings,
   checker: Checker?,
@@ -392,7 +398,7 @@ test "nothing is announced against what Linux has reported" (burst: Burst, size:
   }
 }
 
-test "nor anything that shares a queue, once it has dropped events" (
+test "no bundle is announced whose shared queue has just dropped events" (
   burst: Burst,
   room: BatchSize,
 ) {
@@ -402,7 +408,10 @@ test "nor anything that shares a queue, once it has dropped events" (
   }
 }
 
-test "but a bundle with a queue of its own is" (burst: Burst, room: BatchSize) {
+test "a bundle with a queue of its own is announced, though another's has dropped events" (
+  burst: Burst,
+  room: BatchSize,
+) {
   sim.set_max_delay(0ms)
   with Watch = Batches { size: 3, room } { watch_during(() => interrupt_announcement(burst)) }
 }
@@ -493,7 +502,7 @@ test "four helpers that write however fast restart no other bundle, and hide no 
   }
 }
 
-test "nor do four checks with scratch files, which keep their verdicts" (
+test "four checks with scratch files keep their verdicts, restart no bundle, and hide no change" (
   size: OfficeSize,
   picks: [Pick; 5],
   trace: Trace,

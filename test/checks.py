@@ -61,7 +61,7 @@ def test_leftovers_go_with_a_check_that_passes_though_nobody_reads_the_errors():
         assert run.process.wait(30) == 0 and is_ready("two") and are_gone()
 
 
-def test_and_with_one_that_is_killed():
+def test_leftovers_go_with_a_check_that_is_killed():
     add("two", LEAVE_TWO + "sleep 60")
     for number in [signal.SIGTERM, signal.SIGINT, signal.SIGHUP, signal.SIGQUIT]:
         with Run(CHECK) as run:
@@ -109,7 +109,7 @@ def test_a_check_that_hides_its_descriptors_is_not_taken_for_a_helper():
         assert not events("withdrawn")
 
 
-def test_nor_is_one_that_is_killed_as_it_starts():
+def test_a_check_that_is_killed_as_it_starts_is_not_taken_for_a_helper():
     names = [f"busy-{number}" for number in range(20)]
     for name in names:
         add(name, "sleep 60 & sleep 0.02")
@@ -121,7 +121,7 @@ def test_nor_is_one_that_is_killed_as_it_starts():
         assert not events("withdrawn one") and "incomplete" not in Path("log").read_text()
 
 
-def test_but_the_scanner_and_its_orphans_still_are():
+def test_the_scanner_and_its_orphans_are_still_helpers_while_a_check_runs():
     add("slow", "touch ../../begun; sleep 60")
     with Run(CHECK) as run:
         wait_for(lambda: is_ready() and Path("begun").exists())

@@ -68,7 +68,7 @@ def test_four_helpers_leave_a_finished_bundle_alone():
         assert is_ready() and not events("withdrawn one")
 
 
-def test_even_if_the_program_gets_no_turn_and_a_brief_writer_comes_last():
+def test_floods_that_give_the_program_no_turn_spare_other_bundles_and_hide_no_writer():
     for name in ["w", "x", "y", "z", "two"]:
         make_bundle(name)
     with Run() as run:

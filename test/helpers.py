@@ -106,7 +106,7 @@ def test_a_brief_writer_that_leaves_no_trace_withdraws_the_notice():
         wait_for(is_ready)
 
 
-def test_so_does_one_that_uses_a_name_outside_the_bundle():
+def test_a_brief_writer_that_uses_a_name_outside_the_bundle_withdraws_the_notice():
     os.link("scans/one/a", "elsewhere")
     with Run() as run:
         wait_for(is_ready)
@@ -223,7 +223,7 @@ def test_notices_are_kept_up_while_nobody_reads_the_output():
         wait_for(is_ready)
 
 
-def test_and_while_nobody_reads_the_problems():
+def test_notices_are_kept_up_while_nobody_reads_the_problems():
     reader, writer = os.pipe()
     backlog = os.write(writer, bytes(fcntl.fcntl(writer, fcntl.F_GETPIPE_SZ)))
     with Run(stderr=writer):
@@ -245,7 +245,7 @@ def test_stopping_withdraws_the_notices():
         assert run.process.wait(30) == -signal.SIGTERM and not is_ready()
 
 
-def test_so_does_quitting():
+def test_quitting_withdraws_the_notices_and_stops_the_scanner():
     signal.signal(signal.SIGQUIT, signal.SIG_DFL)  # A shell's background jobs ignore it.
     with Run() as run:
         run.do("import signal; signal.signal(signal.SIGTERM, lambda *_: os.mkdir('terminated'))")

@@ -38,7 +38,7 @@ def test_a_reader_that_keeps_its_lease_does_not_hold_up_a_withdrawal():
             wait_for(lambda: not is_ready(), 15)
 
 
-def test_nor_do_twenty_such_readers():
+def test_twenty_readers_that_keep_their_leases_do_not_hold_up_a_withdrawal():
     names = [f"leased-{number}" for number in range(20)]
     for name in names:
         make_bundle(name)
