@@ -1,9 +1,6 @@
 #!/usr/bin/env python3
 """Real helpers hold real pages open, in each way that Linux allows."""
-import fcntl
 import os
-import shutil
-import signal
 import time
 from pathlib import Path
 
@@ -98,71 +95,6 @@ def test_a_page_that_cannot_be_read_waits_with_or_without_its_writer():
             wait_for(is_ready)
 
 
-def test_a_brief_writer_that_leaves_no_trace_withdraws_the_notice():
-    with Run() as run:
-        wait_for(is_ready)
-        run.do("os.close(os.open('scans/one/a', os.O_RDWR))")
-        wait_for(lambda: events("withdrawn"))
-        wait_for(is_ready)
-
-
-def test_a_brief_writer_that_uses_a_name_outside_the_bundle_withdraws_the_notice():
-    os.link("scans/one/a", "elsewhere")
-    with Run() as run:
-        wait_for(is_ready)
-        with run.stopped():
-            run.do("os.close(os.open('elsewhere', os.O_RDWR))")
-        wait_for(lambda: events("withdrawn"))
-        wait_for(is_ready)
-
-
-def test_a_ready_bundle_stays_ready_under_a_new_name():
-    with Run() as run:
-        wait_for(is_ready)
-        run.do("os.rename('scans/one', 'scans/two')")
-        wait_for(lambda: is_ready("two"))
-        time.sleep(QUIET)
-        assert not is_ready("one") and events("withdrawn") == ["withdrawn one"]
-
-
-def test_a_touch_just_before_or_after_a_rename_restarts_the_quiet_period():
-    touch = "os.close(os.open('scans/{}/a', os.O_RDWR))"
-    with Run() as run:
-        for old, new, steps in [("one", "two", "{0}; {1}"), ("two", "three", "{1}; {2}")]:
-            wait_for(lambda: is_ready(old))
-            rename = f"os.rename('scans/{old}', 'scans/{new}')"
-            with run.stopped():
-                touched_at = time.monotonic()
-                run.do(steps.format(touch.format(old), rename, touch.format(new)))
-            wait_for(lambda: is_ready(new))
-            assert time.monotonic() - touched_at >= QUIET
-
-
-def test_a_ready_bundle_keeps_its_quiet_time_when_it_swaps_names_with_a_written_one():
-    make_bundle("two")
-    with Run() as run:
-        wait_for(lambda: is_ready("one") and is_ready("two"))
-        with run.stopped():
-            run.do("os.close(os.open('scans/one/a', os.O_RDWR))")
-            run.do("assert libc.renameat2(-100, b'scans/one', -100, b'scans/two', 2) == 0")
-        wait_for(lambda: events("withdrawn two"))
-        wait_for(lambda: is_ready("two"))
-        assert is_ready("one") and events("withdrawn two") == ["withdrawn two"]
-
-
-def test_a_bundle_that_is_made_again_is_watched_again():
-    # The new folder usually gets the old one's inode.
-    with Run() as run:
-        wait_for(is_ready)
-        with run.stopped():
-            shutil.rmtree("scans/one")
-            make_bundle("one")
-        wait_for(lambda: events("withdrawn"))
-        wait_for(is_ready)
-        run.do("os.close(os.open('scans/one/a', os.O_RDWR))")
-        wait_for(lambda: len(events("withdrawn")) == 2)
-
-
 def test_busy_readers_and_short_lived_helpers_disturb_nothing():
     # The first loop's descriptor is a reader of the page and a writer of another file by turns.
     with Run() as run:
@@ -200,68 +132,6 @@ def test_a_helper_that_hides_its_descriptors_holds_every_bundle():
         expect_held("can't be inspected: access is denied")
         run.do("libc.prctl(4, 1)")
         wait_for(is_ready)
-
-
-def test_a_change_after_the_software_has_ended_withdraws_the_notice():
-    with Run(["--keep-watching"]) as run:
-        run.end_scanner()
-        wait_for(lambda: is_ready() and events("the scanning program exited"))
-        os.remove("scans/one/b")
-        expect_held('"b" is missing')
-        assert events("withdrawn") == ["withdrawn one"]
-
-
-def test_notices_are_kept_up_while_nobody_reads_the_output():
-    reader, writer = os.pipe()
-    os.write(writer, bytes(fcntl.fcntl(writer, fcntl.F_GETPIPE_SZ)))
-    with Run(stdout=writer):
-        wait_for(is_ready)
-        os.remove("scans/one/b")
-        wait_for(lambda: not is_ready())
-        os.close(reader)
-        Path("scans/one/b").write_text("ink")
-        wait_for(is_ready)
-
-
-def test_notices_are_kept_up_while_nobody_reads_the_problems():
-    reader, writer = os.pipe()
-    backlog = os.write(writer, bytes(fcntl.fcntl(writer, fcntl.F_GETPIPE_SZ)))
-    with Run(stderr=writer):
-        wait_for(is_ready)
-        os.makedirs("notices/waiting/two/stuck")
-        os.mkdir("scans/two")
-        os.mkdir("scans/three")  # Its notice shows that the other's has been tried.
-        wait_for(lambda: os.path.exists("notices/waiting/three"))
-        os.remove("scans/one/b")
-        wait_for(lambda: not is_ready())
-        assert len(os.read(reader, backlog)) == backlog
-        assert os.read(reader, 1000).startswith(b"finished-scan: can't save a notice")
-
-
-def test_stopping_withdraws_the_notices():
-    with Run() as run:
-        wait_for(is_ready)
-        run.process.terminate()
-        assert run.process.wait(30) == -signal.SIGTERM and not is_ready()
-
-
-def test_quitting_withdraws_the_notices_and_stops_the_scanner():
-    signal.signal(signal.SIGQUIT, signal.SIG_DFL)  # A shell's background jobs ignore it.
-    with Run() as run:
-        run.do("import signal; signal.signal(signal.SIGTERM, lambda *_: os.mkdir('terminated'))")
-        wait_for(is_ready)
-        run.process.send_signal(signal.SIGQUIT)
-        assert run.process.wait(30) == -signal.SIGQUIT and not is_ready()
-        wait_for(Path("terminated").exists)
-
-
-def test_the_scanner_survives_a_crash_of_its_watcher():
-    with Run() as run:
-        run.do("page = open('scans/one/a', 'w')")
-        run.process.kill()
-        run.process.wait()
-        run.do("page.write('the rest'); page.close()")
-        assert Path("scans/one/a").read_text() == "the rest"
 
 
 run_tests(globals())

@@ -1,12 +1,40 @@
 #!/usr/bin/env python3
-"""The work is done, but nobody is reading the output, so the program can't end yet."""
+"""Nobody is reading what the program prints, and that holds up no notice."""
 import contextlib
+import fcntl
 import os
 import signal
 import time
 from pathlib import Path
 
 from harness import QUIET, Run, is_ready, make_bundle, run_tests, wait_for
+
+
+def test_notices_are_kept_up_while_nobody_reads_the_output():
+    reader, writer = os.pipe()
+    os.write(writer, bytes(fcntl.fcntl(writer, fcntl.F_GETPIPE_SZ)))
+    with Run(stdout=writer):
+        wait_for(is_ready)
+        os.remove("scans/one/b")
+        wait_for(lambda: not is_ready())
+        os.close(reader)
+        Path("scans/one/b").write_text("ink")
+        wait_for(is_ready)
+
+
+def test_notices_are_kept_up_while_nobody_reads_the_problems():
+    reader, writer = os.pipe()
+    backlog = os.write(writer, bytes(fcntl.fcntl(writer, fcntl.F_GETPIPE_SZ)))
+    with Run(stderr=writer):
+        wait_for(is_ready)
+        os.makedirs("notices/waiting/two/stuck")
+        os.mkdir("scans/two")
+        os.mkdir("scans/three")  # Its notice shows that the other's has been tried.
+        wait_for(lambda: os.path.exists("notices/waiting/three"))
+        os.remove("scans/one/b")
+        wait_for(lambda: not is_ready())
+        assert len(os.read(reader, backlog)) == backlog
+        assert os.read(reader, 1000).startswith(b"finished-scan: can't save a notice")
 
 
 def make_office():
@@ -20,6 +48,7 @@ def count(shelf):
 
 @contextlib.contextmanager
 def finished_run():
+    """The work is done, but the program can't end until its output has been read."""
     reader, writer = os.pipe()
     with open(reader) as output, Run(stdout=writer) as run:
         os.close(writer)
