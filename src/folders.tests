@@ -2,7 +2,7 @@ import sim
 import system { FakeDisk }
 import tasks
 import ./inspection { Delay, Writers, delays }
-import ./leases { Holders, LeasedDisk, LeasedFileInfo, Leases, take_lease }
+import ./fake_leases { Holders, LeasedDisk, LeasedFileInfo, Leases, take_lease }
 
 fn disk_with_a_bundle() -> FakeDisk {
   var disk = FakeDisk.new()

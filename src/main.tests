@@ -11,7 +11,7 @@ import unix { FakeProcess, FakeWatch, Watch }
 import ./batches { Batches, Queues, Unread }
 import ./fake_proc { add_process, add_thread, close_file, open_file, own_pid }
 import ./fake_scans { add_bundle }
-import ./leases { Holders, LeasedFileInfo, Leases, take_lease }
+import ./fake_leases { Holders, LeasedFileInfo, Leases, take_lease }
 
 with Env = FakeEnv { vars: Map(), arguments: [] },
   Fs, Disk, Disks, FileInfo, FileControl = FakeDisk.new(),
