@@ -1,34 +1,23 @@
-// These tests run the real main with a fake disk, a fake /proc and simulated time. The scripts in
-// test/ use real processes.
-import clock { FakeRandom }
-import exec { FakeExec, FakeStreams, Script, Scripts }
+// Helpers for the tests in runs/, which run the real main with a fake disk, a fake /proc and
+// simulated time. The scripts in test/ use real processes.
+import exec { Script }
 import file_details
 import sim
-import sockets { FakeSignals }
-import system { Disks, FakeDisk, FakeEnv, FakeLog, FakeStdout }
+import system
 import tasks
-import unix { FakeProcess, FakeWatch, Watch }
+import unix { Process, Watch }
 import ./batches { Batches, Queues, Unread }
+import ./fake_leases { Holders, LeasedFileInfo, Leases, take_lease }
 import ./fake_proc { add_process, add_thread, close_file, open_file, own_pid }
 import ./fake_scans { add_bundle }
-import ./fake_leases { Holders, LeasedFileInfo, Leases, take_lease }
 
-with Env = FakeEnv { vars: Map(), arguments: [] },
-  Fs, Disk, Disks, FileInfo, FileControl = FakeDisk.new(),
-  Watch = FakeWatch.new(),
-  Queues = Unread.new(),
-  Process = FakeProcess.new(),
-  Exec, Scripts = FakeExec.new(),
-  Net = FakeStreams.new(),
-  Signals = FakeSignals.new(),
-  Random = FakeRandom.new(),
-  Console, Stdout = FakeStdout.new(),
-  Log = FakeLog.new()
+with watcher, Queues = Unread.new()
 
-const long_scan = Script { steps: [:sleep(9h)] }
+pub const long_scan = Script { steps: [:sleep(9h)] }
+pub const settling = "waiting one: it has to stay quiet for 10s"
 
 // Sets up a run with these options, and the finished bundle "one", whose pages are a and b.
-fn prepare(options: [Text] = [], scan: Script = long_scan) {
+pub fn prepare(options: [Text] = [], scan: Script = long_scan) {
   Env.arguments = ["--scans", "scans", "--notices", "out"]
   Env.arguments.extend(options)
   Env.arguments.extend(["scan", "-x"])
@@ -38,19 +27,28 @@ fn prepare(options: [Text] = [], scan: Script = long_scan) {
 }
 
 // The same, but the page b is missing.
-fn prepare_unfinished(options: [Text] = []) {
+pub fn prepare_unfinished(options: [Text] = []) {
   prepare(options)
   io.remove("scans/one/b")
 }
 
+pub fn prepare_ignoring(patterns: [Text]) {
+  sim.set_max_delay(0ms)
+  var options = List<Text>()
+  for pattern in patterns { options.extend(["--ignore", pattern]) }
+  prepare(options)
+}
+
+pub fn run_main() -> u8 { main() }
+
 // Plays a scene beside main, and then stops main.
-fn beside_main(scene: concurrent fn() fails io.Error) {
+pub fn beside_main(scene: concurrent fn() fails io.Error) {
   _ = tasks.cancel_when(() => main(), () => scene() catch e { panic("the scene failed: {e}") })
 }
 
-fn printed() -> List<Text> { Stdout.out.utf8_lossy().lines().map(line => copy line) }
+pub fn printed() -> List<Text> { Stdout.out.utf8_lossy().lines().map(line => copy line) }
 
-fn ready_after(time: Duration) -> List<Text> {
+pub fn ready_after(time: Duration) -> List<Text> {
   _ = tasks.sleep(time)
   io.list_names("out/ready")
 }
@@ -139,7 +137,7 @@ test "a writer that comes and goes between two inspections restarts the quiet pe
   })
 }
 
-fn touch(page: Str) { io.Folder.open_to_edit("scans").open_to_write(page).close() }
+pub fn touch(page: Str) { io.Folder.open_to_edit("scans").open_to_write(page).close() }
 
 test "a touch counts against its own bundle, though the folder is renamed at the same time" {
   sim.set_max_delay(0ms)  // The program doesn't run between the touch and the rename.
@@ -215,7 +213,7 @@ test "a run doesn't end with a notice under a name that it knows to be stale" {
 }
 
 // Makes inspections long, with bundles that are read after "one".
-fn add_empty_bundles() {
+pub fn add_empty_bundles() {
   for number in 0..50 { io.make_folders("scans/other-{number}") }
 }
 
@@ -378,193 +376,6 @@ test "an incomplete inspection withdraws the notice, and restarts the quiet peri
   })
 }
 
-test "a run ends once the software has, and its exit code says what's left" {
-  code = each(0, 9)
-  is_whole = each(true, false)
-  prepare(scan: Script { code })
-  if not is_whole { io.remove("scans/one/b") }
-  expect main() == if code != 0 { 3 } else if is_whole { 0 } else { 1 }
-  expect Exec.calls == [["scan", "-x"]]
-  expect io.exists("out/ready/one") == is_whole and io.exists("out/waiting/one") == not is_whole
-}
-
-test "with --keep-watching, a change after the software has ended still withdraws the notice" {
-  prepare(["--keep-watching"], scan: Script {})
-  beside_main(() => {
-    expect ready_after(1m) == ["one"]
-    io.remove("scans/one/b")
-    expect ready_after(1s).is_empty() and io.read_text("out/waiting/one") == "\"b\" is missing\n"
-  })
-}
-
-test "a notice that can't be saved is logged once, and the run doesn't count as a success" {
-  prepare(scan: Script { steps: [:sleep(20s)] })
-  Fs.denied = ["out/ready/one"]
-  expect main() == 1 and Log.lines.size == 1 and not printed().has("ready one")
-}
-
-test "the software isn't started while an earlier run's notice is stuck" {
-  prepare()
-  io.make_folders("out/ready/one/stuck")
-  io.save("out/finished-scan.lock", "")
-  expect main() == 2 and Exec.calls.is_empty()
-}
-
-fn leave_a_notice() {
-  io.make_folders("out/ready")
-  io.save("out/finished-scan.lock", "")
-  io.save("out/ready/one", "a\nb\n")
-}
-
-test "an earlier run's notices go even if the scans have gone" {
-  prepare()
-  leave_a_notice()
-  io.remove_tree("scans")
-  expect main() == 2 and io.list_names("out/ready").is_empty()
-}
-
-test "the next start accepts a folder that was emptied as the last notices were saved" {
-  prepare(scan: Script {})
-  for number in 0..20 { add_bundle("other-{number}", ["a", "maps/b"]) }
-  (exit_code, _) = tasks.all(
-    () => main(),
-    () => {
-      while not Fs.files.has("out/ready/other-3") { _ = tasks.sleep(1ms) }
-      io.remove("out/finished-scan.lock", durable: false)
-    },
-  )
-
-  expect exit_code == 0 and main() == 0
-}
-
-test "a run doesn't end if a page was removed as the last notices were saved" {
-  prepare(scan: Script {})
-  for number in 0..20 { add_bundle("other-{number}", ["a", "maps/b"]) }
-  (exit_code, _) = tasks.all(
-    () => main(),
-    () => {
-      while not Fs.files.has("out/ready/one") { _ = tasks.sleep(1ms) }
-      io.remove("scans/one/b", durable: false)
-    },
-  )
-
-  expect exit_code == 1 and not io.exists("out/ready/one")
-}
-
-type Obstacle = scans_denied | scans_are_a_file | no_proc | no_program
-
-test "an earlier run's notices go, whatever then keeps the software from starting" {
-  prepare()
-  leave_a_notice()
-  match each(Obstacle.all) {
-    :scans_denied => Fs.denied = ["scans"]
-    :scans_are_a_file => {
-      io.remove_tree("scans")
-      io.save("scans", "")
-    }
-    :no_proc => io.remove_tree("/proc")
-    :no_program => Exec.scripts = []
-  }
-
-  Exec.only_scripts = true
-  expect main() == 2 and io.list_names("out/ready").is_empty()
-}
-
-test "a signal withdraws every notice, and is passed on to the program" {
-  prepare()
-  Signals.after(1m, :term)
-  _ = main()
-  expect printed() == ["waiting one: it has to stay quiet for 10s", "ready one", "withdrawn one"]
-  expect io.list_names("out/ready").is_empty() and Exec.signals == [:term]
-}
-
-test "each signal that asks a run to stop leaves no notice, whenever it comes, and then ends it" {
-  sim.set_max_delay(0ms)
-  prepare_unfinished()
-  add_bundle("ready", ["a", "maps/b"])
-  add_bundle("leased", ["a", "maps/b"])
-  signal = each(unix.SignalKind.int, :term, :hup, :quit)
-
-  // By the last of these, a notice is out and an inspection is waiting for the lease.
-  Signals.after(each(1s, 10_200ms, 11_500ms), signal)
-  with Leases = Holders.new(), FileInfo = LeasedFileInfo {} {
-    take_lease("scans/leased/a", 1h)
-    _ = tasks.limit_waits(1m, () => main())
-  }
-
-  expect io.list_names("out/ready").is_empty() and io.list_names("out/waiting").is_empty()
-  expect Exec.signals == [:term] and Signals.exit_signal == signal
-}
-
-// Takes some lines at once, and then no more until a time.
-type SlowReader { lines_at_once: Int, resumes_at: MonotonicTime }
-
-SlowReader is Stdout {
-  forward write, flush
-
-  fn write_unbuffered(self, data: [u8], more_ms: Int) -> Stdout.write_unbuffered {
-    if Stdout.write_unbuffered.calls.size >= @lines_at_once {
-      _ = tasks.sleep(@resumes_at - Clock.monotonic())
-    }
-
-    Stdout.write_unbuffered(data, more_ms)
-  }
-}
-
-type LineCount = Int where 0 <= it <= 3
-type Centiseconds = Int where 0 <= it <= 400
-type Interruption = page_removed | page_replaced | signal
-
-test "a run heeds changes and signals until it ends, however slowly its output is read" (
-  lines_at_once: LineCount,
-  interrupted_at: Centiseconds,
-  interruption: Interruption,
-) {
-  sim.set_max_delay(0ms)
-  prepare(["--quiet", "1s"], scan: Script {})
-  (time, resumes_at) = (10ms * interrupted_at + 5ms, Clock.monotonic() + 8s)
-  if interruption is :signal { Signals.after(time, :term) }
-  with Stdout = SlowReader { lines_at_once, resumes_at } {
-    (exit_code, was_running) =
-      tasks.race(() => main(), () => interrupt(time, interruption) catch e { panic("{e}") })
-
-    if lines_at_once < 3 { expect was_running }
-    if Stdout.write_unbuffered.calls.size > lines_at_once { expect Clock.monotonic() >= resumes_at }
-    if was_running and interruption is :signal {
-      expect Signals.exit_signal == :term
-      expect io.list_names("out/ready").is_empty() and io.list_names("out/waiting").is_empty()
-    } else {
-      is_whole = io.exists("scans/one/b")
-      expect exit_code == (if is_whole { 0 } else { 1 }) and io.exists("out/ready/one") == is_whole
-    }
-  }
-}
-
-// Returns false if it's canceled before it has done anything.
-fn interrupt(time: Duration, interruption: Interruption) -> Bool {
-  if tasks.sleep(time) is not :woke { return false }
-  match interruption {
-    :page_removed => io.remove("scans/one/b", durable: false)
-    :page_replaced => io.save("scans/one/b", "stamped", durable: false)
-    :signal => {}  // The fake only sends one on time if it's scheduled before main starts.
-  }
-
-  _ = tasks.sleep(100ms)
-  expect not Fs.files.has("out/ready/one")
-  _ = tasks.sleep(3s)
-  expect Fs.files.has("out/ready/one") == (interruption is :page_replaced)
-  _ = tasks.sleep(forever)
-  true
-}
-
-test "the software isn't started if the folders won't do" {
-  prepare()
-  (scans, out) =
-    each(("nowhere", "out"), ("scans", "scans/out"), ("scans", "."), ("scans", "scans"))
-  Env.arguments = ["--scans", scans, "--notices", out, "scan"]
-  expect main() == 2 and Exec.calls.is_empty() and io.list_names("scans") == ["one"]
-}
-
 // Each check plays this script.
 fn prepare_check(check: Script, options: [Text] = [], scan: Script = long_scan) {
   sim.set_max_delay(0ms)
@@ -576,7 +387,6 @@ fn checks_started() -> Int {
   Exec.calls.count(words => words == ["/bin/sh", "-c", "look"])
 }
 
-const settling = "waiting one: it has to stay quiet for 10s"
 const checking = "waiting one: it is being checked"
 
 test "a run waits for the check, but not for --every, and its exit code has the verdict" {
@@ -716,13 +526,6 @@ test "a passed bundle's own reader only delays it until it answers, or is found 
       expect printed().last()?.contains("busy") == (answers_in > 1s) and checks_started() == 1
     })
   }
-}
-
-fn prepare_ignoring(patterns: [Text]) {
-  sim.set_max_delay(0ms)
-  var options = List<Text>()
-  for pattern in patterns { options.extend(["--ignore", pattern]) }
-  prepare(options)
 }
 
 test "a pattern can't be empty or have a slash" {
