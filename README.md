@@ -58,10 +58,11 @@ withdraws the old notices, and each bundle then has to settle, and be checked, a
 
 ## Ignoring the files that viewers leave
 A viewer that saves a lock file or thumbnails beside the pages has changed the bundle, and its
-notice is withdrawn. To prevent that, name those files:
+notice is withdrawn. To prevent that, name those files. Here and below, `true` stands for your
+scanning program.
 
-    out/finished-scan --scans scans --notices notices \
-      --ignore Thumbs.db --ignore '.~lock.*#' scanning-program
+    out/finished-scan --scans scans --notices notices --quiet 1s \
+      --ignore Thumbs.db --ignore '.~lock.*#' true
 
 A file, link or folder at any depth in a bundle is ignored if its whole name matches a pattern, and
 so is everything below such a folder. `*` stands for any run of characters, even an empty one or a
@@ -78,13 +79,15 @@ watched, which is logged. And a flood of writes has the limit that's given under
 ## Checking each bundle
 A helper that's killed halfway through a page, or that pauses for longer than the quiet period,
 leaves a bundle that looks finished. A check can tell by the contents. This one looks for an
-approval mark on each listed page:
+approval mark on each listed page, and passes the bundle from the first example:
 
-    out/finished-scan --scans scans --notices notices --check '
-      tr -d "\r" < pages.txt | while IFS= read -r page || [ -n "$page" ]; do
-        [ -z "$page" ] || grep -q approved "./$page" ||
-          { echo "$page has no approval mark"; exit 1; }
-      done' scanning-program
+    out/finished-scan --scans scans --notices notices --quiet 1s --check '
+      byte_order_mark=$(printf "\357\273\277")
+      tr -d "\r" < pages.txt | sed "1s/^$byte_order_mark//" |
+        while IFS= read -r page || [ -n "$page" ]; do
+          [ -f "./$page" ] || continue  # Every page is there by now, so this line is blank.
+          grep -q approved "./$page" || { echo "$page has no approval mark"; exit 1; }
+        done' true
 
 Once a bundle has settled, `/bin/sh -c COMMAND` runs in its folder, with empty input. Four checks
 run at once, and the bundle that has waited longest goes next. Meanwhile its reason is `it is being
