@@ -1,20 +1,42 @@
 # Finished With the Scan
 
-Runs a scanning program, follows it and all its helpers, and announces each bundle of pages once
-they have finished writing it. It needs Linux, with /proc.
+Scanning software writes an application's pages, and then passes them through helpers that
+straighten them or add an approval mark. This program keeps clerks from collecting the pages too
+soon. It runs the scanning program, and posts a notice for each bundle of pages that's finished. For
+every other bundle, it says what the delay is. It needs Linux, with /proc.
 
-A bundle is a folder in the scans folder, with a file pages.txt that names one page on each line.
-It has settled when every listed page is there, nothing in it is open for writing, and it has stayed
-that way, unchanged, for a quiet period. It's then ready, unless `--check` gives it a test to pass.
-Files that `--ignore` names don't count.
+## How it decides
+A **bundle** is a folder in the scans folder. The scanning software has to give it a **list**, which
+is a file pages.txt that names one page on each line. Everything below the bundle's folder is a
+**part** of it, listed or not, unless `--ignore` names it.
 
-That pages.txt may have at most 1,048,576 bytes, counting blank lines and all else that's ignored.
-A larger one isn't used, and its bundle waits until it's short enough. Other files have no limit,
-including a pages.txt in a subfolder.
+A **helper** is any process that descends from the scanning program. A **writer** is a process,
+helper or not, that has a part open for writing. One that only reads doesn't delay the bundle.
+
+The program learns about the bundles in two ways. It makes an **inspection** again and again, in
+which it looks at the helpers' open files and at every bundle. An inspection is **incomplete** if it
+couldn't see all that it needed to. The program also has **watches** on a bundle's folders, through
+which Linux reports **events** as they happen. A bundle is **touched** when Linux reports that a
+part was made, written, renamed or removed, that its mode or times were set, or that a writer closed
+it, even without writing. Renaming the bundle's own folder is a **move**, and not a touch.
+
+A bundle has **settled** when every listed page is there, it has no known writer, and it has stayed
+that way for a **quiet period**. A change, a touch or an incomplete inspection starts that period
+again. A settled bundle is **ready**, and is announced, unless `--check` gives it a test to pass
+first.
+
+A **lease** is a kind of lock that a reader, such as a file server, can take on a file. Nobody else
+can open the file until the reader gives the lease up. If it keeps the lease when it's asked for it,
+that bundle's inspection is incomplete.
+
+The list may have at most 1,048,576 bytes, counting blank lines. A larger one isn't used, and its
+bundle waits until it's short enough. Other files have no limit, including a pages.txt in a
+subfolder.
 
 ## Running it
-Build it with `stet release -o out/finished-scan`. In this example, the scanner writes a page and
-exits, and leaves behind a helper that takes two seconds to stamp it.
+Build it with `stet release -o out/finished-scan`. The options come first, and then the scanning
+program with its arguments. In this example that program is a shell, which writes a page and exits,
+and leaves behind a helper that takes two seconds to stamp it.
 
     mkdir -p scans/permit-17
     out/finished-scan --scans scans --notices notices --quiet 1s sh -c '
@@ -34,27 +56,53 @@ Clerks and their programs look in the notices folder, and skip names that begin 
 
 | File | Meaning |
 |-|-|
-| notices/ready/NAME | The bundle is ready, and these are its pages. A later change removes this file |
-| notices/waiting/NAME | It isn't, and these are the reasons |
+| notices/ready/NAME | The bundle is ready, and these are its pages. A later change removes this file. |
+| notices/waiting/NAME | The bundle isn't ready, and these are the reasons. |
 
 | Option | Default | Meaning |
 |-|-|-|
-| `--quiet` | 10s | The quiet period. Make it longer than any pause between two helpers |
-| `--every` | 500ms | The pause between inspections. One of 100,000 pages takes about a second, so move old bundles away. A helper with 200 threads and 200 descriptors adds over half a second |
-| `--keep-watching` | | Go on until stopped, even after the software has ended |
-| `--check` | | A shell command that a settled bundle has to pass. It can only be given once. See below |
-| `--check-limit` | 60s | How long a check may run before it's killed, and has failed |
-| `--ignore` | | A pattern for names in a bundle that don't count. It may be repeated. See below |
+| `--scans` | | This folder has the bundles. It has to be given. |
+| `--notices` | | The notices go in this folder. It has to be given. |
+| `--quiet` | 10s | This is the quiet period. Make it longer than any pause between two helpers. |
+| `--every` | 500ms | This is the pause between inspections. |
+| `--keep-watching` | | The program goes on until it's stopped, even after the software has ended. |
+| `--check` | | A settled bundle has to pass this shell command. It can only be given once. |
+| `--check-limit` | 60s | A check that runs for longer than this is killed, and has failed. |
+| `--ignore` | | Names in a bundle that match this pattern don't count. It may be repeated. |
 
-Without `--keep-watching`, it exits once the software has ended and nothing is left to settle or
-to check, and the notices stay. If its output hasn't been read by then, it goes on watching until it
-has. The exit code is 0 if every bundle is ready at the end, 1 if one isn't or there was trouble
-with the folders, 2 if it couldn't start, and 3 if the scanning program failed.
+An inspection of 100,000 pages takes about a second, so move old bundles away. A helper with 200
+threads and 200 descriptors adds over half a second.
+
+Without `--keep-watching`, the program exits once the software has ended and nothing is left to
+settle or to check, and the notices stay. If its output hasn't been read by then, it goes on
+watching until it has. The exit code is 0 if every bundle is ready at the end, 1 if one isn't or
+there was trouble with the folders, 2 if it couldn't start, and 3 if the scanning program failed.
 
 SIGTERM, SIGINT, SIGHUP or SIGQUIT withdraws all the notices, kills the checks, sends SIGTERM to the
 scanning program, and then ends this one by that signal. After any other fatal signal, a crash or a
 power failure, notices stay until the next start, so have a service manager restart it. Every start
 withdraws the old notices, and each bundle then has to settle, and be checked, again.
+
+## What to beware of
+- **Every start deletes all the files in ready/ and waiting/,** even a clerk's own. So does stopping
+  the program with one of those four signals. Keep nothing else there.
+- **A pattern for `--ignore` mustn't match a helper's working copies.** With `--ignore '*.tmp'`, a
+  bundle can be announced while a helper is still writing front.tmp to replace a page.
+- **Without root's powers, another user's page has no known writers but the helpers.** If a separate
+  service writes such pages, their bundle can be announced while one is still open.
+- **The scanning program gets only descriptors 0 to 2,** which are this program's input, output and
+  errors. So an argument such as `<(make-job)` doesn't work.
+- **The scanning program shares this program's process group.** A script that ends with `kill 0`
+  stops this program too, which withdraws all the notices.
+- **Notices stay while the program is suspended,** as by Ctrl-Z, even if their bundles change.
+- **Running out of watches is logged as a full disk.** If the log says that a bundle can't be
+  watched because the disk is full, raise fs.inotify.max_user_watches.
+- **The notices are always a little behind.** Linux doesn't report here that a page was opened, so a
+  helper can reopen one after an inspection has looked at it. Any other change, or a rename, can
+  come just after the events were last read. The notice then goes out or stays up, and is withdrawn
+  by the end of the next inspection.
+
+NOTES.md has the finer rules.
 
 ## Ignoring the files that viewers leave
 A viewer that saves a lock file or thumbnails beside the pages has changed the bundle, and its
@@ -93,15 +141,16 @@ Once a bundle has settled, `/bin/sh -c COMMAND` runs in its folder, with empty i
 run at once, and the bundle that has waited longest goes next. Meanwhile its reason is `it is being
 checked`. Exit code 0 is a pass, and the bundle is announced if it's still settled. Otherwise its
 reason is `the check failed: ` and the first of these that applies:
-- `it couldn't be started`, and the cause is logged
-- `it took longer than 60s`
-- `it was killed by signal 9`
-- the last nonblank line of its output and errors, trimmed and cut to 200 characters
-- `it exited with code 3`
+- It's `it couldn't be started` if the check never ran, and the cause is logged.
+- It's `it took longer than 60s`, or whatever the limit is.
+- It's `it was killed by signal 9`, or by whichever signal it was.
+- It's the last nonblank line of the check's output and errors, trimmed and cut to 200 characters.
+- It's `it exited with code 3`, or with whichever code it was.
 
-A verdict stands, even through a rename, until the bundle's quiet period restarts. That also kills a
-check that's under way, as does removing the bundle or moving it away. To have a bundle checked
-again, touch one of its pages. Whatever a check has left running is killed when it ends.
+That pass or failure is the bundle's **verdict**. It stands, even through a rename, until the
+bundle's quiet period restarts. A restart also kills a check that's under way, as does removing the
+bundle or moving it away. To have a bundle checked again, run `touch` on one of its pages. Whatever
+a check has left running is killed when it ends.
 
 **A check may only write to its bundle under an ignored name.** One that writes anything else there,
 even a temporary file or a core dump, has changed the bundle like any other writer. It's killed, and
@@ -117,26 +166,25 @@ user by default.
 With up to 33 bundles, each has a queue of its own, so no writing in one can hold up another. With
 more, so do the eight that changed last, and with `--ignore`, each that's being checked. So four
 helpers and four checks can write however fast, each in its own bundle. There are two limits:
-- **A helper's first burst in a bundle that shares a queue.** Linux merges the writes to one open
-  file, so one such burst is harmless. If two begin at once in the same queue, or one goes to
-  several files, the program has to notice before the queue is full. That takes a few milliseconds,
-  which is normally soon enough, but it may not be on a busy machine or among 10,000 bundles.
-- **A check's own verdict.** It's safe at any speed if the check writes one scratch file at a time
-  and keeps it open, as `dd` or `base64 > s.tmp` does, or if its files are in an ignored subfolder.
-  Writes that go to several files in turn, or that each reopen the file, aren't merged. The program
-  reads about half a million such events a second in all. A check that outruns it runs again, and if
-  it always does, its bundle is never announced.
+- **A helper's first burst can overflow a queue that its bundle shares.** Linux merges the writes to
+  one open file, so one such burst is harmless. If two begin at once in the same queue, or one goes
+  to several files, the program has to notice before the queue is full. That takes a few
+  milliseconds, which is normally soon enough, but it may not be on a busy machine or among 10,000
+  bundles.
+- **A check can lose its own verdict.** It's safe at any speed if it writes one scratch file at a
+  time and keeps it open, as `dd` or `base64 > s.tmp` does, or if its files are in an ignored
+  subfolder. Writes that go to several files in turn, or that each reopen the file, aren't merged.
+  The program reads about half a million such events a second in all. A check that outruns it runs
+  again, and if it always does, its bundle is never announced.
 
 ## What's proved
-The program learns about a bundle in two ways. It inspects it again and again, and in between, Linux
-reports when it's touched or moved. The proofs cover what the program makes of that, for any number
-of bundles. That it finds every writer and every change is only tested, and NOTES.md says which it
-can miss. If Linux drops events, that counts as a touch of every bundle in that queue.
+The proofs cover what the program makes of its inspections and events, for any number of bundles.
+That it finds every writer and every change is only tested, and NOTES.md says which it can miss.
 
 **When a bundle is ready**
 - It counts as ready only if its latest inspection was complete, and found a list with at least one
   page, every listed page, and no writer on any part of it. While an inspection waits for a reader
-  to give up its lease (a kind of lock) on one of the bundle's files, the one before still counts.
+  to give up its lease on one of the bundle's files, the one before still counts.
 - Every inspection within the last quiet period found the same, with the same contents. So a change
   or an incomplete inspection ends a bundle's readiness.
 - It has settled once inspections have found it that way for a quiet period, unless it was touched
@@ -194,37 +242,37 @@ which succeeds has done its job, and that nobody else changes the notices folder
 That inspections are taken in the order of their times is checked on every call.
 
 ## What's only tested
-- That `--quiet`, `--check` and the other options are passed on as they were given, and that a
-  second `--check` is refused.
-- What the inspections and watches report: finding the helpers and their writers, telling readers
-  from writers, reading the bundles and their lists, knowing a folder after a rename, and telling
+- The options are passed on as they were given, and a second `--check` is refused.
+- The inspections and watches report the truth. They find the helpers and their writers, tell
+  readers from writers, read the bundles and their lists, know a folder after a rename, and tell
   which bundle was touched or moved. So the rule that readers don't delay a bundle is only tested.
-- Matching the patterns, sparing a listed page's folders, and leaving what's ignored out of the
-  inspections and the events. So the rules that a viewer's ignored files disturb no bundle, and that
-  nothing has changed without `--ignore`, are only tested.
-- How long leases can hold up a notice, and that every wait for one ends before the next inspection.
-- Running the checks: that each runs in the right folder and its verdict goes to that bundle, their
-  order, the four places, the time limit, killing them, telling them from helpers, and choosing the
-  last line. So the rule that a check which hangs, crashes or floods delays no other notice is only
-  tested.
-- That the queued events are read before an announcement, and that lost ones count as touches.
-- Which bundles share a queue of events, and that none is missed when a bundle changes queues. So
-  the rule that heavy writing holds up no other bundle is only tested.
-- That a part which can't be read makes its inspection incomplete.
-- That the watching goes on until the output has been read.
-- That the notices are brought up to date after each inspection, each verdict and each touch or
-  move of a settled bundle, and cleared at the start and on a signal.
-- What the notices say, including a ready one's list of pages, and their file paths.
-- The printed lines and the exit codes.
+- The patterns match the right names, a listed page's folders are spared, and what's ignored is left
+  out of the inspections and the events. So the rules that a viewer's ignored files disturb no
+  bundle, and that every part counts without `--ignore`, are only tested.
+- Leases hold up another bundle's notice for at most two seconds, and every wait for one ends before
+  the next inspection.
+- Each check runs in the right folder, and its verdict goes to that bundle. Checks run in order and
+  four at a time, are killed when they should be, and aren't taken for helpers, and the right line
+  of their output is shown. So the rule that a check which hangs, crashes or floods delays no other
+  notice is only tested.
+- The queued events are read before an announcement, and dropped ones count as a touch of every
+  bundle in their queue.
+- Bundles share the queues of events as described above, and no event is missed when one changes
+  queues. So the rule that heavy writing holds up no other bundle is only tested.
+- A part that can't be read makes its inspection incomplete.
+- The watching goes on until the output has been read.
+- The notices are brought up to date after each inspection, each verdict and each touch or move of a
+  settled bundle, and are cleared at the start and on a signal.
+- The notices have the right paths and the right text, including a ready one's list of pages.
+- The printed lines and the exit codes are right, and the examples on this page run as shown.
 
-The tests in src/ use a fake disk and a fake /proc. src/watcher.tests plays drawn histories of
-writes, holds, reads, renames, swaps and removals past the whole watcher, and compares its notices
-with the rules, with and without checks and viewers. It also times them among drawn crowds of
-readers with leases, and floods drawn offices with writes. The scripts in test/ need Python 3, and
-use real daemons, threads, mappings, leases, renames, checks, viewers, floods, unread pipes and
-several helpers at once.
+## Working on it
+A change has to pass `stet prove --thorough`, and then `stet test --thorough --scripts`. Begin with
+src/main.stet, which starts a run, and src/watcher.stet, whose loop has its steps in src/watcher/.
+The rules for one bundle are in src/bundle.stet. Each file says at its top what it's for.
 
-The notices are always a little behind. Linux doesn't report here that a page was opened, so a
-helper can reopen one after an inspection has looked at it. Any other change, or a rename, can come
-just after the events were last read. The notice then goes out or stays up, and is withdrawn by the
-end of the next inspection. NOTES.md has the finer rules.
+The tests in src/ use a fake disk and a fake /proc. Those in src/runs/ run the whole program, with a
+file for each subject. src/watcher.tests plays random histories of writes, holds, reads, renames,
+swaps and removals past the watcher, and compares its notices with the rules. The tests in
+src/watcher/ time it among readers with leases, and flood it with events. The scripts in test/ need
+Python 3, and try the built program with real processes, leases, signals and pipes.
