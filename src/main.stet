@@ -77,7 +77,7 @@ fn Options.config(self) -> Config {
 }
 
 // An earlier run's notices have to go before the software can change their bundles, and even if the
-// scans can't be reached. They only stay if the folders overlap, as they may then be pages.
+// scans can't be reached. But if the folders overlap, what looks like a notice may be a page.
 fn start(options: Options, say: fn(Line)) -> Watcher {
   config = options.config()
   layout = layout_of(config.scans, options.notices.path())

@@ -4,8 +4,8 @@ import os
 import time
 from pathlib import Path
 
-from harness import NOT_AS_ROOT, QUIET, Run, events, expect_held, is_ready, make_bundle, reasons
-from harness import release, run_tests, wait_for
+from harness import NOT_AS_ROOT, QUIET, Run, events, expect_held, is_ready, reasons, release
+from harness import run_tests, wait_for
 
 BY_A_HELPER = '"a" is open for writing by python'
 

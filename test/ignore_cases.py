@@ -91,7 +91,7 @@ def test_a_check_keeps_a_scratch_file():
     expect(
         ["--ignore", "*.tmp", "--check", "cp front scratch.tmp && echo checked >> ../../runs"],
         "sleep 1.5; echo x > scans/permit/view.tmp; sleep 1; cat runs",
-        [SETTLING, "waiting permit: it is being checked", "ready permit", "checked", ENDED],
+        [SETTLING, CHECKING, "ready permit", "checked", ENDED],
         files=PERMIT,
     )
 
