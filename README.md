@@ -10,8 +10,9 @@ A **bundle** is a folder in the scans folder. The scanning software has to give 
 is a file pages.txt that names one page on each line. Everything below the bundle's folder is a
 **part** of it, listed or not, unless `--ignore` names it.
 
-A **helper** is any process that descends from the scanning program. A **writer** is a process,
-helper or not, that has a part open for writing. One that only reads doesn't delay the bundle.
+A **helper** is the scanning program or any process that descends from it. A **writer** is a
+process, helper or not, that has a part open for writing. One that only reads doesn't delay the
+bundle.
 
 The program learns about the bundles in two ways. It makes an **inspection** again and again, in
 which it looks at the helpers' open files and at every bundle. An inspection is **incomplete** if it
